@@ -1,0 +1,57 @@
+// The face's rings, and what an arrow at a known point earns.
+
+must not panic
+
+import ./plane { Length, Point, centre }
+
+// The rings are kept in an array, so that the firmware needs no heap.
+pub const max_rings = 32
+
+pub type Points = u16
+
+// The diameter is measured to the outside of the ring's line.
+pub data Ring { diameter: Length, points: Points }
+
+pub data Face { diameter: Length, shaft: Length, slots: [Ring; max_rings], ring_count: Size }
+  where ring_count <= max_rings
+
+pub fn Face.rings(self) -> [Ring] { @slots[..@ring_count] }
+
+// **Line cutters.** A shaft touches a circle if its middle is no further from the centre than the
+// circle's radius and its own together. Both sides are doubled and squared, so nothing is rounded.
+pub spec fn touches(shaft: Int, point: Point, diameter: Int) -> Bool {
+  (2 * point.x) * (2 * point.x) + (2 * point.y) * (2 * point.y)
+    <= (diameter + shaft) * (diameter + shaft)
+}
+
+fn Face.is_within(self, point: Point, diameter: Length) -> Bool {
+  claim result == touches(@shaft, point, diameter)
+
+  reach = diameter + @shaft
+  4 * point.squared_distance(centre) <= reach * reach
+}
+
+// Whether any of a shaft at this point is on the face.
+pub fn Face.is_hit(self, point: Point) -> Bool {
+  claim result == touches(@shaft, point, @diameter)
+
+  @is_within(point, @diameter)
+}
+
+pub fn Face.score(self, point: Point) -> Points {
+  // **Line cutters.** It earns the best ring that it touches, or nothing if it touches none.
+  claim every ring in @rings() {
+    if touches(@shaft, point, ring.diameter) { result >= ring.points }
+  }
+
+  claim result == 0 or any ring in @rings() {
+    touches(@shaft, point, ring.diameter) and result == ring.points
+  }
+
+  var best: Points = 0
+  for ring in @rings() {
+    if @is_within(point, ring.diameter) { best = max(best, ring.points) }
+  }
+
+  best
+}
