@@ -5,6 +5,7 @@ must not panic
 
 import ./face { Face }
 import ./plane { Length, Point }
+import ./sound { Microphones, Speed, Uncertainty }
 
 // A place on the target's plane, in micrometres from the centre of the face.
 pub data Position { x_um: Int, y_um: Int }
@@ -14,6 +15,12 @@ pub data Ring { diameter_um: Int, points: u16 }
 
 // What the firmware knows about its target. Any values are safe to pass, and are checked.
 pub data Setup {
+  // Their order is the order of the arrival times.
+  microphones: [Position; 4],
+  sound_speed_mm_per_s: Int,
+  // The most that any one arrival time can be early or late. Include the effect of any error in the
+  // microphones' positions and the speed of sound.
+  timing_uncertainty_ns: Int,
   // The rings, from the innermost out.
   rings: [Ring],
   // The whole face, including any border that scores nothing.
@@ -23,10 +30,21 @@ pub data Setup {
 
 export const max_rings = face.max_rings
 
-// The most that any diameter can be.
+// The most that any diameter can be, or any microphone's x or y.
 export const max_length_um = plane.max_length
+export const max_sound_speed_mm_per_s = sound.max_speed
+export const max_timing_uncertainty_ns = sound.max_uncertainty
 
 pub type BadSetup =
+  // A microphone's x or y is further than max_length_um from 0.
+  | microphone_position
+  // Two microphones are in one place. The other three can explain almost any timings, even a
+  // knock's.
+  | repeated_microphone
+  // The speed isn't from 1 to max_sound_speed_mm_per_s.
+  | sound_speed
+  // The uncertainty isn't from 1 to max_timing_uncertainty_ns.
+  | timing_uncertainty
   // The face's diameter isn't from 1 to max_length_um.
   | face_diameter
   // The shaft's diameter isn't from 1 to max_length_um.
@@ -39,9 +57,29 @@ pub type BadSetup =
   | ring_points
 
 // A setup that has been checked. It owns no memory, and scoring doesn't change it.
-pub type Target { face: Face }
+pub type Target { microphones: Microphones, face: Face }
 
-export fn Target.new(setup: Setup) -> Target fails BadSetup { Target { face: read_face(setup) } }
+export fn Target.new(setup: Setup) -> Target fails BadSetup {
+  Target { microphones: read_microphones(setup), face: read_face(setup) }
+}
+
+fn read_microphones(setup: Setup) -> Microphones fails BadSetup {
+  var places = [plane.centre; 4]
+  for i, position in setup.microphones {
+    places[i] = read_place(position) else fail :microphone_position
+    if setup.microphones[..i].has(position) { fail :repeated_microphone }
+  }
+
+  speed = Speed.of(setup.sound_speed_mm_per_s) else fail :sound_speed
+  uncertainty = Uncertainty.of(setup.timing_uncertainty_ns) else fail :timing_uncertainty
+  Microphones { places, speed, uncertainty }
+}
+
+fn read_place(position: Position) -> Point? {
+  if not -max_length_um <= position.x_um <= max_length_um { return none }
+  if not -max_length_um <= position.y_um <= max_length_um { return none }
+  Point { x: position.x_um, y: position.y_um }
+}
 
 fn read_face(setup: Setup) -> Face fails BadSetup {
   diameter = positive_length(setup.face_diameter_um) else fail :face_diameter

@@ -1,0 +1,108 @@
+// Which points could have made the sound that the microphones heard.
+//
+// A time is multiplied by the speed of sound to give a length of path. Nanoseconds times
+// millimetres per second are picometres, so paths are kept in those, and no time is rounded.
+
+must not panic
+
+import ./plane { Patch, Point }
+
+// In millimetres per second. No material carries sound faster than this.
+pub const max_speed = 20_000_000
+
+// In nanoseconds.
+pub const max_uncertainty = 1_000_000_000
+
+pub type Speed = Int where 1 <= it <= max_speed
+pub type Uncertainty = Int where 1 <= it <= max_uncertainty
+
+pub data Microphones { places: [Point; 4], speed: Speed, uncertainty: Uncertainty }
+
+// When each microphone heard the sound, in nanoseconds from any moment.
+pub type Arrivals = [Int; 4]
+
+const pm_per_um = 1_000_000
+
+// A real arrow is up to 0.71 um from the nearest Point, which can change the difference between two
+// paths by twice that, and rounding the distances down can change it by 1 um more.
+const rounding_allowance = 3 * pm_per_um
+
+// **What explains the timings.** Nobody knows when the arrow struck, so only the gaps between the
+// arrivals say anything. An impact at a point explains them if each gap is what the distances from
+// there would give, to within the uncertainty of its two ends.
+pub spec fn Microphones.explains(self, point: Point, arrivals: Arrivals) -> Bool {
+  every i in 0..4 {
+    every j in 0..4 {
+      (arrivals[i] - arrivals[j]) * @speed
+          - (point.distance(@places[i]) - point.distance(@places[j])) * 1_000_000
+        <= 2 * @uncertainty * @speed + 3_000_000
+    }
+  }
+}
+
+// This is more than any difference in distance and any tolerance together.
+const max_path = 100_000_000_000_000_000
+
+type Path = Int where -max_path <= it <= max_path
+pub type Tolerance = Int where 0 <= it <= max_path / 2
+
+// One sound. Each lag is how much further it seems to have gone than it did to microphone 0.
+pub data Sound { places: [Point; 4], lags: [Path; 4], tolerance: Tolerance }
+
+// Returns none if the arrivals are too far apart for any point to explain them.
+pub fn Microphones.hear(self, arrivals: Arrivals) -> Sound? {
+  claim every point: Point {
+    @explains(point, arrivals) == (result is some(sound) and sound.fits(point))
+  }
+
+  lags = [0, try @lag(arrivals, 1), try @lag(arrivals, 2), try @lag(arrivals, 3)]
+  Sound { places: @places, lags, tolerance: 2 * @uncertainty * @speed + rounding_allowance }
+}
+
+fn Microphones.lag(self, arrivals: Arrivals, i: Int) -> Path? {
+  require 0 <= i < 4
+
+  lag = (i128(arrivals[i]) - arrivals[0]) * @speed
+  if -max_path <= lag <= max_path { Int(lag) } else { none }
+}
+
+// When an arrow at a point would have struck, as a path, to be heard when microphone i heard it.
+fn Sound.start(self, i: Int, point: Point) -> Int {
+  require 0 <= i < 4
+
+  @lags[i] - point.distance(@places[i]) * pm_per_um
+}
+
+// How far the microphones disagree about when an arrow at this point struck.
+pub fn Sound.misfit(self, point: Point) -> Int {
+  starts = [@start(0, point), @start(1, point), @start(2, point), @start(3, point)]
+  latest(starts) - earliest(starts)
+}
+
+pub fn Sound.fits(self, point: Point) -> Bool { @misfit(point) <= @tolerance }
+
+// No point in the patch has a smaller misfit than this, which is negative for many large patches.
+pub fn Sound.least_misfit(self, patch: Patch) -> Int {
+  claim every point: Point {
+    if patch.has(point) { result <= @misfit(point) }
+  }
+
+  (early0, late0) = @start_range(0, patch)
+  (early1, late1) = @start_range(1, patch)
+  (early2, late2) = @start_range(2, patch)
+  (early3, late3) = @start_range(3, patch)
+  latest([early0, early1, early2, early3]) - earliest([late0, late1, late2, late3])
+}
+
+fn Sound.start_range(self, i: Int, patch: Patch) -> (Int, Int) {
+  require 0 <= i < 4
+
+  claim every point: Point {
+    if patch.has(point) { result.0 <= @start(i, point) <= result.1 }
+  }
+
+  (@start(i, patch.farthest_from(@places[i])), @start(i, patch.nearest_to(@places[i])))
+}
+
+fn earliest(starts: [Int; 4]) -> Int { min(min(starts[0], starts[1]), min(starts[2], starts[3])) }
+fn latest(starts: [Int; 4]) -> Int { max(max(starts[0], starts[1]), max(starts[2], starts[3])) }

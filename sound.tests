@@ -1,0 +1,50 @@
+import ./plane { Span, centre }
+
+// Sound covers a millimetre in 4 us here, and the microphones are 500 mm from the centre.
+const microphones = Microphones {
+  places: [
+    Point { x: 300_000, y: 400_000 },
+    Point { x: -300_000, y: 400_000 },
+    Point { x: -300_000, y: -400_000 },
+    Point { x: 300_000, y: -400_000 },
+  ],
+  speed: 250_000,
+  uncertainty: 1_000,
+}
+
+fn fits(point: Point, arrivals: Arrivals) -> Bool {
+  microphones.hear(arrivals) is some(sound) and sound.fits(point)
+}
+
+test "a point fits the times that its distances give, from any start" {
+  start = each(0, -5_000_000, Int.min_value(), Int.max_value() - 4_000_000)
+  arrivals = [start, start + 2_400_000, start + 4_000_000, start + 3_200_000]
+  expect fits(microphones.places[0], arrivals)
+  expect not fits(centre, arrivals)
+}
+
+test "two times may be apart by twice the uncertainty, and 3 um for rounding" {
+  expect fits(centre, [1_000, -1_012, 0, 0])
+  expect not fits(centre, [1_000, -1_013, 0, 0])
+  expect not fits(centre, [0, 0, 1_000, -1_013])
+}
+
+test "times at opposite ends of the clock don't wrap around" {
+  expect microphones.hear([Int.max_value(), Int.min_value(), Int.min_value(), Int.min_value()])
+    is none
+}
+
+test "a patch's least misfit is exact for one point, and a floor for more" {
+  sound = microphones.hear([0, 100_000, 250_000, 140_000]) else panic("the gaps are short")
+  point = Point { x: each(-300_000, 0, 20_000), y: each(-7, 400_000) }
+  around = each(0, 1, 20)
+  least = sound.least_misfit(Patch {
+    xs: Span { low: point.x - around, high: point.x },
+    ys: Span { low: point.y, high: point.y + around },
+  })
+
+  if around == 0 { expect least == sound.misfit(point) }
+  for x in point.x - around..=point.x {
+    for y in point.y..=point.y + around { expect least <= sound.misfit(Point { x, y }) }
+  }
+}
