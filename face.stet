@@ -2,7 +2,7 @@
 
 must not panic
 
-import ./plane { Length, Point, centre }
+import ./plane { Length, Patch, Point, centre }
 
 // The rings are kept in an array, so that the firmware needs no heap.
 pub const max_rings = 32
@@ -54,4 +54,22 @@ pub fn Face.score(self, point: Point) -> Points {
   }
 
   best
+}
+
+// Where an arrow is looked for: a square that's twice as wide as the face. It goes past the edge so
+// that a shot which may have missed the face isn't taken for one that surely hit it.
+pub fn Face.surroundings(self) -> Patch {
+  claim every point: Point {
+    if @is_hit(point) { result.has(point) }
+  }
+
+  Patch.square(@diameter + @shaft)
+}
+
+// Moving a shaft toward the centre never takes it off the face, or lowers its score.
+pub proof fn nearer_is_no_worse(face: Face, near: Point, far: Point) {
+  require near.squared_distance(centre) <= far.squared_distance(centre)
+
+  claim face.score(near) >= face.score(far)
+  claim if face.is_hit(far) { face.is_hit(near) }
 }

@@ -55,3 +55,51 @@ pub fn Patch.farthest_from(self, other: Point) -> Point {
 fn Span.far_end(self, from: Coordinate) -> Coordinate {
   if from - @low > @high - from { @low } else { @high }
 }
+
+pub fn Patch.square(half_width: Coordinate) -> Patch {
+  require half_width >= 0
+
+  span = Span { low: -half_width, high: half_width }
+  Patch { xs: span, ys: span }
+}
+
+pub fn Patch.only_point(self) -> Point? {
+  if @xs.low == @xs.high and @ys.low == @ys.high { Point { x: @xs.low, y: @ys.low } } else { none }
+}
+
+// A patch of any size is down to one point after this many cuts.
+pub const max_cuts = 54
+
+// The most cuts that it takes to get this patch down to one point.
+pub spec fn Patch.cuts_left(self) -> Int {
+  claim 0 <= result <= max_cuts
+
+  @xs.cuts_left() + @ys.cuts_left()
+}
+
+spec fn Span.cuts_left(self) -> Int { u32(@high - @low).bit_width() }
+
+// Cuts the patch across its longer side.
+pub fn Patch.halves(self) -> (Patch, Patch) {
+  require @only_point() is none
+
+  claim every point: Point { @has(point) == (result.0.has(point) or result.1.has(point)) }
+  claim result.0.cuts_left() < @cuts_left(), result.1.cuts_left() < @cuts_left()
+
+  if @xs.high - @xs.low >= @ys.high - @ys.low {
+    (left, right) = @xs.halves()
+    (Patch { xs: left, ys: @ys }, Patch { xs: right, ys: @ys })
+  } else {
+    (bottom, top) = @ys.halves()
+    (Patch { xs: @xs, ys: bottom }, Patch { xs: @xs, ys: top })
+  }
+}
+
+fn Span.halves(self) -> (Span, Span) {
+  require @low < @high
+
+  claim result.0.cuts_left() < @cuts_left(), result.1.cuts_left() < @cuts_left()
+
+  middle = @low + (@high - @low) / 2
+  (Span { low: @low, high: middle }, Span { low: middle + 1, high: @high })
+}

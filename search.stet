@@ -1,0 +1,178 @@
+// Finds the best of all the points that fit a sound, by branch and bound.
+//
+// The face's surroundings are cut in half again and again, and a patch is dropped once it's sure
+// that nothing in it fits, or beats the best point so far. Nothing is linearized and there's no
+// first guess, so this is as reliable beside a microphone or at the edge as it is at the centre.
+
+must not panic
+
+import ./face { Face }
+import ./plane { Patch, Point, centre, max_cuts }
+import ./sound { Sound }
+
+pub type Goal = best_fit_on_face | lowest_score | highest_score
+
+pub data Search { face: Face, sound: Sound, goal: Goal }
+
+// Which points are searched.
+pub spec fn Search.allows(self, point: Point) -> Bool {
+  @face.surroundings().has(point)
+    and @sound.fits(point)
+    and (@goal is not :best_fit_on_face or @face.is_hit(point))
+}
+
+// What the search makes as small as it can.
+pub fn Search.cost(self, point: Point) -> Int {
+  match @goal {
+    :best_fit_on_face => @sound.misfit(point)
+    :lowest_score => Int(@face.score(point))
+    :highest_score => -Int(@face.score(point))
+  }
+}
+
+// An improvement of no more than this isn't worth looking for. Scores have to be exact.
+pub fn Search.slack(self) -> Size {
+  match @goal {
+    :best_fit_on_face => @sound.tolerance / 128
+    :lowest_score | :highest_score => 0
+  }
+}
+
+pub data Answer {
+  // The best point that was found.
+  best: Point?,
+  // No point that's allowed costs less than this, even if the search is incomplete.
+  floor: Int,
+  // False if the search ran out of steps.
+  is_complete: Bool,
+}
+
+// Looks at up to `max_steps` patches, for a point that's better than the one that's `known`.
+pub fn Search.run(self, known: Point?, max_steps: Size) -> Answer {
+  proved require if known is some(point) { @allows(point) }
+
+  claim every point: Point {
+    if @allows(point) { result.floor <= @cost(point) }
+  }
+
+  claim if result.best is some(best) { @allows(best) } else { known is none }
+  claim if result.is_complete { result.floor == @bar(result.best) }
+
+  var best = known, bar = @bar(known), pending = Pending {}
+  if @lead(@face.surroundings()) is some(lead) { pending.push(lead) }
+
+  for _ in 0..max_steps {
+    invariant bar == @bar(best)
+    invariant if best is some(point) { @allows(point) } else { known is none }
+    invariant every i in 0..pending.size { @is_sound(pending.leads[i]) }
+    invariant every point: Point {
+      if @allows(point) and @cost(point) < bar { pending.has(point) }
+    }
+
+    lead = pending.pop() else break
+    if lead.floor >= bar { continue }
+
+    if lead.patch.only_point() is some(point) {
+      best = point
+      bar = @bar(best)
+    } else {
+      (one, other) = lead.patch.halves()
+      pending.push_best_last(@lead(one), @lead(other))
+    }
+  }
+
+  Answer { best, floor: pending.least_floor(bar), is_complete: pending.size == 0 }
+}
+
+// What a point has to cost less than, to be worth finding.
+pub fn Search.bar(self, best: Point?) -> Int {
+  if best is some(point) { @cost(point) - @slack() } else { Int.max_value() }
+}
+
+// A patch that may hold a point that's allowed, with the least cost and misfit that one could have.
+data Lead { patch: Patch, floor: Int, misfit: Int }
+
+spec fn Search.is_sound(self, lead: Lead) -> Bool {
+  opaque
+  (every point: Point {
+    if lead.patch.has(point) {
+      @face.surroundings().has(point) and lead.floor <= @cost(point)
+    }
+  })
+    and (lead.patch.only_point() is not some(point)
+      or (@allows(point) and lead.floor == @cost(point)))
+}
+
+// Returns none if no point in the patch can be allowed.
+fn Search.lead(self, patch: Patch) -> Lead? {
+  proved require every point: Point {
+    if patch.has(point) { @face.surroundings().has(point) }
+  }
+
+  claim if result is some(lead) {
+    lead.patch == patch and @is_sound(lead)
+  } else {
+    every point: Point {
+      if patch.has(point) { not @allows(point) }
+    }
+  }
+
+  misfit = @sound.least_misfit(patch)
+  if misfit > @sound.tolerance { return none }
+
+  innermost = patch.nearest_to(centre)
+  if @goal is :best_fit_on_face and not @face.is_hit(innermost) { return none }
+
+  floor = match @goal {
+    :best_fit_on_face => misfit
+    :lowest_score => @cost(patch.farthest_from(centre))
+    :highest_score => @cost(innermost)
+  }
+
+  Lead { patch, floor, misfit }
+}
+
+const no_lead = Lead { patch: Patch.square(0), floor: 0, misfit: 0 }
+
+// The leads that are still to be followed, as a stack. Each cut adds at most one.
+type Pending { leads: [Lead; max_cuts + 1] = [no_lead; max_cuts + 1], size: Size = 0 }
+  where size <= max_cuts + 1
+  claim every i in 0..@size { i + @leads[i].patch.cuts_left() <= max_cuts }
+
+spec fn Pending.has(self, point: Point) -> Bool {
+  any i in 0..@size { @leads[i].patch.has(point) }
+}
+
+fn Pending.push(edit self, lead: Lead) {
+  proved require @size + lead.patch.cuts_left() <= max_cuts
+
+  @leads[@size] = lead
+  @size += 1
+}
+
+// Following the more promising lead first soon gives a bar that rules out most of the others.
+fn Pending.push_best_last(edit self, a: Lead?, b: Lead?) {
+  proved require if a is some(lead) { @size + lead.patch.cuts_left() < max_cuts }
+  proved require if b is some(lead) { @size + lead.patch.cuts_left() < max_cuts }
+
+  is_a_better = a is some(x) and b is some(y) and (x.floor, x.misfit) < (y.floor, y.misfit)
+  (worse, better) = if is_a_better { (b, a) } else { (a, b) }
+  if worse is some(lead) { @push(lead) }
+  if better is some(lead) { @push(lead) }
+}
+
+fn Pending.pop(edit self) -> Lead? {
+  if @size == 0 { return none }
+  @size -= 1
+  @leads[@size]
+}
+
+// The least of `bar` and the leads' floors.
+fn Pending.least_floor(self, bar: Int) -> Int {
+  claim result <= bar, every i in 0..@size { result <= @leads[i].floor }
+  claim if @size == 0 { result == bar }
+
+  var least = bar
+  for i in 0..@size { least = min(least, @leads[i].floor) }
+  least
+}
