@@ -5,7 +5,8 @@ must not panic
 
 import ./face { Face }
 import ./plane { Length, Point }
-import ./sound { Microphones, Speed, Uncertainty }
+import ./search { Search }
+import ./sound { Arrivals, Microphones, Speed, Uncertainty }
 
 // A place on the target's plane, in micrometres from the centre of the face.
 pub data Position { x_um: Int, y_um: Int }
@@ -61,6 +62,79 @@ pub type Target { microphones: Microphones, face: Face }
 
 export fn Target.new(setup: Setup) -> Target fails BadSetup {
   Target { microphones: read_microphones(setup), face: read_face(setup) }
+}
+
+pub type Verdict =
+  // No single impact on the face could explain the timings, so there are no points.
+  | rejected
+  // The arrow may have earned another score, and a judge should look.
+  | needs_judge
+  // Every place where the arrow could be earns this score, which is 0 outside the rings.
+  | clear
+
+pub data Shot {
+  verdict: Verdict,
+  // What a shaft at the impact earns, or 0 if there's no impact. A judge may change it.
+  score: u16,
+  // The least and the most that the arrow could have earned.
+  lowest_score: u16,
+  highest_score: u16,
+  // The point on the face that explains the timings best, or none if none was found.
+  impact: Position?,
+  // True if the library reached its limit on work before it had settled the score. The shot then
+  // goes to a judge unless it's clear anyway, and its range of scores may be too wide.
+  was_cut_short: Bool,
+}
+
+// How many patches each search may look at, so that no shot holds up the firmware. A usual search
+// takes a few hundred.
+const max_steps = 100_000
+
+// Scores one sound, from when each microphone heard it. The times are in nanoseconds from any
+// moment, on a clock that didn't wrap between them. Any values are safe to pass.
+export fn Target.score(self, arrivals_ns: [Int; 4]) -> Shot {
+  claim terminates
+  claim never allocates
+
+  @score_within(arrivals_ns, max_steps)
+}
+
+fn Target.score_within(self, arrivals: Arrivals, steps: Size) -> Shot {
+  heard = @microphones.hear(arrivals) else return rejection
+  search = Search { face: @face, sound: heard, goal: :best_fit_on_face }
+  fit = search.run(none, steps)
+  impact = fit.best else return if fit.is_complete { rejection } else { @undecided() }
+
+  low = Search { ..search, goal: :lowest_score }.run(impact, steps)
+  high = Search { ..search, goal: :highest_score }.run(impact, steps)
+  Shot {
+    verdict: if low.floor == -high.floor { :clear } else { :needs_judge },
+    score: @face.score(impact),
+    lowest_score: u16(low.floor),
+    highest_score: u16(-high.floor),
+    impact: Position { x_um: impact.x, y_um: impact.y },
+    was_cut_short: not (low.is_complete and high.is_complete),
+  }
+}
+
+const rejection = Shot {
+  verdict: :rejected,
+  score: 0,
+  lowest_score: 0,
+  highest_score: 0,
+  impact: none,
+  was_cut_short: false,
+}
+
+// Nothing has been found to explain the timings, so they earn nothing yet, but they may be an
+// arrow's.
+fn Target.undecided(self) -> Shot {
+  Shot {
+    ..rejection,
+    verdict: :needs_judge,
+    highest_score: @face.score(plane.centre),
+    was_cut_short: true,
+  }
 }
 
 fn read_microphones(setup: Setup) -> Microphones fails BadSetup {

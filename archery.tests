@@ -66,3 +66,91 @@ test "the speed and the uncertainty are positive, and within range" {
     timing_uncertainty_ns: jitter,
   }) fails :timing_uncertainty
 }
+
+// What follows is a model in floats, which shares no code with the library.
+
+// The times at which the microphones would hear a sound from a place, if they were perfect.
+fn arrivals_from(setup: Setup, x_um: F64, y_um: F64) -> [Int; 4] {
+  var arrivals = [0; 4]
+  for i, microphone in setup.microphones {
+    um = (x_um - F64(microphone.x_um)).hypot(y_um - F64(microphone.y_um))
+    ns = um * 1e6 / F64(setup.sound_speed_mm_per_s)
+    arrivals[i] = 7_000_000_000 + (ns.round().to_int() else panic("it's finite"))
+  }
+
+  arrivals
+}
+
+fn true_score(setup: Setup, x_um: F64, y_um: F64) -> u16 {
+  inner_edge = x_um.hypot(y_um) - F64(setup.shaft_diameter_um) / 2.0
+  setup.rings.first_where(ring => inner_edge <= F64(ring.diameter_um) / 2.0)?.points else 0
+}
+
+fn shoot(x_mm: F64, y_mm: F64) -> Shot {
+  Target.new(club_setup()).score(arrivals_from(club_setup(), x_mm * 1e3, y_mm * 1e3))
+}
+
+fn call(x_mm: F64, y_mm: F64) -> (Verdict, u16, u16, u16) {
+  shot = shoot(x_mm, y_mm)
+  (shot.verdict, shot.score, shot.lowest_score, shot.highest_score)
+}
+
+// The 10 ring ends at 61 mm, and the shaft's radius is 3 mm. The position is known to about 1 mm.
+test call {
+  0.0, 0.0      => (:clear, 10, 10, 10)
+  62.5, 0.0     => (:clear, 10, 10, 10)
+  63.8, 0.0     => (:needs_judge, 10, 9, 10)
+  0.0, -64.2    => (:needs_judge, 9, 9, 10)
+  65.5, 0.0     => (:clear, 9, 9, 9)
+  -300.0, 400.0 => (:clear, 2, 2, 2)
+  612.8, 0.0    => (:needs_judge, 1, 0, 1)
+  0.0, 625.0    => (:clear, 0, 0, 0)
+  0.0, 640.0    => (:rejected, 0, 0, 0)
+}
+
+test "perfect timings give the impact to a twentieth of a millimetre" {
+  x = each(-440, -100, 0, 7, 300)
+  y = each(-440, 0, 61, 440)
+  impact = shoot(F64(x), F64(y)).impact else panic("it's on the face")
+  expect F64(impact.x_um - x * 1_000).hypot(F64(impact.y_um - y * 1_000)) <= 50.0
+}
+
+test "a line between rings of the same value needs no judge" {
+  target = with_rings([(61_000, 10), (122_000, 10), (244_000, 9)])
+  shot = target.score(arrivals_from(club_setup(), 33_500.0, 0.0))
+  expect shot.verdict == :clear and shot.score == 10
+}
+
+test "an arrow that may have missed a face with no border goes to a judge" {
+  setup = Setup { ..club_setup(), face_diameter_um: 1_220_000 }
+  shot = Target.new(setup).score(arrivals_from(setup, 0.0, each(612_700.0, 613_300.0)))
+  expect shot.verdict == :needs_judge and shot.lowest_score == 0 and shot.highest_score == 1
+}
+
+test "an echo in place of one microphone's sound earns nothing" {
+  var arrivals = arrivals_from(club_setup(), each(0.0, -250e3, 430e3), each(0.0, 430e3))
+  arrivals[each(0..4)] += each(30_000, 500_000, 20_000_000)
+  expect Target.new(club_setup()).score(arrivals) == rejection
+}
+
+test "a knock on the stand earns nothing" {
+  expect shoot(each(-500.0, 0.0, 650.0), each(-700.0, -1_200.0, -30_000.0)) == rejection
+}
+
+test "times that are absurdly far apart earn nothing" {
+  var arrivals = [each(0, 1_000_000); 4]
+  arrivals[each(0..4)] = each(Int.min_value(), -1 << 32, 1 << 32, Int.max_value())
+  expect Target.new(club_setup()).score(arrivals) == rejection
+}
+
+test "a shot that's cut short is neither thrown out nor passed by mistake" {
+  arrivals = arrivals_from(club_setup(), 63_900.0, 0.0)
+  target = Target.new(club_setup())
+  for steps in 0..300 {
+    shot = target.score_within(arrivals, steps)
+    expect shot.verdict == :needs_judge and shot.lowest_score <= 9 and shot.highest_score == 10
+    expect shot.impact is not none or (shot.score == 0 and shot.was_cut_short)
+  }
+
+  expect target.score_within(arrivals, 0).impact is none
+}

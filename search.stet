@@ -57,6 +57,7 @@ pub fn Search.run(self, known: Point?, max_steps: Size) -> Answer {
 
   claim if result.best is some(best) { @allows(best) } else { known is none }
   claim if result.is_complete { result.floor == @bar(result.best) }
+  claim result.floor >= @least_conceivable()
 
   var best = known, bar = @bar(known), pending = Pending {}
   if @lead(@face.surroundings()) is some(lead) { pending.push(lead) }
@@ -64,7 +65,7 @@ pub fn Search.run(self, known: Point?, max_steps: Size) -> Answer {
   for _ in 0..max_steps {
     invariant bar == @bar(best)
     invariant if best is some(point) { @allows(point) } else { known is none }
-    invariant every i in 0..pending.size { @is_sound(pending.leads[i]) }
+    invariant every i in 0..pending.size { @is_valid(pending.leads[i]) }
     invariant every point: Point {
       if @allows(point) and @cost(point) < bar { pending.has(point) }
     }
@@ -89,18 +90,30 @@ pub fn Search.bar(self, best: Point?) -> Int {
   if best is some(point) { @cost(point) - @slack() } else { Int.max_value() }
 }
 
+// Even a floor that's too low is a score, if the goal is one.
+pub spec fn Search.least_conceivable(self) -> Int {
+  match @goal {
+    :lowest_score => 0
+    :highest_score => -65_535
+    :best_fit_on_face => Int.min_value()
+  }
+}
+
 // A patch that may hold a point that's allowed, with the least cost and misfit that one could have.
 data Lead { patch: Patch, floor: Int, misfit: Int }
 
-spec fn Search.is_sound(self, lead: Lead) -> Bool {
+// A lead's floor is never too high, and is exact once its patch is a single point.
+spec fn Search.is_valid(self, lead: Lead) -> Bool {
   opaque
-  (every point: Point {
+  is_floor = every point: Point {
     if lead.patch.has(point) {
       @face.surroundings().has(point) and lead.floor <= @cost(point)
     }
-  })
-    and (lead.patch.only_point() is not some(point)
-      or (@allows(point) and lead.floor == @cost(point)))
+  }
+
+  is_exact =
+    lead.patch.only_point() is not some(point) or (@allows(point) and lead.floor == @cost(point))
+  is_floor and is_exact and lead.floor >= @least_conceivable()
 }
 
 // Returns none if no point in the patch can be allowed.
@@ -110,7 +123,7 @@ fn Search.lead(self, patch: Patch) -> Lead? {
   }
 
   claim if result is some(lead) {
-    lead.patch == patch and @is_sound(lead)
+    lead.patch == patch and @is_valid(lead)
   } else {
     every point: Point {
       if patch.has(point) { not @allows(point) }
@@ -170,7 +183,7 @@ fn Pending.pop(edit self) -> Lead? {
 // The least of `bar` and the leads' floors.
 fn Pending.least_floor(self, bar: Int) -> Int {
   claim result <= bar, every i in 0..@size { result <= @leads[i].floor }
-  claim if @size == 0 { result == bar }
+  claim result == bar or any i in 0..@size { result == @leads[i].floor }
 
   var least = bar
   for i in 0..@size { least = min(least, @leads[i].floor) }
