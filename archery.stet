@@ -72,6 +72,13 @@ pub type Verdict =
   // Every place where the arrow could be earns this score, which is 0 outside the rings.
   | clear
 
+pub data Impact {
+  // The point on the face that explains the timings best.
+  position: Position,
+  // Every other point that explains them is within this distance of it.
+  uncertainty_um: Int,
+}
+
 pub data Shot {
   verdict: Verdict,
   // What a shaft at the impact earns, or 0 if there's no impact. A judge may change it.
@@ -79,8 +86,8 @@ pub data Shot {
   // The least and the most that the arrow could have earned.
   lowest_score: u16,
   highest_score: u16,
-  // The point on the face that explains the timings best, or none if none was found.
-  impact: Position?,
+  // None if no point on the face was found to explain the timings.
+  impact: Impact?,
   // True if the library reached its limit on work before it had settled the score. The shot then
   // goes to a judge unless it's clear anyway, and its range of scores may be too wide.
   was_cut_short: Bool,
@@ -107,12 +114,16 @@ fn Target.score_within(self, arrivals: Arrivals, steps: Size) -> Shot {
 
   low = Search { ..search, goal: :lowest_score }.run(impact, steps)
   high = Search { ..search, goal: :highest_score }.run(impact, steps)
+  far = Search { ..search, goal: :farthest_from(impact) }.run(impact, steps)
+
+  // Distances are rounded down, so the radius is one more.
+  uncertainty_um = 1 - far.floor
   Shot {
     verdict: if low.floor == -high.floor { :clear } else { :needs_judge },
     score: @face.score(impact),
     lowest_score: u16(low.floor),
     highest_score: u16(-high.floor),
-    impact: Position { x_um: impact.x, y_um: impact.y },
+    impact: Impact { position: Position { x_um: impact.x, y_um: impact.y }, uncertainty_um },
     was_cut_short: not (low.is_complete and high.is_complete),
   }
 }

@@ -1,3 +1,6 @@
+import math { tau }
+import random
+
 // The ten rings of a 122 cm face.
 const ten_rings: List<Ring> =
   List.filled_by(10, i => Ring { diameter_um: 122_000 * (i + 1), points: u16(10 - i) })
@@ -86,6 +89,10 @@ fn true_score(setup: Setup, x_um: F64, y_um: F64) -> u16 {
   setup.rings.first_where(ring => inner_edge <= F64(ring.diameter_um) / 2.0)?.points else 0
 }
 
+fn error_um(impact: Impact, x_um: F64, y_um: F64) -> F64 {
+  (F64(impact.position.x_um) - x_um).hypot(F64(impact.position.y_um) - y_um)
+}
+
 fn shoot(x_mm: F64, y_mm: F64) -> Shot {
   Target.new(club_setup()).score(arrivals_from(club_setup(), x_mm * 1e3, y_mm * 1e3))
 }
@@ -112,7 +119,16 @@ test "perfect timings give the impact to a twentieth of a millimetre" {
   x = each(-440, -100, 0, 7, 300)
   y = each(-440, 0, 61, 440)
   impact = shoot(F64(x), F64(y)).impact else panic("it's on the face")
-  expect F64(impact.x_um - x * 1_000).hypot(F64(impact.y_um - y * 1_000)) <= 50.0
+  expect error_um(impact, F64(x) * 1e3, F64(y) * 1e3) <= 50.0
+}
+
+// At the centre, opposite microphones fix the position along each diagonal to within the 686 um
+// that sound covers in the timing uncertainty. That leaves a square, whose corners are 970 um away.
+test "the uncertainty is what the geometry gives, and grows toward the edge" {
+  middle = shoot(0.0, 0.0).impact else panic("it's on the face")
+  edge = shoot(0.0, 600.0).impact else panic("it's on the face")
+  expect 970 <= middle.uncertainty_um <= 1_050
+  expect edge.uncertainty_um > 1_200
 }
 
 test "a line between rings of the same value needs no judge" {
@@ -153,4 +169,37 @@ test "a shot that's cut short is neither thrown out nor passed by mistake" {
   }
 
   expect target.score_within(arrivals, 0).impact is none
+}
+
+// A diamond that's just outside the face, a lopsided frame, and a square that's inside the rings,
+// where an arrow can land behind a microphone.
+const layouts = [
+  corners,
+  [at(640_000, 0), at(0, 640_000), at(-640_000, 0), at(0, -640_000)],
+  [at(700_000, 300_000), at(-500_000, -600_000), at(-650_000, 350_000), at(450_000, -600_000)],
+  [at(400_000, 400_000), at(-400_000, 400_000), at(-400_000, -400_000), at(400_000, -400_000)],
+]
+
+test "a real arrow is found, and only goes through with its true score" (seed: u64) {
+  var rng = random.new(seed)
+  for microphones in layouts {
+    limit = [20, 2_000, 50_000][rng.below(3)]
+    setup = Setup { ..club_setup(), microphones, timing_uncertainty_ns: limit }
+
+    // It's near a line or the face's edge, and its times are often as far out as they may be.
+    line = [64_000, 186_000, 430_000, 552_000, 613_000, 632_999][rng.below(6)]
+    radius = F64(min(line + rng.between(-limit, limit), 632_999))
+    angle = if rng.chance(0.5) { F64(rng.below(8)) * tau / 8.0 } else { rng.float() * tau }
+    (x, y) = (radius * angle.cos() + 0.01, radius * angle.sin())
+    var arrivals = arrivals_from(setup, x, y)
+    for edit time in arrivals { time += (limit - 1) * rng.between(-1, 1) }
+
+    shot = Target.new(setup).score(arrivals)
+    expect shot.verdict != :rejected
+    expect shot.lowest_score <= true_score(setup, x, y) <= shot.highest_score
+    expect shot.verdict == :needs_judge or shot.score == true_score(setup, x, y)
+    if shot.impact is some(impact) {
+      expect error_um(impact, x, y) <= F64(impact.uncertainty_um) + 1.0
+    }
+  }
 }

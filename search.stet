@@ -10,7 +10,7 @@ import ./face { Face }
 import ./plane { Patch, Point, centre, max_cuts }
 import ./sound { Sound }
 
-pub type Goal = best_fit_on_face | lowest_score | highest_score
+pub type Goal = best_fit_on_face | lowest_score | highest_score | farthest_from(Point)
 
 pub data Search { face: Face, sound: Sound, goal: Goal }
 
@@ -27,6 +27,7 @@ pub fn Search.cost(self, point: Point) -> Int {
     :best_fit_on_face => @sound.misfit(point)
     :lowest_score => Int(@face.score(point))
     :highest_score => -Int(@face.score(point))
+    :farthest_from(other) => -point.distance(other)
   }
 }
 
@@ -35,6 +36,7 @@ pub fn Search.slack(self) -> Size {
   match @goal {
     :best_fit_on_face => @sound.tolerance / 128
     :lowest_score | :highest_score => 0
+    :farthest_from(_) => @sound.tolerance_um() / 32
   }
 }
 
@@ -90,12 +92,13 @@ pub fn Search.bar(self, best: Point?) -> Int {
   if best is some(point) { @cost(point) - @slack() } else { Int.max_value() }
 }
 
-// Even a floor that's too low is a score, if the goal is one.
+// However early a search stops, its floor is at least this, and so can be reported.
 pub spec fn Search.least_conceivable(self) -> Int {
   match @goal {
     :lowest_score => 0
     :highest_score => -65_535
     :best_fit_on_face => Int.min_value()
+    :farthest_from(_) => -(1 << 32)
   }
 }
 
@@ -132,17 +135,24 @@ fn Search.lead(self, patch: Patch) -> Lead? {
 
   misfit = @sound.least_misfit(patch)
   if misfit > @sound.tolerance { return none }
+  if @goal is :best_fit_on_face and not @face.is_hit(patch.nearest_to(centre)) { return none }
 
-  innermost = patch.nearest_to(centre)
-  if @goal is :best_fit_on_face and not @face.is_hit(innermost) { return none }
+  Lead { patch, floor: @least_cost(patch, misfit), misfit }
+}
 
-  floor = match @goal {
-    :best_fit_on_face => misfit
-    :lowest_score => @cost(patch.farthest_from(centre))
-    :highest_score => @cost(innermost)
+fn Search.least_cost(self, patch: Patch, least_misfit: Int) -> Int {
+  proved require least_misfit == @sound.least_misfit(patch)
+
+  claim every point: Point {
+    if patch.has(point) { result <= @cost(point) }
   }
 
-  Lead { patch, floor, misfit }
+  match @goal {
+    :best_fit_on_face => least_misfit
+    :lowest_score => @cost(patch.farthest_from(centre))
+    :highest_score => @cost(patch.nearest_to(centre))
+    :farthest_from(other) => @cost(patch.farthest_from(other))
+  }
 }
 
 const no_lead = Lead { patch: Patch.square(0), floor: 0, misfit: 0 }

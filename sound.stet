@@ -81,6 +81,8 @@ pub fn Sound.misfit(self, point: Point) -> Int {
 
 pub fn Sound.fits(self, point: Point) -> Bool { @misfit(point) <= @tolerance }
 
+pub fn Sound.tolerance_um(self) -> Size { @tolerance / pm_per_um }
+
 // No point in the patch has a smaller misfit than this, which is negative for many large patches.
 pub fn Sound.least_misfit(self, patch: Patch) -> Int {
   claim every point: Point {
