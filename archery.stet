@@ -4,6 +4,7 @@
 must not panic
 
 import ./face { Face }
+import ./odds
 import ./plane { Length, Point }
 import ./search { Search }
 import ./sound { Arrivals, Microphones, Speed, Uncertainty }
@@ -86,6 +87,9 @@ pub data Shot {
   // The least and the most that the arrow could have earned.
   lowest_score: u16,
   highest_score: u16,
+  // How likely the score is to be right. It's 100 if the shot is clear, 0 if there's no impact, and
+  // otherwise an estimate that's under 100.
+  confidence_percent: u8,
   // None if no point on the face was found to explain the timings.
   impact: Impact?,
   // True if the library reached its limit on work before it had settled the score. The shot then
@@ -118,11 +122,17 @@ fn Target.score_within(self, arrivals: Arrivals, steps: Size) -> Shot {
 
   // Distances are rounded down, so the radius is one more.
   uncertainty_um = 1 - far.floor
+  is_clear = low.floor == -high.floor
   Shot {
-    verdict: if low.floor == -high.floor { :clear } else { :needs_judge },
+    verdict: if is_clear { :clear } else { :needs_judge },
     score: @face.score(impact),
     lowest_score: u16(low.floor),
     highest_score: u16(-high.floor),
+    confidence_percent: if is_clear {
+      100
+    } else {
+      odds.percent_right(@face, heard, impact, uncertainty_um)
+    },
     impact: Impact { position: Position { x_um: impact.x, y_um: impact.y }, uncertainty_um },
     was_cut_short: not (low.is_complete and high.is_complete),
   }
@@ -133,6 +143,7 @@ const rejection = Shot {
   score: 0,
   lowest_score: 0,
   highest_score: 0,
+  confidence_percent: 0,
   impact: none,
   was_cut_short: false,
 }

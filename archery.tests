@@ -203,3 +203,30 @@ test "a real arrow is found, and only goes through with its true score" (seed: u
     }
   }
 }
+
+test "confidence falls from certain to even as an arrow nears a line" {
+  percents = [62.9, 63.1, 63.5, 63.8, 63.99].map(x => shoot(x, 0.0).confidence_percent)
+  expect percents[0] == 100 and percents[1] == 99 and 48 <= percents[4] <= 55
+  expect percents.reversed().is_sorted()
+}
+
+test "doubtful scores are right about as often as their confidence says" {
+  var rng = random.new(1), promised = 0, right = 0, shots = 0
+  target = Target.new(club_setup())
+  line = each(64_000, 552_000)
+  while shots < 1_000 {
+    radius = F64(line + rng.between(-3_000, 3_000))
+    angle = rng.float() * tau
+    (x, y) = (radius * angle.cos(), radius * angle.sin())
+    var arrivals = arrivals_from(club_setup(), x, y)
+    for edit time in arrivals { time += rng.between(-1_999, 1_999) }
+
+    shot = target.score(arrivals)
+    if shot.verdict != :needs_judge { continue }
+    shots += 1
+    promised += Int(shot.confidence_percent)
+    if shot.score == true_score(club_setup(), x, y) { right += 100 }
+  }
+
+  expect (promised - right).abs() <= 3 * shots
+}

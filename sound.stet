@@ -83,6 +83,14 @@ pub fn Sound.fits(self, point: Point) -> Bool { @misfit(point) <= @tolerance }
 
 pub fn Sound.tolerance_um(self) -> Size { @tolerance / pm_per_um }
 
+// How likely the timings are for an arrow at this point, compared with other points. It's in
+// proportion to the range of moments at which that arrow could have struck.
+pub fn Sound.likelihood(self, point: Point) -> Int {
+  claim 0 <= result <= 1 << 40
+
+  if @fits(point) { (@tolerance - @misfit(point)) / pm_per_um + 1 } else { 0 }
+}
+
 // No point in the patch has a smaller misfit than this, which is negative for many large patches.
 pub fn Sound.least_misfit(self, patch: Patch) -> Int {
   claim every point: Point {
