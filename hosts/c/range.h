@@ -1,0 +1,98 @@
+// A simulated range, which stands in for the firmware's sound detection. Its lengths are in
+// millimetres. It works out the truth in doubles, and asks the library for none of it.
+#ifndef RANGE_H
+#define RANGE_H
+#include <math.h>
+#include "archery.h"
+
+// A 122 cm face with ten rings and a 2 cm border, with a microphone at each corner of its frame.
+static const archery_Ring club_rings[] = {
+  {.diameter_um = 122000, .points = 10}, {.diameter_um = 244000, .points = 9},
+  {.diameter_um = 366000, .points = 8},  {.diameter_um = 488000, .points = 7},
+  {.diameter_um = 610000, .points = 6},  {.diameter_um = 732000, .points = 5},
+  {.diameter_um = 854000, .points = 4},  {.diameter_um = 976000, .points = 3},
+  {.diameter_um = 1098000, .points = 2}, {.diameter_um = 1220000, .points = 1},
+};
+
+static const archery_Setup club = {
+  .microphones = {{{650000, 650000}, {-650000, 650000}, {-650000, -650000}, {650000, -650000}}},
+  .sound_speed_mm_per_s = 343000,
+  .timing_uncertainty_ns = 2000,
+  .rings = {club_rings, 10},
+  .face_diameter_um = 1260000,
+  .shaft_diameter_um = 6000,
+};
+
+typedef struct { double x, y; } Spot;
+
+// A number from `low` to `high`, by SplitMix64, so that each run is the same.
+static inline double between(double low, double high) {
+  static uint64_t state;
+  uint64_t z = state += 0x9e3779b97f4a7c15;
+  z = (z ^ z >> 30) * 0xbf58476d1ce4e5b9;
+  z = (z ^ z >> 27) * 0x94d049bb133111eb;
+  return low + (high - low) * ((z ^ z >> 31) >> 11) * 0x1p-53;
+}
+
+static inline Spot at_radius(double radius) {
+  double angle = between(0, 2 * M_PI);
+  return (Spot){radius * cos(angle), radius * sin(angle)};
+}
+
+// Where an archer's arrow lands, with this standard deviation on each axis.
+static inline Spot aim(double spread) { return at_radius(spread * sqrt(-2 * log(between(1e-9, 1)))); }
+
+static inline Spot spot_of(archery_Position p) { return (Spot){p.x_um / 1e3, p.y_um / 1e3}; }
+static inline double distance(Spot a, Spot b) { return hypot(a.x - b.x, a.y - b.y); }
+
+static inline bool touches(const archery_Setup *setup, Spot arrow, int64_t diameter_um) {
+  return hypot(arrow.x, arrow.y) <= (diameter_um + setup->shaft_diameter_um) / 2e3;
+}
+
+static inline int true_score(const archery_Setup *setup, Spot arrow) {
+  for (size_t i = 0; i < setup->rings.size; i++) {
+    if (touches(setup, arrow, setup->rings.data[i].diameter_um)) return setup->rings.data[i].points;
+  }
+  return 0;
+}
+
+// The times at which the microphones hear a sound that travels at this speed, with timing jitter.
+static inline archery_IntArray4 hear_at(const archery_Setup *setup, Spot source, double mm_per_s) {
+  archery_IntArray4 times;
+  int64_t start = (int64_t)between(0, 1e15);
+  double jitter = setup->timing_uncertainty_ns - 0.5;  // Rounding adds the other half.
+  for (int i = 0; i < 4; i++) {
+    double ns = distance(source, spot_of(setup->microphones.data[i])) / mm_per_s * 1e9;
+    times.data[i] = start + llround(ns + between(-jitter, jitter));
+  }
+  return times;
+}
+
+static inline archery_IntArray4 hear(const archery_Setup *setup, Spot source) {
+  return hear_at(setup, source, setup->sound_speed_mm_per_s);
+}
+
+// One microphone misses the direct sound, and hears an echo whose path is 2 cm to 1 m longer.
+static inline archery_IntArray4 hear_with_echo(const archery_Setup *setup, Spot source) {
+  archery_IntArray4 times = hear(setup, source);
+  int late = (int)between(0, 4);
+  times.data[late] += llround(between(20, 1000) / setup->sound_speed_mm_per_s * 1e9);
+  return times;
+}
+
+// Somewhere on one of the stand's legs, below the frame.
+static inline Spot on_the_stand(void) {
+  double side = between(0, 1) < 0.5 ? -1 : 1;
+  double x = side * between(400, 650);
+  return (Spot){x, between(-1300, -700)};
+}
+
+// A knock is heard through the air, or else through the wood, which is ten times as fast.
+static inline archery_IntArray4 hear_knock_in_air(const archery_Setup *setup) {
+  return hear(setup, on_the_stand());
+}
+
+static inline archery_IntArray4 hear_knock_in_wood(const archery_Setup *setup) {
+  return hear_at(setup, on_the_stand(), 3500000);
+}
+#endif
