@@ -11,3 +11,6 @@ compile() {
 compile scoreboard
 dist/scoreboard > dist/scoreboard.txt
 diff hosts/c/scoreboard.txt dist/scoreboard.txt
+
+compile trials
+dist/trials

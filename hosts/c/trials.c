@@ -1,0 +1,138 @@
+// Tries the built library on many simulated sounds, and compares its answers with the truth.
+#include <stdio.h>
+#include <stdlib.h>
+#include <time.h>
+#include "range.h"
+
+enum { SOUNDS = 20000 };
+
+#define EXPECT(condition) \
+  do { if (!(condition)) { printf("FAILED at line %d: %s\n", __LINE__, #condition); exit(1); } } while (0)
+
+// The library works in whole micrometres, so its idea of a length may differ by a few.
+static const double rounding_mm = 0.005;
+
+static archery_Target target_for(const archery_Setup *setup) {
+  archery_TargetOrBadSetup made = archery_Target_new(setup);
+  EXPECT(made.kind == archery_TargetOrBadSetup_ok);
+  return made.ok;
+}
+
+static bool explains(const archery_Setup *setup, Spot source, archery_IntArray4 times) {
+  double mm_per_ns = setup->sound_speed_mm_per_s / 1e9, earliest = INFINITY, latest = -INFINITY;
+  for (int i = 0; i < 4; i++) {
+    double start = (times.data[i] - times.data[0]) * mm_per_ns
+      - distance(source, spot_of(setup->microphones.data[i]));
+    earliest = fmin(earliest, start);
+    latest = fmax(latest, start);
+  }
+  return latest - earliest <= 2 * setup->timing_uncertainty_ns * mm_per_ns + rounding_mm;
+}
+
+// Scores any sound, and checks that it only earns points if its impact really explains it.
+static archery_Shot score(const archery_Setup *setup, archery_IntArray4 times) {
+  archery_Target target = target_for(setup);
+  archery_Shot shot = archery_Target_score(&target, &times);
+  EXPECT(shot.lowest_score <= shot.score && shot.score <= shot.highest_score);
+  EXPECT((shot.confidence_percent == 100) == (shot.verdict == archery_Verdict_clear));
+  if (shot.impact.is_some) {
+    Spot at = spot_of(shot.impact.value.position);
+    EXPECT(explains(setup, at, times));
+    EXPECT(hypot(at.x, at.y) <= (setup->face_diameter_um + setup->shaft_diameter_um) / 2e3 + 1e-9);
+  } else {
+    EXPECT(shot.score == 0 && shot.verdict != archery_Verdict_clear);
+  }
+  return shot;
+}
+
+// Returns the percentage of arrows, from all over the face, that needed a judge.
+static double try_arrows(const archery_Setup *setup) {
+  int judged = 0;
+  for (int i = 0; i < SOUNDS; i++) {
+    Spot arrow = at_radius(setup->face_diameter_um / 2e3 * sqrt(between(0, 1)));
+    archery_Shot shot = score(setup, hear(setup, arrow));
+    int truth = true_score(setup, arrow);
+    EXPECT(shot.impact.is_some && !shot.was_cut_short);
+    EXPECT(shot.lowest_score <= truth && truth <= shot.highest_score);
+    EXPECT(shot.verdict == archery_Verdict_needs_judge || shot.score == truth);
+    EXPECT(distance(arrow, spot_of(shot.impact.value.position))
+           <= shot.impact.value.uncertainty_um / 1e3 + rounding_mm);
+    judged += shot.verdict == archery_Verdict_needs_judge;
+  }
+  return 100.0 * judged / SOUNDS;
+}
+
+static archery_IntArray4 hear_any_echo(const archery_Setup *setup) {
+  return hear_with_echo(setup, at_radius(setup->face_diameter_um / 2e3 * sqrt(between(0, 1))));
+}
+
+static int count_scored(const archery_Setup *setup, archery_IntArray4 (*noise)(const archery_Setup *)) {
+  int scored = 0;
+  for (int i = 0; i < SOUNDS; i++) scored += score(setup, noise(setup)).verdict != archery_Verdict_rejected;
+  return scored;
+}
+
+static void try_layout(const char *name, archery_PositionArray4 microphones) {
+  archery_Setup setup = club;
+  setup.microphones = microphones;
+  double judged = try_arrows(&setup);
+  int echoes = count_scored(&setup, hear_any_echo);
+  int air = count_scored(&setup, hear_knock_in_air), wood = count_scored(&setup, hear_knock_in_wood);
+  printf("%-9s %.1f%% of arrows judged. Not rejected, of %d each: %d echoes, %d knocks in air, %d in wood\n",
+         name, judged, SOUNDS, echoes, air, wood);
+
+  // The lines are 61 mm apart, and there's about 1 mm of doubt on each side of each.
+  EXPECT(2 < judged && judged < 4);
+
+  // A knock through the wood can have just the timings of an arrow, and `score` has checked that
+  // each one that got through did.
+  EXPECT(echoes == 0 && air == 0);
+}
+
+// The slowest setups: the largest numbers, every ring, and microphones that can tell almost nothing.
+static void try_extremes(void) {
+  archery_Ring rings[archery_max_rings];
+  for (int i = 0; i < archery_max_rings; i++) {
+    rings[i] = (archery_Ring){archery_max_length_um / archery_max_rings * (i + 1), UINT16_MAX - i};
+  }
+
+  double slowest = 0;
+  for (int i = 0; i < 300; i++) {
+    archery_Setup setup = club;
+    setup.rings = (archery_RingSlice){rings, archery_max_rings};
+    setup.face_diameter_um = archery_max_length_um;
+    setup.shaft_diameter_um = llround(pow(archery_max_length_um, between(0, 1)));
+    setup.sound_speed_mm_per_s = llround(pow(archery_max_sound_speed_mm_per_s, between(0, 1)));
+    setup.timing_uncertainty_ns = llround(pow(archery_max_timing_uncertainty_ns, between(0, 1)));
+    int64_t reach = llround(pow(archery_max_length_um, between(0, 1)));
+    setup.microphones = (archery_PositionArray4){{{reach, 0}, {-reach, 0}, {0, reach}, {reach, reach}}};
+
+    Spot arrow = at_radius(between(0, archery_max_length_um / 2e3));
+    archery_IntArray4 times = hear(&setup, arrow);
+    clock_t start = clock();
+    archery_Shot shot = score(&setup, times);
+    slowest = fmax(slowest, (double)(clock() - start) / CLOCKS_PER_SEC);
+    EXPECT(shot.verdict != archery_Verdict_rejected);
+    EXPECT(shot.lowest_score <= true_score(&setup, arrow) && true_score(&setup, arrow) <= shot.highest_score);
+  }
+  printf("The slowest shot on an extreme setup took %.0f ms\n", slowest * 1e3);
+}
+
+static void try_bad_input(void) {
+  archery_Setup blank = {0};
+  EXPECT(archery_Target_new(&blank).kind == archery_TargetOrBadSetup_failed);
+  EXPECT(score(&club, (archery_IntArray4){{INT64_MIN, INT64_MAX, 0, -1}}).verdict == archery_Verdict_rejected);
+}
+
+int main(void) {
+  try_bad_input();
+  clock_t start = clock();
+  try_arrows(&club);
+  printf("An arrow takes %.0f us\n", 1e6 * (clock() - start) / CLOCKS_PER_SEC / SOUNDS);
+
+  try_layout("corners", club.microphones);
+  try_layout("diamond", (archery_PositionArray4){{{640000, 0}, {0, 640000}, {-640000, 0}, {0, -640000}}});
+  try_layout("lopsided",
+             (archery_PositionArray4){{{700000, 300000}, {-500000, -600000}, {-650000, 350000}, {450000, -600000}}});
+  try_extremes();
+}
