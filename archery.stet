@@ -1,6 +1,8 @@
 // Locates an arrow from the times at which four microphones heard it, scores it, and says when a
 // judge should look. A firmware builds a Target once, and gives it the times of each sound.
 
+part laws
+
 must not panic
 
 import ./face { Face }
@@ -62,7 +64,23 @@ pub type BadSetup =
 pub type Target { microphones: Microphones, face: Face }
 
 export fn Target.new(setup: Setup) -> Target fails BadSetup {
+  claim if succeeds { result.is_from(setup) }
+
   Target { microphones: read_microphones(setup), face: read_face(setup) }
+}
+
+// The target holds just what the setup gave.
+spec fn Target.is_from(self, setup: Setup) -> Bool {
+  (every i in 0..4 { is_at(setup.microphones[i], @microphones.places[i]) })
+    and @microphones.speed == setup.sound_speed_mm_per_s
+    and @microphones.uncertainty == setup.timing_uncertainty_ns
+    and @face.diameter == setup.face_diameter_um
+    and @face.shaft == setup.shaft_diameter_um
+    and @face.ring_count == setup.rings.size
+    and every i in 0..setup.rings.size {
+      @face.slots[i].diameter == setup.rings[i].diameter_um
+        and @face.slots[i].points == setup.rings[i].points
+    }
 }
 
 pub type Verdict =
@@ -104,10 +122,72 @@ const max_steps = 100_000
 // Scores one sound, from when each microphone heard it. The times are in nanoseconds from any
 // moment, on a clock that didn't wrap between them. Any values are safe to pass.
 export fn Target.score(self, arrivals_ns: [Int; 4]) -> Shot {
+  // **No points for noise.** Points come from an impact on the face that explains the timings.
+  claim if result.impact is some(impact) {
+    any point: Point {
+      is_at(impact.position, point)
+        and @could_hit(point, arrivals_ns)
+        and result.score == @face.score(point)
+    }
+  } else {
+    result.score == 0 and result.verdict is not :clear
+  }
+
+  // **No arrow is thrown out,** and noise only reaches a judge if the work was cut short.
+  claim if result.verdict is :rejected {
+    result.impact is none and every point: Point { not @could_hit(point, arrivals_ns) }
+  } else {
+    result.impact is not none or result.was_cut_short
+  }
+
+  // **Doubt goes to a judge.** The answer allows for everywhere that the arrow could be.
+  claim every point: Point {
+    if result.verdict is not :rejected and @could_be(point, arrivals_ns) {
+      result.lowest_score <= @face.score(point) <= result.highest_score
+    }
+  }
+
+  claim if result.verdict is :clear { result.lowest_score == result.score == result.highest_score }
+
+  claim every point: Point, found: Point {
+    if result.impact is some(impact)
+        and is_at(impact.position, found)
+        and @could_be(point, arrivals_ns) {
+      point.distance(found) < impact.uncertainty_um
+    }
+  }
+
+  // **Clear hits go through.** A judge is only called between two scores that are both possible.
+  claim if result.verdict is :needs_judge and not result.was_cut_short {
+    result.lowest_score < result.highest_score
+      and @could_earn(result.lowest_score, arrivals_ns)
+      and @could_earn(result.highest_score, arrivals_ns)
+  }
+
+  claim (result.confidence_percent == 100) == (result.verdict is :clear)
+
+  // **No hang.**
   claim terminates
   claim never allocates
 
   @score_within(arrivals_ns, max_steps)
+}
+
+// An arrow at this point, on the face or near it, would explain the timings.
+spec fn Target.could_be(self, point: Point, arrivals: Arrivals) -> Bool {
+  @face.surroundings().has(point) and @microphones.explains(point, arrivals)
+}
+
+spec fn Target.could_hit(self, point: Point, arrivals: Arrivals) -> Bool {
+  @face.is_hit(point) and @microphones.explains(point, arrivals)
+}
+
+spec fn Target.could_earn(self, points: u16, arrivals: Arrivals) -> Bool {
+  any point: Point { @could_be(point, arrivals) and @face.score(point) == points }
+}
+
+spec fn is_at(position: Position, point: Point) -> Bool {
+  position.x_um == point.x and position.y_um == point.y
 }
 
 fn Target.score_within(self, arrivals: Arrivals, steps: Size) -> Shot {

@@ -63,6 +63,10 @@ pub fn Face.surroundings(self) -> Patch {
     if @is_hit(point) { result.has(point) }
   }
 
+  claim every point: Point {
+    result.has(point) == (max(point.x.abs(), point.y.abs()) <= @diameter + @shaft)
+  }
+
   Patch.square(@diameter + @shaft)
 }
 

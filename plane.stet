@@ -17,6 +17,9 @@ pub fn Point.squared_distance(self, other: Point) -> Int {
 
 // The distance, rounded down.
 pub fn Point.distance(self, other: Point) -> Int {
+  spec square = (@x - other.x) * (@x - other.x) + (@y - other.y) * (@y - other.y)
+
+  claim result * result <= square < (result + 1) * (result + 1)
   claim 0 <= result <= 6 * max_length
 
   @squared_distance(other).isqrt()
