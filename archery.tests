@@ -171,13 +171,20 @@ test "a shot that's cut short is neither thrown out nor passed by mistake" {
   expect target.score_within(arrivals, 0).impact is none
 }
 
-// A diamond that's just outside the face, a lopsided frame, and a square that's inside the rings,
-// where an arrow can land behind a microphone.
+// Here an arrow can land behind a microphone, where the timings say little and the work is longest.
+const inside_the_rings = [
+  at(400_000, 400_000),
+  at(-400_000, 400_000),
+  at(-400_000, -400_000),
+  at(400_000, -400_000),
+]
+
+// The others are a diamond that's just outside the face, and a lopsided frame.
 const layouts = [
   corners,
   [at(640_000, 0), at(0, 640_000), at(-640_000, 0), at(0, -640_000)],
   [at(700_000, 300_000), at(-500_000, -600_000), at(-650_000, 350_000), at(450_000, -600_000)],
-  [at(400_000, 400_000), at(-400_000, 400_000), at(-400_000, -400_000), at(400_000, -400_000)],
+  inside_the_rings,
 ]
 
 test "a real arrow is found, and only goes through with its true score" (seed: u64) {
@@ -196,6 +203,7 @@ test "a real arrow is found, and only goes through with its true score" (seed: u
 
     shot = Target.new(setup).score(arrivals)
     expect shot.verdict != :rejected
+    if microphones != inside_the_rings { expect not shot.was_cut_short }
     expect shot.lowest_score <= true_score(setup, x, y) <= shot.highest_score
     expect shot.verdict == :needs_judge or shot.score == true_score(setup, x, y)
     if shot.impact is some(impact) {
