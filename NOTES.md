@@ -11,3 +11,14 @@
 4. Timings that no single impact on the face could explain never earn points.
 5. An arrow on the face that was timed within the uncertainty is never thrown out.
 6. No timings can crash or hang the firmware.
+
+## Other rules
+- A ring's diameter is measured to the outside of its line. A shaft that's exactly tangent to it touches it.
+- An arrow is on the face if any of its shaft is. One that's on the face but outside every ring is a clear 0, and one that's surely off the face is rejected.
+- An arrow that may have missed the face goes to a judge only if it may also have earned points.
+- Neighbouring rings may be worth the same, as an inner 10 is. Doubt between those calls no judge, and the ring isn't reported.
+- A setup is refused if two microphones are in one place, or if its rings don't grow outward, don't fit on the face, or gain in value outward. Any other layout of microphones is accepted, and a poor one just calls the judge more often.
+- A setup has 1 to 32 rings, lengths of up to 20 m, a speed of up to 20 km/s and an uncertainty of 1 ns to 1 s. These limits let it do without a heap, and keep its arithmetic exact.
+- The microphones are taken to be in the plane of the face, and the arrow to be square to it.
+- Times may count from any moment, but the firmware has to undo any wrap of its clock between them.
+- If the work runs out before any impact is found or ruled out, the shot goes to a judge with no impact and a score of 0.
