@@ -55,6 +55,8 @@ It needs a 64-bit processor, about 7 KB of stack and no heap. An arrow takes abo
 A point *explains* the timings if an arrow there would give each gap between two arrivals, to within the uncertainty of both. The library searches all the points on a micrometre grid, by branch and bound in exact integers. It finds the best fit on the face, the lowest and highest scores that any explaining point earns, and the farthest such point. The search covers a square that's twice as wide as the face, so it sees when an arrow may have missed. Its work is limited, and if it runs out (`was_cut_short`), what's unsettled goes to a judge.
 
 ## What's proved
+A setup is accepted exactly when it keeps the limits in NOTES.md, and a refusal names a fault that it really has.
+
 These hold for every accepted setup and any four times. Points are whole micrometres, and a gap is allowed 3 µm of path for rounding.
 - A point scores the best ring that a shaft there touches, even if it only touches the line.
 - A shot that earns points has an impact on the face that explains its timings, and earns that impact's score.
@@ -66,7 +68,6 @@ These hold for every accepted setup and any four times. Points are whole microme
 - Neither call can panic, and scoring always ends and never allocates.
 
 ## What's only tested
-- Which setups are accepted, and why the others are refused.
 - That the work isn't cut short when the microphones are around the rim.
 - That the impact is the best fit, and that its uncertainty isn't much too large.
 - That a doubtful score is right about as often as its confidence says.

@@ -64,9 +64,43 @@ pub type BadSetup =
 pub type Target { microphones: Microphones, face: Face }
 
 export fn Target.new(setup: Setup) -> Target fails BadSetup {
+  // **A good setup is accepted,** and a bad one is refused for a fault that it really has.
+  claim succeeds == setup.is_good()
+  claim every fault: BadSetup {
+    if fails fault { setup.has(fault) }
+  }
+
   claim if succeeds { result.is_from(setup) }
+  claim terminates
 
   Target { microphones: read_microphones(setup), face: read_face(setup) }
+}
+
+spec fn Setup.is_good(self) -> Bool {
+  every fault: BadSetup { not @has(fault) }
+}
+
+// The limits are those of NOTES.md. They're written out, so that the code can't move them
+// unnoticed.
+spec fn Setup.has(self, fault: BadSetup) -> Bool {
+  match fault {
+    :microphone_position => any place in @microphones {
+      not (-20_000_000 <= place.x_um <= 20_000_000 and -20_000_000 <= place.y_um <= 20_000_000)
+    }
+    :repeated_microphone => any i in 0..4 {
+      any j in 0..i { @microphones[i] == @microphones[j] }
+    }
+    :sound_speed => not 1 <= @sound_speed_mm_per_s <= 20_000_000
+    :timing_uncertainty => not 1 <= @timing_uncertainty_ns <= 1_000_000_000
+    :face_diameter => not 1 <= @face_diameter_um <= 20_000_000
+    :shaft_diameter => not 1 <= @shaft_diameter_um <= 20_000_000
+    :ring_count => not 1 <= @rings.size <= 32
+    :ring_diameter => any i, ring in @rings {
+      inner = if i == 0 { 0 } else { @rings[i - 1].diameter_um }
+      not inner < ring.diameter_um <= @face_diameter_um
+    }
+    :ring_points => any i in 1..@rings.size { @rings[i].points > @rings[i - 1].points }
+  }
 }
 
 // The target holds just what the setup gave.
