@@ -64,8 +64,9 @@ These hold for every accepted setup and any four times. Points are whole microme
 - Unless the shot is rejected, every explaining point in the square has a score in the reported range, and is within the reported uncertainty of any impact that's given. A clear shot's range is one score.
 - Unless the work was cut short, a judge is only called when two explaining points really earn different scores.
 - So an arrow on the face that was timed within the uncertainty gets its true score, or a judge (laws.stet).
-- Confidence is 100 exactly when the shot is clear.
-- Neither call can panic, and scoring always ends and never allocates.
+- The score is always in the reported range. A rejected shot has no impact, and its score, range and confidence are all 0.
+- Confidence is 100 exactly when the shot is clear, is never more, and is 0 if there's no impact.
+- Both calls always end and never panic, and scoring never allocates.
 
 ## What's only tested
 - That the work isn't cut short when the microphones are around the rim.

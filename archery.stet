@@ -174,6 +174,11 @@ export fn Target.score(self, arrivals_ns: [Int; 4]) -> Shot {
     result.impact is not none or result.was_cut_short
   }
 
+  // A rejected shot shows nothing that a scoreboard could take for points.
+  claim if result.verdict is :rejected {
+    result.lowest_score == 0 and result.highest_score == 0 and not result.was_cut_short
+  }
+
   // **Doubt goes to a judge.** The answer allows for everywhere that the arrow could be.
   claim every point: Point {
     if result.verdict is not :rejected and @could_be(point, arrivals_ns) {
@@ -181,7 +186,8 @@ export fn Target.score(self, arrivals_ns: [Int; 4]) -> Shot {
     }
   }
 
-  claim if result.verdict is :clear { result.lowest_score == result.score == result.highest_score }
+  claim result.lowest_score <= result.score <= result.highest_score
+  claim if result.verdict is :clear { result.lowest_score == result.highest_score }
 
   claim every point: Point, found: Point {
     if result.impact is some(impact)
@@ -199,6 +205,7 @@ export fn Target.score(self, arrivals_ns: [Int; 4]) -> Shot {
   }
 
   claim (result.confidence_percent == 100) == (result.verdict is :clear)
+  claim result.confidence_percent <= if result.impact is none { 0 } else { 100 }
 
   // **No hang.**
   claim terminates
