@@ -72,12 +72,16 @@ test "the speed and the uncertainty are positive, and within range" {
 
 // What follows is a model in floats, which shares no code with the library.
 
+fn flight_ns(setup: Setup, microphone: Position, x_um: F64, y_um: F64) -> F64 {
+  um = (x_um - F64(microphone.x_um)).hypot(y_um - F64(microphone.y_um))
+  um * 1e6 / F64(setup.sound_speed_mm_per_s)
+}
+
 // The times at which the microphones would hear a sound from a place, if they were perfect.
 fn arrivals_from(setup: Setup, x_um: F64, y_um: F64) -> [Int; 4] {
   var arrivals = [0; 4]
   for i, microphone in setup.microphones {
-    um = (x_um - F64(microphone.x_um)).hypot(y_um - F64(microphone.y_um))
-    ns = um * 1e6 / F64(setup.sound_speed_mm_per_s)
+    ns = flight_ns(setup, microphone, x_um, y_um)
     arrivals[i] = 7_000_000_000 + (ns.round().to_int() else panic("it's finite"))
   }
 
@@ -135,6 +139,28 @@ test "a line between rings of the same value needs no judge" {
   target = with_rings([(61_000, 10), (122_000, 10), (244_000, 9)])
   shot = target.score(arrivals_from(club_setup(), 33_500.0, 0.0))
   expect shot.verdict == :clear and shot.score == 10
+}
+
+// The arrow is between grid points, and each time is within 1 ns of as far out as it may be. The
+// grid points that touch the line are over 1 um away, and once failed to explain the timings.
+test "an arrow that touches a line by a few nanometres isn't passed with the lower score" {
+  microphones = [
+    at(931_000, 382_000),
+    at(-931_000, 382_000),
+    at(-931_000, -382_000),
+    at(931_000, -382_000),
+  ]
+
+  setup = Setup { ..club_setup(), microphones }
+  (x, y) = (63_999.97, 33.5)
+  arrivals = [2_760_131, 3_109_280, 3_109_350, 2_760_210]
+  expect true_score(setup, x, y) == 10
+  for i, microphone in microphones {
+    expect (F64(arrivals[i]) - flight_ns(setup, microphone, x, y)).abs() <= 2_000.0
+  }
+
+  shot = Target.new(setup).score(arrivals)
+  expect shot.verdict == :needs_judge and shot.lowest_score == 9 and shot.highest_score == 10
 }
 
 test "an arrow that may have missed a face with no border goes to a judge" {

@@ -31,7 +31,7 @@ spec fn was_timed_well(setup: Setup, arrow: Point, struck_ns: Int, arrivals: Arr
     any microphone: Point {
       is_at(setup.microphones[i], microphone)
         and (flight - setup.timing_uncertainty_ns) * setup.sound_speed_mm_per_s
-          <= arrow.distance(microphone) * 1_000_000
+          <= arrow.sixteenths_to(microphone) * 62_500
           <= (flight + setup.timing_uncertainty_ns) * setup.sound_speed_mm_per_s
     }
   }

@@ -25,6 +25,16 @@ pub fn Point.distance(self, other: Point) -> Int {
   @squared_distance(other).isqrt()
 }
 
+// The distance in sixteenths of a micrometre, rounded down.
+pub fn Point.sixteenths_to(self, other: Point) -> Int {
+  spec square = 256 * ((@x - other.x) * (@x - other.x) + (@y - other.y) * (@y - other.y))
+
+  claim result * result <= square < (result + 1) * (result + 1)
+  claim 0 <= result <= 16 * 6 * max_length
+
+  (256 * @squared_distance(other)).isqrt()
+}
+
 // A rectangle of points, which includes its edges.
 pub data Patch { xs: Span, ys: Span }
 pub data Span { low: Coordinate, high: Coordinate } where low <= high

@@ -22,9 +22,11 @@ pub data Microphones { places: [Point; 4], speed: Speed, uncertainty: Uncertaint
 pub type Arrivals = [Int; 4]
 
 const pm_per_um = 1_000_000
+const pm_per_sixteenth = pm_per_um / 16
 
-// A real arrow is up to 0.71 um from the nearest Point, which can change the difference between two
-// paths by twice that, and rounding the distances down can change it by 1 um more.
+// All four Points around a real arrow have to explain its timings, since a ring's line may run
+// between it and the nearest one. They're up to 1.42 um away, which can change the difference
+// between two paths by twice that, and rounding the distances down can change it by 1/16 um more.
 const rounding_allowance = 3 * pm_per_um
 
 // **What explains the timings.** Nobody knows when the arrow struck, so only the gaps between the
@@ -34,7 +36,7 @@ pub spec fn Microphones.explains(self, point: Point, arrivals: Arrivals) -> Bool
   every i in 0..4 {
     every j in 0..4 {
       (arrivals[i] - arrivals[j]) * @speed
-          - (point.distance(@places[i]) - point.distance(@places[j])) * 1_000_000
+          - (point.sixteenths_to(@places[i]) - point.sixteenths_to(@places[j])) * 62_500
         <= 2 * @uncertainty * @speed + 3_000_000
     }
   }
@@ -70,7 +72,7 @@ fn Microphones.lag(self, arrivals: Arrivals, i: Int) -> Path? {
 fn Sound.start(self, i: Int, point: Point) -> Int {
   require 0 <= i < 4
 
-  @lags[i] - point.distance(@places[i]) * pm_per_um
+  @lags[i] - point.sixteenths_to(@places[i]) * pm_per_sixteenth
 }
 
 // How far the microphones disagree about when an arrow at this point struck.
