@@ -57,13 +57,17 @@ A point *explains* the timings if an arrow there would give each gap between two
 ## What's proved
 A setup is accepted exactly when it keeps the limits in NOTES.md, and a refusal names a fault that it really has.
 
-These hold for every accepted setup and any four times. Points are whole micrometres, and a gap is allowed 3 µm of path for rounding.
+These hold for every accepted setup and every real arrow that was timed within the uncertainty (laws.stet). It can be at any fraction of a micrometre, and nothing is rounded. It has to be in the searched square.
+- An arrow on the face is never rejected.
+- Unless it's rejected, its true score is in the reported range. If the shot is clear, it gets the best ring that its shaft touches, even if it only touches the line.
+- It's within the reported uncertainty of any impact that's given.
+
+These hold for every accepted setup and any four times. Points are whole micrometres, paths are measured to 1/16 µm, and a gap is allowed 3 µm of path for rounding.
 - A point scores the best ring that a shaft there touches, even if it only touches the line.
 - A shot that earns points has an impact on the face that explains its timings, and earns that impact's score.
 - Timings that an impact on the face explains are never rejected.
 - Unless the shot is rejected, every explaining point in the square has a score in the reported range, and is within the reported uncertainty of any impact that's given. A clear shot's range is one score.
 - Unless the work was cut short, a judge is only called when two explaining points really earn different scores.
-- So an arrow on the face that was timed within the uncertainty gets its true score, or a judge (laws.stet).
 - The score is always in the reported range. A rejected shot has no impact, and its score, range and confidence are all 0.
 - Confidence is 100 exactly when the shot is clear, is never more, and is 0 if there's no impact.
 - Both calls always end and never panic, and scoring never allocates.
@@ -72,5 +76,4 @@ These hold for every accepted setup and any four times. Points are whole microme
 - That the work isn't cut short when the microphones are around the rim.
 - That the impact is the best fit, and that its uncertainty isn't much too large.
 - That a doubtful score is right about as often as its confidence says.
-- That the 3 µm cover an arrow between grid points, against a model in floats.
 - The C interface, and how simulated arrows, echoes and knocks fare (hosts/c/trials.c, which test/hosts.sh runs).

@@ -1,7 +1,7 @@
 // Locates an arrow from the times at which four microphones heard it, scores it, and says when a
 // judge should look. A firmware builds a Target once, and gives it the times of each sound.
 
-part laws
+part laws, proofs/between
 
 must not panic
 

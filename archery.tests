@@ -232,9 +232,7 @@ test "a real arrow is found, and only goes through with its true score" (seed: u
     if microphones != inside_the_rings { expect not shot.was_cut_short }
     expect shot.lowest_score <= true_score(setup, x, y) <= shot.highest_score
     expect shot.verdict == :needs_judge or shot.score == true_score(setup, x, y)
-    if shot.impact is some(impact) {
-      expect error_um(impact, x, y) <= F64(impact.uncertainty_um) + 1.0
-    }
+    if shot.impact is some(impact) { expect error_um(impact, x, y) <= F64(impact.uncertainty_um) }
   }
 }
 

@@ -1,38 +1,126 @@
-// What an archer is promised, from the firmware's setup to the scoreboard.
+// What an archer is promised, from the firmware's setup to the scoreboard. These are about real
+// arrows, which land between the grid's points, and nothing here is rounded.
 
 part of archery
 
-// An arrow on the face that was timed as well as the setup says is never thrown out. Unless a judge
-// is called, it gets every ring that its shaft touches, and no points from a ring that it doesn't.
-pub proof fn no_archer_is_wronged(setup: Setup, arrow: Point, struck_ns: Int, arrivals: Arrivals) {
-  spec shaft = setup.shaft_diameter_um
+// An arrow struck at x / parts and y / parts picometres, at struck / parts nanoseconds. `parts` has
+// no limit, so these can be any fractions.
+pub spec data Arrow { parts: Int, x: Int, y: Int, struck: Int }
 
-  require face.touches(shaft, arrow, setup.face_diameter_um)
+// An arrow on the face that was timed as well as the setup says is never thrown out. Its true score
+// is in the reported range, and is the shot's score unless a judge is called. One that just missed
+// the face may be rejected instead.
+pub proof fn no_archer_is_wronged(setup: Setup, arrow: Arrow, arrivals: Arrivals) {
+  require setup.is_good(), arrow.is_near_face(setup), arrow.was_timed_well(setup, arrivals)
 
-  claim if Target.new(setup) returns target and was_timed_well(setup, arrow, struck_ns, arrivals) {
-    shot = target.score(arrivals)
-    is_enough = every ring in setup.rings {
-      if face.touches(shaft, arrow, ring.diameter_um) { shot.score >= ring.points }
+  spec shot = Target.new(setup).score(arrivals)
+
+  claim if arrow.touches(setup, setup.face_diameter_um) { shot.verdict is not :rejected }
+  claim if shot.verdict is :clear { arrow.earns(setup, shot.score) }
+  claim every points: u16 {
+    if shot.verdict is not :rejected and arrow.earns(setup, points) {
+      shot.lowest_score <= points <= shot.highest_score
     }
+  }
 
-    is_earned = shot.score == 0 or any ring in setup.rings {
-      face.touches(shaft, arrow, ring.diameter_um) and shot.score == ring.points
-    }
+  // The arrow's score is between those of the grid points just inside and just outside it.
+  target = Target.new(setup)
+  inner = arrow.point_toward_centre()
+  outer = arrow.point_away_from(plane.centre)
+  points_beside_could_be_it(setup, arrow, arrivals, inner)
+  points_beside_could_be_it(setup, arrow, arrivals, outer)
+  prove every diameter: Length {
+    if arrow.touches(setup, diameter) { face.touches(setup.shaft_diameter_um, inner, diameter) }
+  } by {
+    touching_carries_inward(setup, arrow, diameter)
+  }
 
-    shot.verdict is :needs_judge or (shot.verdict is :clear and is_enough and is_earned)
+  prove every diameter: Length {
+    if face.touches(setup.shaft_diameter_um, outer, diameter) { arrow.touches(setup, diameter) }
+  } by {
+    touching_carries_inward(setup, arrow, diameter)
   }
 }
 
-// In the time until each microphone heard it, give or take the uncertainty, sound covers the
-// distance to that microphone. Both sides are in picometres.
-spec fn was_timed_well(setup: Setup, arrow: Point, struck_ns: Int, arrivals: Arrivals) -> Bool {
-  every i in 0..4 {
-    flight = arrivals[i] - struck_ns
-    any microphone: Point {
-      is_at(setup.microphones[i], microphone)
-        and (flight - setup.timing_uncertainty_ns) * setup.sound_speed_mm_per_s
-          <= arrow.sixteenths_to(microphone) * 62_500
-          <= (flight + setup.timing_uncertainty_ns) * setup.sound_speed_mm_per_s
-    }
+// A judge who looks within the reported uncertainty of the impact finds the arrow.
+pub proof fn arrow_is_where_reported(setup: Setup, arrow: Arrow, arrivals: Arrivals) {
+  require setup.is_good(), arrow.is_near_face(setup), arrow.was_timed_well(setup, arrivals)
+
+  spec shot = Target.new(setup).score(arrivals)
+
+  claim if shot.impact is some(impact) {
+    arrow.is_within(impact.uncertainty_um * arrow.um(), impact.position)
   }
+
+  if shot.impact is some(impact) {
+    found = Point { x: impact.position.x_um, y: impact.position.y_um }
+    far = arrow.point_away_from(found)
+    points_beside_could_be_it(setup, arrow, arrivals, far)
+    prove far.distance(found) < impact.uncertainty_um
+    is_no_farther(arrow, found, impact.uncertainty_um)
+  }
+}
+
+// The laws would say nothing if no arrow could be timed well. This one is at (63,999.97, 33.5) um,
+// and archery.tests checks its times in floats.
+pub proof fn an_arrow_can_be_timed_well(setup: Setup) {
+  require setup.sound_speed_mm_per_s == 343_000, setup.timing_uncertainty_ns == 2_000
+  require setup.microphones[0] == Position { x_um: 931_000, y_um: 382_000 }
+  require setup.microphones[1] == Position { x_um: -931_000, y_um: 382_000 }
+  require setup.microphones[2] == Position { x_um: -931_000, y_um: -382_000 }
+  require setup.microphones[3] == Position { x_um: 931_000, y_um: -382_000 }
+
+  spec arrow = Arrow { parts: 1, x: 63_999_970_000, y: 33_500_000, struck: 0 }
+
+  claim arrow.was_timed_well(setup, [2_760_131, 3_109_280, 3_109_350, 2_760_210])
+}
+
+// A micrometre, in the arrow's units.
+spec fn Arrow.um(self) -> Int { 1_000_000 * @parts }
+
+// It's in a square that's twice as wide as the face and the shaft.
+spec fn Arrow.is_near_face(self, setup: Setup) -> Bool {
+  reach = (setup.face_diameter_um + setup.shaft_diameter_um) * @um()
+  @parts >= 1 and -reach <= @x <= reach and -reach <= @y <= reach
+}
+
+spec fn Arrow.squared_distance(self, place: Position) -> Int {
+  plane.squared(@x - place.x_um * @um(), @y - place.y_um * @um())
+}
+
+spec fn Arrow.is_within(self, length: Int, place: Position) -> Bool {
+  length >= 0 and @squared_distance(place) <= length * length
+}
+
+spec fn Arrow.is_at_least(self, length: Int, place: Position) -> Bool {
+  length <= 0 or @squared_distance(place) >= length * length
+}
+
+// In the time until each microphone heard it, give or take the uncertainty, sound covers the
+// distance to that microphone.
+spec fn Arrow.was_timed_well(self, setup: Setup, arrivals: Arrivals) -> Bool {
+  every i in 0..4 {
+    shortest = (arrivals[i] - setup.timing_uncertainty_ns) * @parts - @struck
+    longest = (arrivals[i] + setup.timing_uncertainty_ns) * @parts - @struck
+    @is_at_least(shortest * setup.sound_speed_mm_per_s, setup.microphones[i])
+      and @is_within(longest * setup.sound_speed_mm_per_s, setup.microphones[i])
+  }
+}
+
+// Its middle is no further from the centre than the circle's radius and its own together.
+spec fn Arrow.touches(self, setup: Setup, diameter_um: Int) -> Bool {
+  reach = (diameter_um + setup.shaft_diameter_um) * @um()
+  4 * plane.squared(@x, @y) <= reach * reach
+}
+
+// It gets every ring that its shaft touches, and no points from a ring that it doesn't.
+spec fn Arrow.earns(self, setup: Setup, points: u16) -> Bool {
+  is_enough = every ring in setup.rings {
+    if @touches(setup, ring.diameter_um) { points >= ring.points }
+  }
+
+  is_earned = points == 0
+    or any ring in setup.rings { @touches(setup, ring.diameter_um) and points == ring.points }
+
+  is_enough and is_earned
 }

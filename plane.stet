@@ -35,6 +35,30 @@ pub fn Point.sixteenths_to(self, other: Point) -> Int {
   (256 * @squared_distance(other)).isqrt()
 }
 
+// The square of the length of a step that goes x across and y up.
+pub spec fn squared(x: Int, y: Int) -> Int { x * x + y * y }
+
+// Two steps go no further than their lengths together.
+pub proof fn triangle(x1: Int, y1: Int, a: Int, x2: Int, y2: Int, b: Int) {
+  require 0 <= a, squared(x1, y1) <= a * a
+  require 0 <= b, squared(x2, y2) <= b * b
+
+  claim squared(x1 + x2, y1 + y2) <= (a + b) * (a + b)
+
+  dot = x1 * x2 + y1 * y2
+  cross = x1 * y2 - y1 * x2
+  prove dot * dot + cross * cross == squared(x1, y1) * squared(x2, y2)
+  prove squared(x1, y1) * squared(x2, y2) <= (a * a) * (b * b)
+  prove dot * dot <= (a * b) * (a * b)
+  roots_keep_order(dot, a * b)
+}
+
+pub proof fn roots_keep_order(less: Int, more: Int) {
+  require 0 <= more, less * less <= more * more
+
+  claim less <= more
+}
+
 // A rectangle of points, which includes its edges.
 pub data Patch { xs: Span, ys: Span }
 pub data Span { low: Coordinate, high: Coordinate } where low <= high

@@ -9,8 +9,8 @@ enum { SOUNDS = 20000 };
 #define EXPECT(condition) \
   do { if (!(condition)) { printf("FAILED at line %d: %s\n", __LINE__, #condition); exit(1); } } while (0)
 
-// The library works in whole micrometres, so its idea of a length may differ by a few.
-static const double rounding_mm = 0.005;
+// The library allows a gap 3 um of path for rounding, and measures paths to 1/16 um.
+static const double rounding_mm = 0.003 + 0.001 / 16;
 
 static archery_Target target_for(const archery_Setup *setup) {
   archery_TargetOrBadSetup made = archery_Target_new(setup);
@@ -55,8 +55,7 @@ static double try_arrows(const archery_Setup *setup) {
     EXPECT(shot.impact.is_some && !shot.was_cut_short);
     EXPECT(shot.lowest_score <= truth && truth <= shot.highest_score);
     EXPECT(shot.verdict == archery_Verdict_needs_judge || shot.score == truth);
-    EXPECT(distance(arrow, spot_of(shot.impact.value.position))
-           <= shot.impact.value.uncertainty_um / 1e3 + rounding_mm);
+    EXPECT(distance(arrow, spot_of(shot.impact.value.position)) <= shot.impact.value.uncertainty_um / 1e3);
     judged += shot.verdict == archery_Verdict_needs_judge;
   }
   return 100.0 * judged / SOUNDS;

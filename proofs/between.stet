@@ -1,0 +1,130 @@
+// Lemmas for laws.stet, which tie a real arrow to the four grid points around it.
+
+part of archery
+
+spec fn Arrow.is_in_range(self) -> Bool {
+  reach = 2 * plane.max_length * @um()
+  @parts >= 1 and -reach <= @x <= reach and -reach <= @y <= reach
+}
+
+spec fn Arrow.is_beside(self, point: Point) -> Bool {
+  -@um() < point.x * @um() - @x < @um() and -@um() < point.y * @um() - @y < @um()
+}
+
+spec fn Arrow.point_toward_centre(self) -> Point {
+  require @is_in_range()
+
+  claim @is_beside(result)
+  claim plane.squared(result.x * @um(), result.y * @um()) <= plane.squared(@x, @y)
+
+  Point { x: rounded_toward_zero(@x, @um()), y: rounded_toward_zero(@y, @um()) }
+}
+
+spec fn Arrow.point_away_from(self, other: Point) -> Point {
+  require @is_in_range()
+
+  claim @is_beside(result)
+  claim plane.squared(@x - other.x * @um(), @y - other.y * @um())
+    <= plane.squared((result.x - other.x) * @um(), (result.y - other.y) * @um())
+
+  Point { x: rounded_away(@x, @um(), other.x), y: rounded_away(@y, @um(), other.y) }
+}
+
+spec fn rounded_toward_zero(value: Int, unit: Int) -> Int {
+  require unit >= 1
+
+  claim -unit < result * unit - value < unit
+  claim (result * unit) * (result * unit) <= value * value
+
+  value / unit
+}
+
+spec fn rounded_away(value: Int, unit: Int, from: Int) -> Int {
+  require unit >= 1
+
+  claim -unit < result * unit - value < unit
+  claim (value - from * unit) * (value - from * unit)
+    <= ((result - from) * unit) * ((result - from) * unit)
+
+  if value >= from * unit { value.ceil_div(unit) } else { value.floor_div(unit) }
+}
+
+proof fn touching_carries_inward(setup: Setup, arrow: Arrow, diameter: Length) {
+  require arrow.is_in_range()
+
+  spec shaft = setup.shaft_diameter_um
+
+  claim if arrow.touches(setup, diameter) {
+    face.touches(shaft, arrow.point_toward_centre(), diameter)
+  }
+
+  claim if face.touches(shaft, arrow.point_away_from(plane.centre), diameter) {
+    arrow.touches(setup, diameter)
+  }
+}
+
+proof fn is_no_farther(arrow: Arrow, found: Point, radius: Int) {
+  require arrow.is_in_range(), arrow.point_away_from(found).distance(found) < radius
+
+  claim arrow.is_within(radius * arrow.um(), Position { x_um: found.x, y_um: found.y })
+
+  um = arrow.um()
+  far = arrow.point_away_from(found)
+  (x, y) = (far.x - found.x, far.y - found.y)
+  above = far.distance(found) + 1
+  prove above * above <= radius * radius
+  prove plane.squared(x, y) <= radius * radius
+  scaling_keeps_order(x, y, radius, um)
+}
+
+proof fn scaling_keeps_order(x: Int, y: Int, length: Int, scale: Int) {
+  require plane.squared(x, y) <= length * length
+
+  claim plane.squared(x * scale, y * scale) <= (length * scale) * (length * scale)
+}
+
+// This is why the allowance for rounding is enough.
+proof fn points_beside_could_be_it(setup: Setup, arrow: Arrow, arrivals: Arrivals, point: Point) {
+  require setup.is_good(), arrow.is_near_face(setup), arrow.was_timed_well(setup, arrivals)
+  require arrow.is_beside(point)
+
+  claim Target.new(setup).could_be(point, arrivals)
+
+  microphones = Target.new(setup).microphones
+  speed = microphones.speed
+  prove every i in 0..4 {
+    path = point.sixteenths_to(microphones.places[i]) * 62_500
+    start = (arrivals[i] * speed - path) * arrow.parts - arrow.struck * speed
+    blur = microphones.uncertainty * speed
+    -(blur + 1_415_000) * arrow.parts <= start <= (blur + 1_477_500) * arrow.parts
+  } by {
+    path_is_nearly_the_same(
+      arrow,
+      point,
+      microphones.places[i],
+      ((arrivals[i] - setup.timing_uncertainty_ns) * arrow.parts - arrow.struck) * speed,
+      ((arrivals[i] + setup.timing_uncertainty_ns) * arrow.parts - arrow.struck) * speed,
+    )
+  }
+}
+
+// A point beside the arrow is within 1.415 um of it, and its path is rounded down by up to 1/16 um.
+proof fn path_is_nearly_the_same(arrow: Arrow, point: Point, place: Point, least: Int, most: Int) {
+  spec position = Position { x_um: place.x, y_um: place.y }
+  spec path = point.sixteenths_to(place) * 62_500 * arrow.parts
+
+  require arrow.parts >= 1, arrow.is_beside(point)
+  require arrow.is_at_least(least, position), arrow.is_within(most, position)
+
+  claim least - 1_477_500 * arrow.parts <= path <= most + 1_415_000 * arrow.parts
+
+  um = arrow.um()
+  gap = 1_415_000 * arrow.parts
+  above = path + 62_500 * arrow.parts
+  (x, y) = ((point.x - place.x) * um, (point.y - place.y) * um)
+  (dx, dy) = (arrow.x - point.x * um, arrow.y - point.y * um)
+  prove plane.squared(dx, dy) <= gap * gap
+  prove path * path <= plane.squared(x, y) <= above * above
+  plane.triangle(x, y, above, dx, dy, gap)
+  plane.triangle(x + dx, y + dy, most, -dx, -dy, gap)
+}
