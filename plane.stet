@@ -67,6 +67,23 @@ pub spec fn Patch.has(self, point: Point) -> Bool {
   @xs.low <= point.x <= @xs.high and @ys.low <= point.y <= @ys.high
 }
 
+// Its width and its height together, which is as far apart as two of its points could be.
+pub spec fn Patch.extent(self) -> Int { (@xs.high - @xs.low) + (@ys.high - @ys.low) }
+
+// No point in a patch is much further from a place than another is.
+pub proof fn paths_differ_little(patch: Patch, one: Point, other: Point, place: Point) {
+  require patch.has(one), patch.has(other)
+
+  claim one.sixteenths_to(place) <= other.sixteenths_to(place) + 16 * patch.extent() + 1
+
+  (x, y) = (16 * (one.x - other.x), 16 * (one.y - other.y))
+  gap = 16 * patch.extent()
+  above = other.sixteenths_to(place) + 1
+  prove squared(x, y) <= gap * gap
+  triangle(16 * (other.x - place.x), 16 * (other.y - place.y), above, x, y, gap)
+  roots_keep_order(one.sixteenths_to(place), above + gap)
+}
+
 pub fn Patch.nearest_to(self, other: Point) -> Point {
   claim @has(result)
   claim every point: Point {

@@ -4,6 +4,8 @@
 // that nothing in it fits, or beats the best point so far. Nothing is linearized and there's no
 // first guess, so this is as reliable beside a microphone or at the edge as it is at the centre.
 
+part proofs/steps
+
 must not panic
 
 import ./face { Face }
@@ -49,6 +51,46 @@ pub data Answer {
   is_complete: Bool,
 }
 
+// How many near misses a search can meet before it finds a point that costs less than `bar`, or
+// learns that there's none. A near miss is a patch that looks as if it held one, and doesn't.
+pub spec fn Search.near_misses(self, bar: Int) -> Int { @near_misses_in(@face.surroundings(), bar) }
+
+spec fn Search.near_misses_in(self, patch: Patch, bar: Int) -> Int {
+  decreases patch.cuts_left()
+
+  claim result >= 0
+
+  is_miss = not @has_better(patch, bar)
+  if is_miss and not @looks_promising(patch, bar) { return 0 }
+  if patch.only_point() is not none {
+    return if is_miss { 1 } else { 0 }
+  }
+
+  (one, other) = patch.halves()
+  (in_one, in_other) = (@near_misses_in(one, bar), @near_misses_in(other, bar))
+  if is_miss { return 1 + in_one + in_other }
+
+  // The search finds its point in the first half that has one, and either may come first.
+  if @has_better(one, bar) and @has_better(other, bar) {
+    max(in_one, in_other)
+  } else {
+    in_one + in_other
+  }
+}
+
+spec fn Search.has_better(self, patch: Patch, bar: Int) -> Bool {
+  any point: Point { patch.has(point) and @allows(point) and @cost(point) < bar }
+}
+
+// It nearly fits, and has a point that would be wanted if it did. This doesn't use the search's own
+// bounds, so it's no excuse for those to get looser.
+spec fn Search.looks_promising(self, patch: Patch, bar: Int) -> Bool {
+  @sound.nearly_fits(patch) and any point: Point {
+    patch.has(point)
+      and if @goal is :best_fit_on_face { @face.is_hit(point) } else { @cost(point) < bar }
+  }
+}
+
 // Looks at up to `max_steps` patches, for a point that's better than the one that's `known`.
 pub fn Search.run(self, known: Point?, max_steps: Size) -> Answer {
   proved require if known is some(point) { @allows(point) }
@@ -61,18 +103,33 @@ pub fn Search.run(self, known: Point?, max_steps: Size) -> Answer {
   claim if result.is_complete { result.floor == @bar(result.best) }
   claim result.floor >= @least_conceivable()
 
+  // It only gives up with nothing better to show if it met a near miss at about every other step.
+  claim if not result.is_complete and @bar(result.best) == @bar(known) {
+    max_steps <= 2 * (@near_misses(@bar(known)) + max_cuts)
+  }
+
+  spec first_bar = @bar(known)
+  spec enough = @steps_for(@face.surroundings(), first_bar)
+
   var best = known, bar = @bar(known), pending = Pending {}
   if @lead(@face.surroundings()) is some(lead) { pending.push(lead) }
 
-  for _ in 0..max_steps {
-    invariant bar == @bar(best)
+  proof steps_at_start(self, pending.list(), first_bar)
+  for step in 0..max_steps {
+    invariant bar == @bar(best), bar <= first_bar
+    invariant if bar == first_bar { step + @steps_left(pending.list(), first_bar) <= enough }
+    invariant every i in 0..pending.size { @is_tight(pending.leads[i]) }
     invariant if best is some(point) { @allows(point) } else { known is none }
     invariant every i in 0..pending.size { @is_valid(pending.leads[i]) }
     invariant every point: Point {
       if @allows(point) and @cost(point) < bar { pending.has(point) }
     }
 
+    spec before = pending.list()
     lead = pending.pop() else break
+    spec rest = pending.list()
+    prove before == rest + [lead]
+    proof steps_after_skip(self, rest, lead, bar)
     if lead.floor >= bar { continue }
 
     if lead.patch.only_point() is some(point) {
@@ -81,6 +138,7 @@ pub fn Search.run(self, known: Point?, max_steps: Size) -> Answer {
     } else {
       (one, other) = lead.patch.halves()
       pending.push_best_last(@lead(one), @lead(other))
+      proof steps_after_cut(self, rest, lead, pending.list(), bar)
     }
   }
 
@@ -119,6 +177,14 @@ spec fn Search.is_valid(self, lead: Lead) -> Bool {
   is_floor and is_exact and lead.floor >= @least_conceivable()
 }
 
+// A lead's floor is only under a bar if its patch does look promising.
+spec fn Search.is_tight(self, lead: Lead) -> Bool {
+  opaque
+  every bar: Int {
+    if lead.floor < bar { @looks_promising(lead.patch, bar) }
+  }
+}
+
 // Returns none if no point in the patch can be allowed.
 fn Search.lead(self, patch: Patch) -> Lead? {
   proved require every point: Point {
@@ -126,7 +192,7 @@ fn Search.lead(self, patch: Patch) -> Lead? {
   }
 
   claim if result is some(lead) {
-    lead.patch == patch and @is_valid(lead)
+    lead.patch == patch and @is_valid(lead) and @is_tight(lead)
   } else {
     every point: Point {
       if patch.has(point) { not @allows(point) }
@@ -166,6 +232,12 @@ spec fn Pending.has(self, point: Point) -> Bool {
   any i in 0..@size { @leads[i].patch.has(point) }
 }
 
+spec fn Pending.list(self) -> [Lead] { @leads[..@size] }
+
+spec fn listed(lead: Lead?) -> [Lead] {
+  if lead is some(one) { [one] } else { [] }
+}
+
 fn Pending.push(edit self, lead: Lead) {
   proved require @size + lead.patch.cuts_left() <= max_cuts
 
@@ -177,6 +249,9 @@ fn Pending.push(edit self, lead: Lead) {
 fn Pending.push_best_last(edit self, a: Lead?, b: Lead?) {
   proved require if a is some(lead) { @size + lead.patch.cuts_left() < max_cuts }
   proved require if b is some(lead) { @size + lead.patch.cuts_left() < max_cuts }
+
+  claim @list() == (old self).list() + listed(a) + listed(b)
+    or @list() == (old self).list() + listed(b) + listed(a)
 
   is_a_better = a is some(x) and b is some(y) and (x.floor, x.misfit) < (y.floor, y.misfit)
   (worse, better) = if is_a_better { (b, a) } else { (a, b) }

@@ -93,11 +93,22 @@ pub fn Sound.likelihood(self, point: Point) -> Int {
   if @fits(point) { (@tolerance - @misfit(point)) / pm_per_um + 1 } else { 0 }
 }
 
+// Each point of the patch would fit, if the tolerance grew by twice the patch's extent and 1 um.
+pub spec fn Sound.nearly_fits(self, patch: Patch) -> Bool {
+  every point: Point {
+    if patch.has(point) {
+      @misfit(point) <= @tolerance + (2 * patch.extent() + 1) * 1_000_000
+    }
+  }
+}
+
 // No point in the patch has a smaller misfit than this, which is negative for many large patches.
 pub fn Sound.least_misfit(self, patch: Patch) -> Int {
   claim every point: Point {
     if patch.has(point) { result <= @misfit(point) }
   }
+
+  claim if result <= @tolerance { @nearly_fits(patch) }
 
   (early0, late0) = @start_range(0, patch)
   (early1, late1) = @start_range(1, patch)
@@ -112,6 +123,15 @@ fn Sound.start_range(self, i: Int, patch: Patch) -> (Int, Int) {
   claim every point: Point {
     if patch.has(point) { result.0 <= @start(i, point) <= result.1 }
   }
+
+  claim result.1 - result.0 <= patch.extent() * pm_per_um + pm_per_sixteenth
+
+  proof plane.paths_differ_little(
+    patch,
+    patch.farthest_from(@places[i]),
+    patch.nearest_to(@places[i]),
+    @places[i],
+  )
 
   (@start(i, patch.farthest_from(@places[i])), @start(i, patch.nearest_to(@places[i])))
 }
