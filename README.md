@@ -68,6 +68,7 @@ These hold for every accepted setup and any four times. Points are whole microme
 - Timings that an impact on the face explains are never rejected.
 - Unless the shot is rejected, every explaining point in the square has a score in the reported range, and is within the reported uncertainty of any impact that's given. A clear shot's range is one score.
 - Unless the work was cut short, a judge is only called when two explaining points really earn different scores.
+- A hit that could only have earned one score is clear, and timings that no impact on the face explains are rejected, unless they have over 49,000 *near misses*. Neither is cut short with fewer. A near miss is a patch of the search that would have changed the answer, and fails to explain the timings by no more than about twice its width and height together. How many a given target has isn't proved. In a one-off count of 976 clear hits on the setup above, the most was 1,903.
 - The score is always in the reported range. A rejected shot has no impact, and its score, range and confidence are all 0.
 - Confidence is 100 exactly when the shot is clear, is never more, and is 0 if there's no impact.
 - Both calls always end and never panic, and scoring never allocates.

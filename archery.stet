@@ -204,6 +204,9 @@ export fn Target.score(self, arrivals_ns: [Int; 4]) -> Shot {
       and @could_earn(result.highest_score, arrivals_ns)
   }
 
+  // The work is only cut short on a shot that needs a judge anyway, or after very many near misses.
+  claim if result.was_cut_short { @is_in_doubt(arrivals_ns) or @is_hard_to_settle(arrivals_ns) }
+
   claim (result.confidence_percent == 100) == (result.verdict is :clear)
   claim result.confidence_percent <= if result.impact is none { 0 } else { 100 }
 
@@ -225,6 +228,28 @@ spec fn Target.could_hit(self, point: Point, arrivals: Arrivals) -> Bool {
 
 spec fn Target.could_earn(self, points: u16, arrivals: Arrivals) -> Bool {
   any point: Point { @could_be(point, arrivals) and @face.score(point) == points }
+}
+
+// The timings may be an arrow's on the face, and may be one's with another score.
+spec fn Target.is_in_doubt(self, arrivals: Arrivals) -> Bool {
+  any hit: Point, other: Point {
+    @could_hit(hit, arrivals)
+      and @could_be(other, arrivals)
+      and @face.score(hit) != @face.score(other)
+  }
+}
+
+// The number is written out, so that lowering max_steps would break the claim. On the club's
+// target, a clear hit has a few hundred near misses.
+spec fn Target.is_hard_to_settle(self, arrivals: Arrivals) -> Bool {
+  heard = @microphones.hear(arrivals) else return false
+  fit = Search { face: @face, sound: heard, goal: :best_fit_on_face }
+  low = Search { ..fit, goal: :lowest_score }
+  high = Search { ..fit, goal: :highest_score }
+  fit.near_misses(Int.max_value()) > 49_000 or any hit: Point {
+    score = Int(@face.score(hit))
+    @could_hit(hit, arrivals) and max(low.near_misses(score), high.near_misses(-score)) > 49_000
+  }
 }
 
 spec fn is_at(position: Position, point: Point) -> Bool {

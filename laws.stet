@@ -1,5 +1,5 @@
-// What an archer is promised, from the firmware's setup to the scoreboard. These are about real
-// arrows, which land between the grid's points, and nothing here is rounded.
+// What an archer is promised, from the firmware's setup to the scoreboard. An Arrow is a real
+// one, which lands between the grid's points, and nothing about it is rounded.
 
 part of archery
 
@@ -58,6 +58,19 @@ pub proof fn arrow_is_where_reported(setup: Setup, arrow: Arrow, arrivals: Arriv
     points_beside_could_be_it(setup, arrow, arrivals, far)
     prove far.distance(found) < impact.uncertainty_um
     is_no_farther(arrow, found, impact.uncertainty_um)
+  }
+}
+
+// Nobody waits for a judge who has nothing to decide. A hit that could only have earned one score
+// goes through, and noise is rejected, unless the timings are hard to settle.
+pub proof fn round_is_not_held_up(setup: Setup, arrivals: Arrivals) {
+  require setup.is_good()
+
+  spec target = Target.new(setup)
+  spec is_hit = any point: Point { target.could_hit(point, arrivals) }
+
+  claim if not target.is_in_doubt(arrivals) and not target.is_hard_to_settle(arrivals) {
+    target.score(arrivals).verdict == if is_hit { Verdict.clear } else { Verdict.rejected }
   }
 }
 

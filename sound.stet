@@ -33,11 +33,21 @@ const rounding_allowance = 3 * pm_per_um
 // arrivals say anything. An impact at a point explains them if each gap is what the distances from
 // there would give, to within the uncertainty of its two ends.
 pub spec fn Microphones.explains(self, point: Point, arrivals: Arrivals) -> Bool {
+  @explains_within(point, arrivals, 0)
+}
+
+// The margin is in picometres of path.
+pub spec fn Microphones.explains_within(
+  self,
+  point: Point,
+  arrivals: Arrivals,
+  margin: Int,
+) -> Bool {
   every i in 0..4 {
     every j in 0..4 {
       (arrivals[i] - arrivals[j]) * @speed
           - (point.sixteenths_to(@places[i]) - point.sixteenths_to(@places[j])) * 62_500
-        <= 2 * @uncertainty * @speed + 3_000_000
+        <= 2 * @uncertainty * @speed + 3_000_000 + margin
     }
   }
 }
@@ -55,6 +65,13 @@ pub data Sound { places: [Point; 4], lags: [Path; 4], tolerance: Tolerance }
 pub fn Microphones.hear(self, arrivals: Arrivals) -> Sound? {
   claim every point: Point {
     @explains(point, arrivals) == (result is some(sound) and sound.fits(point))
+  }
+
+  // A misfit is in picometres of path, so a point that nearly fits does nearly explain the timings.
+  claim every point: Point, margin: Size {
+    if result is some(sound) and sound.misfit(point) <= sound.tolerance + margin {
+      @explains_within(point, arrivals, margin)
+    }
   }
 
   lags = [0, try @lag(arrivals, 1), try @lag(arrivals, 2), try @lag(arrivals, 3)]
