@@ -74,7 +74,7 @@ These hold for every accepted setup and any four times. Points are whole microme
 - Both calls always end and never panic, and scoring never allocates.
 
 ## What's only tested
-- That the work isn't cut short when the microphones are around the rim.
+- That the work isn't cut short when the microphones are spread around the rim or right on it, on faces from 2 to 122 cm. In a one-off trial of 3.4 million such arrows, with uncertainties of up to 1 ms, two were cut short, and both needed a judge anyway. With the microphones in a bunch, clear hits are sometimes cut short too.
 - That the impact is the best fit, and that its uncertainty isn't much too large.
 - That a doubtful score is right about as often as its confidence says.
 - The C interface, and how simulated arrows, echoes and knocks fare (hosts/c/trials.c, which test/hosts.sh runs).

@@ -1,9 +1,11 @@
 import math { tau }
 import random
 
-// The ten rings of a 122 cm face.
-const ten_rings: List<Ring> =
-  List.filled_by(10, i => Ring { diameter_um: 122_000 * (i + 1), points: u16(10 - i) })
+fn ten_rings_in(face_um: Int) -> List<Ring> {
+  List.filled_by(10, i => Ring { diameter_um: face_um / 10 * (i + 1), points: u16(10 - i) })
+}
+
+const ten_rings = ten_rings_in(1_220_000)
 
 fn at(x_um: Int, y_um: Int) -> Position { Position { x_um, y_um } }
 
@@ -72,6 +74,8 @@ test "the speed and the uncertainty are positive, and within range" {
 
 // What follows is a model in floats, which shares no code with the library.
 
+fn whole(number: F64) -> Int { number.round().to_int() else panic("it's finite") }
+
 fn flight_ns(setup: Setup, microphone: Position, x_um: F64, y_um: F64) -> F64 {
   um = (x_um - F64(microphone.x_um)).hypot(y_um - F64(microphone.y_um))
   um * 1e6 / F64(setup.sound_speed_mm_per_s)
@@ -82,7 +86,7 @@ fn arrivals_from(setup: Setup, x_um: F64, y_um: F64) -> [Int; 4] {
   var arrivals = [0; 4]
   for i, microphone in setup.microphones {
     ns = flight_ns(setup, microphone, x_um, y_um)
-    arrivals[i] = 7_000_000_000 + (ns.round().to_int() else panic("it's finite"))
+    arrivals[i] = 7_000_000_000 + whole(ns)
   }
 
   arrivals
@@ -234,6 +238,83 @@ test "a real arrow is found, and only goes through with its true score" (seed: u
     expect shot.verdict == :needs_judge or shot.score == true_score(setup, x, y)
     if shot.impact is some(impact) { expect error_um(impact, x, y) <= F64(impact.uncertainty_um) }
   }
+}
+
+// A face with no border, and a microphone right on its rim at each of these angles.
+fn rim_setup(rings: [Ring], degrees: [F64; 4]) -> Setup {
+  diameter_um = rings[rings.size - 1].diameter_um
+  var microphones = corners
+  for i, angle in degrees {
+    (x, y) = polar(F64(diameter_um) / 2.0, angle)
+    microphones[i] = at(whole(x), whole(y))
+  }
+
+  Setup { ..club_setup(), microphones, rings, face_diameter_um: diameter_um }
+}
+
+fn polar(radius: F64, degrees: F64) -> (F64, F64) {
+  (radius * degrees.to_radians().cos(), radius * degrees.to_radians().sin())
+}
+
+// The rings of the 20 cm face are 10 mm wide. Each arrow's inner edge is in the middle of a ring.
+test "clear hits go through on a small face, with microphones right on its rim" {
+  degrees =
+    each([0.0, 90.0, 180.0, 270.0], [45.0, 135.0, 225.0, 315.0], [20.0, 130.0, 215.0, 300.0])
+  diameter = each(200_000, 400_000)
+  rings = ten_rings_in(diameter)
+  setup = rim_setup(rings, degrees)
+  for ring in 0..9 {
+    for angle in [degrees[0], degrees[0] + 45.0, degrees[2] + 1.0] {
+      (x, y) = polar(F64(diameter) / 20.0 * (F64(ring) + 0.5) + 3_000.0, angle)
+      shot = Target.new(setup).score(arrivals_from(setup, x, y))
+      expect shot.verdict == :clear and shot.score == u16(10 - ring) and not shot.was_cut_short
+    }
+  }
+}
+
+// Behind a microphone the timings say little, so this is where a search is longest.
+test "an arrow beside a microphone on the rim is settled in time" {
+  rings = ten_rings_in(each(40_000, 400_000, 1_220_000))
+  setup = rim_setup(rings, [45.0, 135.0, 225.0, 315.0])
+  (x, y) = polar(F64(setup.face_diameter_um) / 2.0 + each(-2_000.0, 0.0, 2_900.0), 45.0)
+  shot = Target.new(setup).score(arrivals_from(setup, x, y))
+  expect shot.impact is not none and not shot.was_cut_short
+  expect shot.lowest_score <= true_score(setup, x, y) <= shot.highest_score
+}
+
+// About one in a million random shots with microphones on the rim was cut short, as this one is.
+test "with microphones on the rim, a rare shot that's cut short needed a judge anyway" {
+  rings = ten_rings_in(1_025_720)
+  setup = Setup {
+    ..rim_setup(rings, [45.0, 135.0, 225.0, 315.0]),
+    timing_uncertainty_ns: 300_833,
+    shaft_diameter_um: 9_196,
+  }
+
+  arrivals = [0, -624_703, -2_386_590, -663_323]
+  shot = Target.new(setup).score(arrivals)
+  settled = Target.new(setup).score_within(arrivals, 10 * max_steps)
+  expect shot.was_cut_short and not settled.was_cut_short
+  expect shot.verdict == :needs_judge and settled.verdict == :needs_judge
+  expect shot.lowest_score <= settled.lowest_score and settled.highest_score <= shot.highest_score
+}
+
+// This is the exception to rule 3 that NOTES.md gives.
+test "microphones in a bunch can send a clear hit to a judge, and it says why" {
+  microphones = [
+    at(84_832, -378_382),
+    at(122_184, -368_023),
+    at(158_314, -353_986),
+    at(192_863, -336_412),
+  ]
+  rings = ten_rings_in(775_550)
+  setup = Setup { ..rim_setup(rings, [0.0; 4]), microphones, timing_uncertainty_ns: 15 }
+  arrivals = [0, -85_363, -174_256, -266_409]
+  shot = Target.new(setup).score(arrivals)
+  expect shot.verdict == :needs_judge and shot.was_cut_short
+  expect shot.lowest_score == 0 and shot.highest_score == 1
+  settled = Target.new(setup).score_within(arrivals, 10 * max_steps)
+  expect settled.verdict == :clear and settled.score == 1
 }
 
 test "confidence falls from certain to even as an arrow nears a line" {

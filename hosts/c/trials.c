@@ -45,18 +45,23 @@ static archery_Shot score(const archery_Setup *setup, archery_IntArray4 times) {
   return shot;
 }
 
+// Scores an arrow on the face, and checks the shot against the truth.
+static archery_Shot shoot(const archery_Setup *setup, Spot arrow) {
+  archery_Shot shot = score(setup, hear(setup, arrow));
+  int truth = true_score(setup, arrow);
+  EXPECT(shot.impact.is_some && !shot.was_cut_short);
+  EXPECT(shot.lowest_score <= truth && truth <= shot.highest_score);
+  EXPECT(shot.verdict == archery_Verdict_needs_judge || shot.score == truth);
+  EXPECT(distance(arrow, spot_of(shot.impact.value.position)) <= shot.impact.value.uncertainty_um / 1e3);
+  return shot;
+}
+
 // Returns the percentage of arrows, from all over the face, that needed a judge.
 static double try_arrows(const archery_Setup *setup) {
   int judged = 0;
   for (int i = 0; i < SOUNDS; i++) {
     Spot arrow = at_radius(setup->face_diameter_um / 2e3 * sqrt(between(0, 1)));
-    archery_Shot shot = score(setup, hear(setup, arrow));
-    int truth = true_score(setup, arrow);
-    EXPECT(shot.impact.is_some && !shot.was_cut_short);
-    EXPECT(shot.lowest_score <= truth && truth <= shot.highest_score);
-    EXPECT(shot.verdict == archery_Verdict_needs_judge || shot.score == truth);
-    EXPECT(distance(arrow, spot_of(shot.impact.value.position)) <= shot.impact.value.uncertainty_um / 1e3);
-    judged += shot.verdict == archery_Verdict_needs_judge;
+    judged += shoot(setup, arrow).verdict == archery_Verdict_needs_judge;
   }
   return 100.0 * judged / SOUNDS;
 }
@@ -86,6 +91,34 @@ static void try_layout(const char *name, archery_PositionArray4 microphones) {
   // A knock through the wood can have just the timings of an arrow, and `score` has checked that
   // each one that got through did.
   EXPECT(echoes == 0 && air == 0);
+}
+
+// Faces from 2 to 122 cm with no border, timed to between 10 ns and 50 us. The microphones are right
+// on the rim, and up to 30 degrees from evenly spaced. Every other arrow lands beside one of them.
+static void try_rims(void) {
+  for (int i = 0; i < SOUNDS; i++) {
+    archery_Ring rings[10];
+    int64_t step_um = llround(2000 * pow(61, between(0, 1)));
+    for (int k = 0; k < 10; k++) rings[k] = (archery_Ring){step_um * (k + 1), 10 - k};
+
+    archery_Setup setup = club;
+    setup.rings = (archery_RingSlice){rings, 10};
+    setup.face_diameter_um = 10 * step_um;
+    setup.timing_uncertainty_ns = llround(10 * pow(5000, between(0, 1)));
+    double turn = between(0, 2 * M_PI), skew = between(0, 1) < 0.5 ? 0 : M_PI / 6;
+    for (int k = 0; k < 4; k++) {
+      double angle = turn + k * M_PI / 2 + between(-skew, skew);
+      setup.microphones.data[k] =
+        (archery_Position){llround(5 * step_um * cos(angle)), llround(5 * step_um * sin(angle))};
+    }
+
+    Spot arrow = at_radius(setup.face_diameter_um / 2e3 * sqrt(between(0, 1)));
+    if (i % 2) {
+      Spot microphone = spot_of(setup.microphones.data[i / 2 % 4]), offset = at_radius(between(0, 2.99));
+      arrow = (Spot){microphone.x + offset.x, microphone.y + offset.y};
+    }
+    shoot(&setup, arrow);
+  }
 }
 
 // The slowest setups: the largest numbers, every ring, and microphones that can tell almost nothing.
@@ -133,5 +166,6 @@ int main(void) {
   try_layout("diamond", (archery_PositionArray4){{{640000, 0}, {0, 640000}, {-640000, 0}, {0, -640000}}});
   try_layout("lopsided",
              (archery_PositionArray4){{{700000, 300000}, {-500000, -600000}, {-650000, 350000}, {450000, -600000}}});
+  try_rims();
   try_extremes();
 }
