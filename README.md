@@ -49,7 +49,20 @@ It needs a 64-bit processor, about 7 KB of stack and no heap. An arrow takes abo
 
 **The answers are only as good as `timing_uncertainty_ns`.** It's the most that any one time can be out, for any reason. In air, 1 °C changes the speed of sound enough to matter, so make a new target as the temperature changes.
 
-**Four times can't expose every false sound.** With the setup above, an echo whose path is under about 1 cm longer can pass for jitter, and move the impact by up to 6 mm. A knock that travels through the frame can have exactly an arrow's timings, and is then scored. In simulation, that happened to none of the knocks with microphones at the corners, and to 1.4% with a lopsided layout. Only the firmware's sound detection can tell those apart.
+**Four times can't expose every false sound.** A sound from somewhere else can have exactly an arrow's timings, and is then scored, nearly always as a clear hit with points. Only the firmware's sound detection can tell those apart. This is how many of each weren't rejected, of 20,000 on a 122 cm face with the timing above:
+
+| False sound | Microphones at the corners | In a diamond | Lopsided |
+|-|-:|-:|-:|
+| An echo whose path is 2 cm to 1 m longer | none | none | none |
+| A knock on a leg, through the air | none | none | none |
+| A knock on a leg, through the wood | none | 0.2% | 1.5% |
+| A knock through the wood, anywhere across the stand, 0.7 to 1.3 m below the centre | 5% | 0.1% | 0.5% |
+| The same, within 2 cm of the centre line | **98%** | none | none |
+| A sound 18 m in front of the face, up to 1 m off its axis each way | **84%** | **99%** | none |
+
+Symmetry is what lets most of those through. For example, the times 506690, 506690, 210926 and 210926 are a knock on the centre line, and also a clear 9. Every layout has some places that fool it, and other stands and sounds will give other figures.
+
+An echo whose path is under 2 cm longer can pass for jitter. In the same trials, those moved the impact by under 1 cm, and under 0.3% of them went through with the wrong score.
 
 ## How it works
 A point *explains* the timings if an arrow there would give each gap between two arrivals, to within the uncertainty of both. The library searches all the points on a micrometre grid, by branch and bound in exact integers. It finds the best fit on the face, the lowest and highest scores that any explaining point earns, and the farthest such point. The search covers a square that's twice as wide as the face, so it sees when an arrow may have missed. Its work is limited, and if it runs out (`was_cut_short`), what's unsettled goes to a judge.
@@ -77,4 +90,4 @@ These hold for every accepted setup and any four times. Points are whole microme
 - That the work isn't cut short when the microphones are spread around the rim or right on it, on faces from 2 to 122 cm. In a one-off trial of 3.4 million such arrows, with uncertainties of up to 1 ms, two were cut short, and both needed a judge anyway. With the microphones in a bunch, clear hits are sometimes cut short too.
 - That the impact is the best fit, and that its uncertainty isn't much too large.
 - That a doubtful score is right about as often as its confidence says.
-- The C interface, and how simulated arrows, echoes and knocks fare (hosts/c/trials.c, which test/hosts.sh runs).
+- The C interface, and how simulated arrows, echoes, knocks and sounds from in front fare (hosts/c/trials.c, which test/hosts.sh runs).

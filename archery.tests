@@ -179,8 +179,20 @@ test "an echo in place of one microphone's sound earns nothing" {
   expect Target.new(club_setup()).score(arrivals) == rejection
 }
 
-test "a knock on the stand earns nothing" {
+test "a knock on the stand that's heard through the air earns nothing" {
   expect shoot(each(-500.0, 0.0, 650.0), each(-700.0, -1_200.0, -30_000.0)) == rejection
+}
+
+// The knock is 1 m or so below the centre, and the wood carries it ten times as fast as air would.
+test "a knock on the centre line has just an arrow's timings, and so is scored as one" {
+  knock = [506_690, 506_690, 210_926, 210_926]
+  arrow = arrivals_from(club_setup(), 0.0, -71_850.0)
+  for i in 0..4 {
+    expect ((knock[i] - knock[0]) - (arrow[i] - arrow[0])).abs() <= 100
+  }
+
+  shot = Target.new(club_setup()).score(knock)
+  expect shot.verdict == :clear and shot.score == 9
 }
 
 test "times that are absurdly far apart earn nothing" {

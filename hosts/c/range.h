@@ -72,12 +72,16 @@ static inline archery_IntArray4 hear(const archery_Setup *setup, Spot source) {
   return hear_at(setup, source, setup->sound_speed_mm_per_s);
 }
 
-// One microphone misses the direct sound, and hears an echo whose path is 2 cm to 1 m longer.
-static inline archery_IntArray4 hear_with_echo(const archery_Setup *setup, Spot source) {
+// One microphone misses the direct sound, and hears an echo whose path is this much longer.
+static inline archery_IntArray4 hear_late(const archery_Setup *setup, Spot source, double least, double most) {
   archery_IntArray4 times = hear(setup, source);
   int late = (int)between(0, 4);
-  times.data[late] += llround(between(20, 1000) / setup->sound_speed_mm_per_s * 1e9);
+  times.data[late] += llround(between(least, most) / setup->sound_speed_mm_per_s * 1e9);
   return times;
+}
+
+static inline archery_IntArray4 hear_with_echo(const archery_Setup *setup, Spot source) {
+  return hear_late(setup, source, 20, 1000);
 }
 
 // Somewhere on one of the stand's legs, below the frame.
@@ -94,5 +98,23 @@ static inline archery_IntArray4 hear_knock_in_air(const archery_Setup *setup) {
 
 static inline archery_IntArray4 hear_knock_in_wood(const archery_Setup *setup) {
   return hear_at(setup, on_the_stand(), 3500000);
+}
+
+// A knock through the wood, 0.7 to 1.3 m below the centre and up to this far from the centre line.
+static inline archery_IntArray4 hear_knock_below(const archery_Setup *setup, double reach) {
+  double x = between(-reach, reach);
+  return hear_at(setup, (Spot){x, between(-1300, -700)}, 3500000);
+}
+
+// A sound on the shooting line, 18 m in front of the face and up to 1 m off its axis each way.
+static inline archery_IntArray4 hear_from_in_front(const archery_Setup *setup) {
+  double x = between(-1000, 1000);
+  Spot opposite = {x, between(-1000, 1000)};
+  archery_IntArray4 times = hear(setup, opposite);
+  for (int i = 0; i < 4; i++) {
+    double across = distance(opposite, spot_of(setup->microphones.data[i]));
+    times.data[i] += llround((hypot(across, 18000) - across) / setup->sound_speed_mm_per_s * 1e9);
+  }
+  return times;
 }
 #endif

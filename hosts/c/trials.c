@@ -45,6 +45,10 @@ static archery_Shot score(const archery_Setup *setup, archery_IntArray4 times) {
   return shot;
 }
 
+static Spot anywhere_on_face(const archery_Setup *setup) {
+  return at_radius(setup->face_diameter_um / 2e3 * sqrt(between(0, 1)));
+}
+
 // Scores an arrow on the face, and checks the shot against the truth.
 static archery_Shot shoot(const archery_Setup *setup, Spot arrow) {
   archery_Shot shot = score(setup, hear(setup, arrow));
@@ -60,37 +64,79 @@ static archery_Shot shoot(const archery_Setup *setup, Spot arrow) {
 static double try_arrows(const archery_Setup *setup) {
   int judged = 0;
   for (int i = 0; i < SOUNDS; i++) {
-    Spot arrow = at_radius(setup->face_diameter_um / 2e3 * sqrt(between(0, 1)));
+    Spot arrow = anywhere_on_face(setup);
     judged += shoot(setup, arrow).verdict == archery_Verdict_needs_judge;
   }
   return 100.0 * judged / SOUNDS;
 }
 
 static archery_IntArray4 hear_any_echo(const archery_Setup *setup) {
-  return hear_with_echo(setup, at_radius(setup->face_diameter_um / 2e3 * sqrt(between(0, 1))));
+  return hear_with_echo(setup, anywhere_on_face(setup));
 }
 
-static int count_scored(const archery_Setup *setup, archery_IntArray4 (*noise)(const archery_Setup *)) {
-  int scored = 0;
-  for (int i = 0; i < SOUNDS; i++) scored += score(setup, noise(setup)).verdict != archery_Verdict_rejected;
-  return scored;
+static archery_IntArray4 hear_knock_anywhere(const archery_Setup *setup) { return hear_knock_below(setup, 650); }
+static archery_IntArray4 hear_knock_in_middle(const archery_Setup *setup) { return hear_knock_below(setup, 20); }
+
+enum { CORNERS, DIAMOND, LOPSIDED, LAYOUTS };
+
+// This is README.md's table: the percentage of each false sound that isn't rejected. Those have
+// just the timings of an arrow, and `score` checks that each one does.
+static const struct {
+  const char *name;
+  archery_IntArray4 (*hear)(const archery_Setup *);
+  double percent[LAYOUTS];
+} noises[] = {
+  {"echoes", hear_any_echo, {0, 0, 0}},
+  {"knocks on a leg, in air", hear_knock_in_air, {0, 0, 0}},
+  {"knocks on a leg, in wood", hear_knock_in_wood, {0, 0.2, 1.5}},
+  {"knocks anywhere below, in wood", hear_knock_anywhere, {5, 0.1, 0.5}},
+  {"knocks on the centre line, in wood", hear_knock_in_middle, {98, 0, 0}},
+  {"sounds from 18 m in front", hear_from_in_front, {84, 99, 0}},
+};
+
+static void try_noises(const archery_Setup *setup, int layout) {
+  for (size_t n = 0; n < sizeof noises / sizeof *noises; n++) {
+    int passed = 0, earned = 0;
+    for (int i = 0; i < SOUNDS; i++) {
+      archery_Shot shot = score(setup, noises[n].hear(setup));
+      EXPECT(!shot.was_cut_short);
+      passed += shot.verdict != archery_Verdict_rejected;
+      earned += shot.verdict == archery_Verdict_clear && shot.score > 0;
+    }
+
+    double percent = 100.0 * passed / SOUNDS, stated = noises[n].percent[layout];
+    printf("  %s: %.2f%% not rejected, %.2f%% clear with points\n", noises[n].name, percent, 100.0 * earned / SOUNDS);
+
+    // This leaves room for sampling, except that none means none.
+    EXPECT(fabs(percent - stated) <= fmin(1, 0.3 * sqrt(stated)));
+  }
 }
 
-static void try_layout(const char *name, archery_PositionArray4 microphones) {
+// An echo whose path is under 2 cm longer can pass for jitter, and so move the impact.
+static void try_short_echoes(const archery_Setup *setup) {
+  int wrong = 0;
+  double farthest = 0;
+  for (int i = 0; i < SOUNDS; i++) {
+    Spot arrow = anywhere_on_face(setup);
+    archery_Shot shot = score(setup, hear_late(setup, arrow, 0, 20));
+    wrong += shot.verdict == archery_Verdict_clear && shot.score != true_score(setup, arrow);
+    if (shot.impact.is_some) farthest = fmax(farthest, distance(arrow, spot_of(shot.impact.value.position)));
+  }
+  printf("  short echoes: %.2f%% clear with the wrong score, and up to %.1f mm out\n", 100.0 * wrong / SOUNDS, farthest);
+  EXPECT(100.0 * wrong / SOUNDS < 0.3 && farthest < 10);
+}
+
+static void try_layout(int layout, const char *name, archery_PositionArray4 microphones) {
   archery_Setup setup = club;
   setup.microphones = microphones;
   double judged = try_arrows(&setup);
-  int echoes = count_scored(&setup, hear_any_echo);
-  int air = count_scored(&setup, hear_knock_in_air), wood = count_scored(&setup, hear_knock_in_wood);
-  printf("%-9s %.1f%% of arrows judged. Not rejected, of %d each: %d echoes, %d knocks in air, %d in wood\n",
-         name, judged, SOUNDS, echoes, air, wood);
+  printf("%s: %.1f%% of arrows judged\n", name, judged);
 
   // The lines are 61 mm apart, and there's about 1 mm of doubt on each side of each.
   EXPECT(2 < judged && judged < 4);
 
-  // A knock through the wood can have just the timings of an arrow, and `score` has checked that
-  // each one that got through did.
-  EXPECT(echoes == 0 && air == 0);
+  try_noises(&setup, layout);
+  try_short_echoes(&setup);
 }
 
 // Faces from 2 to 122 cm with no border, timed to between 10 ns and 50 us. The microphones are right
@@ -112,7 +158,7 @@ static void try_rims(void) {
         (archery_Position){llround(5 * step_um * cos(angle)), llround(5 * step_um * sin(angle))};
     }
 
-    Spot arrow = at_radius(setup.face_diameter_um / 2e3 * sqrt(between(0, 1)));
+    Spot arrow = anywhere_on_face(&setup);
     if (i % 2) {
       Spot microphone = spot_of(setup.microphones.data[i / 2 % 4]), offset = at_radius(between(0, 2.99));
       arrow = (Spot){microphone.x + offset.x, microphone.y + offset.y};
@@ -162,9 +208,9 @@ int main(void) {
   try_arrows(&club);
   printf("An arrow takes %.0f us\n", 1e6 * (clock() - start) / CLOCKS_PER_SEC / SOUNDS);
 
-  try_layout("corners", club.microphones);
-  try_layout("diamond", (archery_PositionArray4){{{640000, 0}, {0, 640000}, {-640000, 0}, {0, -640000}}});
-  try_layout("lopsided",
+  try_layout(CORNERS, "corners", club.microphones);
+  try_layout(DIAMOND, "diamond", (archery_PositionArray4){{{640000, 0}, {0, 640000}, {-640000, 0}, {0, -640000}}});
+  try_layout(LOPSIDED, "lopsided",
              (archery_PositionArray4){{{700000, 300000}, {-500000, -600000}, {-650000, 350000}, {450000, -600000}}});
   try_rims();
   try_extremes();
