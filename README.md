@@ -45,7 +45,9 @@ int main(void) {
 }
 ```
 
-It needs a 64-bit processor, about 7 KB of stack and no heap. An arrow takes about 40 µs on a desktop, and the slowest shot on an absurd setup took about 35 ms.
+It needs a 64-bit processor and no heap. **Leave 77,824 bytes of stack** for a call, which is `archery_stet_stack` in the header. The library's own frames take about 7 KB of that, and the rest is a margin, which covers the C around them and which a release's checks assume. Too little stack isn't detected.
+
+An arrow takes about 45 µs on a desktop, and the slowest shot on an absurd setup took about 40 ms.
 
 **The answers are only as good as `timing_uncertainty_ns`.** It's the most that any one time can be out, for any reason. In air, 1 °C changes the speed of sound enough to matter, so make a new target as the temperature changes.
 

@@ -4,13 +4,24 @@ set -eu
 
 stet build --lib c archery.stet --freestanding -o dist/c
 compile() {
-  cc -O2 -Wall -Wextra -Werror -iquote dist/c "hosts/c/$1.c" dist/c/archery_rt.c dist/c/libarchery.a \
-    -lm -o "dist/$1"
+  cc -O2 -Wall -Wextra -Werror -iquote dist/c "$1" dist/c/archery_rt.c dist/c/libarchery.a \
+    -lm -o "dist/$(basename "$1" .c)"
 }
 
-compile scoreboard
+compile hosts/c/scoreboard.c
 dist/scoreboard > dist/scoreboard.txt
 diff hosts/c/scoreboard.txt dist/scoreboard.txt
 
-compile trials
+compile hosts/c/trials.c
 dist/trials
+
+# README.md gives the stack that the header asks for, and an example that works.
+stack=$(sed -n 's/^#define archery_stet_stack //p' dist/c/archery.h)
+if ! tr -d , < README.md | grep -qF "Leave $stack bytes of stack"; then
+  echo "README.md should say to leave $stack bytes of stack"
+  exit 1
+fi
+
+sed -n '/^```c$/,/^```$/p' README.md | grep -v '^```' > dist/example.c
+compile dist/example.c
+test "$(dist/example)" = "9 points"
