@@ -31,14 +31,10 @@ pub proof fn no_archer_is_wronged(setup: Setup, arrow: Arrow, arrivals: Arrivals
   points_beside_could_be_it(setup, arrow, arrivals, outer)
   prove every diameter: Length {
     if arrow.touches(setup, diameter) { face.touches(setup.shaft_diameter_um, inner, diameter) }
-  } by {
-    touching_carries_inward(setup, arrow, diameter)
   }
 
   prove every diameter: Length {
     if face.touches(setup.shaft_diameter_um, outer, diameter) { arrow.touches(setup, diameter) }
-  } by {
-    touching_carries_inward(setup, arrow, diameter)
   }
 }
 
@@ -56,7 +52,6 @@ pub proof fn arrow_is_where_reported(setup: Setup, arrow: Arrow, arrivals: Arriv
     found = Point { x: impact.position.x_um, y: impact.position.y_um }
     far = arrow.point_away_from(found)
     points_beside_could_be_it(setup, arrow, arrivals, far)
-    prove far.distance(found) < impact.uncertainty_um
     is_no_farther(arrow, found, impact.uncertainty_um)
   }
 }

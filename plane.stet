@@ -79,9 +79,7 @@ pub proof fn paths_differ_little(patch: Patch, one: Point, other: Point, place: 
   (x, y) = (16 * (one.x - other.x), 16 * (one.y - other.y))
   gap = 16 * patch.extent()
   above = other.sixteenths_to(place) + 1
-  prove squared(x, y) <= gap * gap
   triangle(16 * (other.x - place.x), 16 * (other.y - place.y), above, x, y, gap)
-  roots_keep_order(one.sixteenths_to(place), above + gap)
 }
 
 pub fn Patch.nearest_to(self, other: Point) -> Point {

@@ -49,20 +49,6 @@ spec fn rounded_away(value: Int, unit: Int, from: Int) -> Int {
   if value >= from * unit { value.ceil_div(unit) } else { value.floor_div(unit) }
 }
 
-proof fn touching_carries_inward(setup: Setup, arrow: Arrow, diameter: Length) {
-  require arrow.is_in_range()
-
-  spec shaft = setup.shaft_diameter_um
-
-  claim if arrow.touches(setup, diameter) {
-    face.touches(shaft, arrow.point_toward_centre(), diameter)
-  }
-
-  claim if face.touches(shaft, arrow.point_away_from(plane.centre), diameter) {
-    arrow.touches(setup, diameter)
-  }
-}
-
 proof fn is_no_farther(arrow: Arrow, found: Point, radius: Int) {
   require arrow.is_in_range(), arrow.point_away_from(found).distance(found) < radius
 
@@ -71,9 +57,6 @@ proof fn is_no_farther(arrow: Arrow, found: Point, radius: Int) {
   um = arrow.um()
   far = arrow.point_away_from(found)
   (x, y) = (far.x - found.x, far.y - found.y)
-  above = far.distance(found) + 1
-  prove above * above <= radius * radius
-  prove plane.squared(x, y) <= radius * radius
   scaling_keeps_order(x, y, radius, um)
 }
 
@@ -123,8 +106,6 @@ proof fn path_is_nearly_the_same(arrow: Arrow, point: Point, place: Point, least
   above = path + 62_500 * arrow.parts
   (x, y) = ((point.x - place.x) * um, (point.y - place.y) * um)
   (dx, dy) = (arrow.x - point.x * um, arrow.y - point.y * um)
-  prove plane.squared(dx, dy) <= gap * gap
-  prove path * path <= plane.squared(x, y) <= above * above
   plane.triangle(x, y, above, dx, dy, gap)
   plane.triangle(x + dx, y + dy, most, -dx, -dy, gap)
 }

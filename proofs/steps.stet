@@ -21,8 +21,6 @@ proof fn steps_after_push(search: Search, rest: [Lead], lead: Lead, bar: Int) {
   claim search.steps_left(rest + [lead], bar)
     == search.steps_for(lead.patch, bar)
       + if search.has_better(lead.patch, bar) { 0 } else { search.steps_left(rest, bar) }
-
-  prove (rest + [lead])[..rest.size] == rest
 }
 
 proof fn steps_at_start(search: Search, leads: [Lead], bar: Int) {
@@ -39,9 +37,6 @@ proof fn steps_after_skip(search: Search, rest: [Lead], lead: Lead, bar: Int) {
   claim if lead.floor >= bar {
     search.steps_left(rest, bar) < search.steps_left(rest + [lead], bar)
   }
-
-  steps_after_push(search, rest, lead, bar)
-  prove if lead.floor >= bar { not search.has_better(lead.patch, bar) }
 }
 
 proof fn steps_after_cut(search: Search, rest: [Lead], lead: Lead, after: [Lead], bar: Int) {
