@@ -67,10 +67,10 @@ Symmetry is what lets most of those through. For example, the times 506690, 5066
 An echo whose path is under 2 cm longer can pass for jitter. In the same trials, those moved the impact by under 1 cm, and under 0.3% of them went through with the wrong score.
 
 ## How it works
-A point *explains* the timings if an arrow there would give each gap between two arrivals, to within the uncertainty of both. The library searches all the points on a micrometre grid, by branch and bound in exact integers. It finds the best fit on the face, the lowest and highest scores that any explaining point earns, and the farthest such point. The search covers a square that's twice as wide as the face, so it sees when an arrow may have missed. Its work is limited, and if it runs out (`was_cut_short`), what's unsettled goes to a judge.
+A point *explains* the timings if an arrow there would give each gap between two arrivals, to within the uncertainty of both. The library searches all the points on a micrometre grid, by branch and bound in exact integers. It finds the best fit on the face, the lowest and highest scores that any explaining point earns, and the farthest such point. The search covers a square that's twice as wide as the face, so it sees when an arrow may have missed. Its work is limited, and if it runs out (`was_cut_short`), what's unsettled goes to a judge. That flag is only about the score. If the work on the best fit or the farthest point runs out, the impact is a poorer fit or its uncertainty is too wide, with no flag.
 
 ## What's proved
-A setup is accepted exactly when it keeps the limits in NOTES.md, and a refusal names a fault that it really has.
+A setup is accepted exactly when it keeps the limits in NOTES.md, and a refusal names a fault that it really has. The target holds just what the setup gave.
 
 These hold for every accepted setup and every real arrow that was timed within the uncertainty (laws.stet). It can be at any fraction of a micrometre, and nothing is rounded. It has to be in the searched square.
 - An arrow on the face is never rejected.
@@ -88,8 +88,16 @@ These hold for every accepted setup and any four times. Points are whole microme
 - Confidence is 100 exactly when the shot is clear, is never more, and is 0 if there's no impact.
 - Both calls always end and never panic, and scoring never allocates.
 
+## Where the proofs stop
+- They take sound to travel straight across the plane of the face, at the speed that the setup gives. They can't say that the timings came from an arrow, or that the uncertainty is honest.
+- They say nothing of where a sound from outside the searched square came from. If an impact on the face explains it, it's scored.
+- They show that a call ends, but not how long it takes or how much stack it needs.
+- They're about the Stet source, and trust its compiler and the generated C. The firmware has to pass a target that the library made, and the true number of rings.
+
+At run time, the only check is that of the setup, in `archery_Target_new`.
+
 ## What's only tested
 - That the work isn't cut short when the microphones are spread around the rim or right on it, on faces from 2 to 122 cm. In a one-off trial of 3.4 million such arrows, with uncertainties of up to 1 ms, two were cut short, and both needed a judge anyway. With the microphones in a bunch, clear hits are sometimes cut short too.
 - That the impact is the best fit, and that its uncertainty isn't much too large.
 - That a doubtful score is right about as often as its confidence says.
-- The C interface, and how simulated arrows, echoes, knocks and sounds from in front fare (hosts/c/trials.c, which test/hosts.sh runs).
+- The C interface, and how simulated arrows, echoes, knocks and sounds from in front fare (hosts/c/trials.c, which test/hosts.sh runs). That script also runs the example above, and compares the stack size here with the header's.

@@ -240,7 +240,7 @@ spec fn Target.is_in_doubt(self, arrivals: Arrivals) -> Bool {
 }
 
 // The number is written out, so that lowering max_steps would break the claim. On the club's
-// target, a clear hit has a few hundred near misses.
+// target, a clear hit usually has a few hundred near misses.
 spec fn Target.is_hard_to_settle(self, arrivals: Arrivals) -> Bool {
   heard = @microphones.hear(arrivals) else return false
   fit = Search { face: @face, sound: heard, goal: :best_fit_on_face }
