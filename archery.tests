@@ -311,8 +311,7 @@ test "with microphones on the rim, a rare shot that's cut short needed a judge a
   expect shot.lowest_score <= settled.lowest_score and settled.highest_score <= shot.highest_score
 }
 
-// This is the exception to rule 3 that NOTES.md gives.
-test "microphones in a bunch can send a clear hit to a judge, and it says why" {
+test "a clear hit goes through when the microphones are in a bunch" {
   microphones = [
     at(84_832, -378_382),
     at(122_184, -368_023),
@@ -321,12 +320,8 @@ test "microphones in a bunch can send a clear hit to a judge, and it says why" {
   ]
   rings = ten_rings_in(775_550)
   setup = Setup { ..rim_setup(rings, [0.0; 4]), microphones, timing_uncertainty_ns: 15 }
-  arrivals = [0, -85_363, -174_256, -266_409]
-  shot = Target.new(setup).score(arrivals)
-  expect shot.verdict == :needs_judge and shot.was_cut_short
-  expect shot.lowest_score == 0 and shot.highest_score == 1
-  settled = Target.new(setup).score_within(arrivals, 10 * max_steps)
-  expect settled.verdict == :clear and settled.score == 1
+  shot = Target.new(setup).score([0, -85_363, -174_256, -266_409])
+  expect shot.verdict == :clear and shot.score == 1 and not shot.was_cut_short
 }
 
 test "confidence falls from certain to even as an arrow nears a line" {
