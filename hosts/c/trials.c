@@ -139,24 +139,34 @@ static void try_layout(int layout, const char *name, archery_PositionArray4 micr
   try_short_echoes(&setup);
 }
 
+// Ten rings on a face with no border. The setup borrows `rings`.
+static archery_Setup borderless(archery_Ring rings[10], int64_t step_um) {
+  for (int k = 0; k < 10; k++) rings[k] = (archery_Ring){step_um * (k + 1), 10 - k};
+
+  archery_Setup setup = club;
+  setup.rings = (archery_RingSlice){rings, 10};
+  setup.face_diameter_um = 10 * step_um;
+  return setup;
+}
+
+// Puts the microphones right on the rim, `gap` radians apart, and moves each by up to `skew`.
+static void place_on_rim(archery_Setup *setup, double turn, double gap, double skew) {
+  double radius = setup->face_diameter_um / 2.0;
+  for (int k = 0; k < 4; k++) {
+    double angle = turn + k * gap + between(-skew, skew);
+    setup->microphones.data[k] = (archery_Position){llround(radius * cos(angle)), llround(radius * sin(angle))};
+  }
+}
+
 // Faces from 2 to 122 cm with no border, timed to between 10 ns and 50 us. The microphones are right
 // on the rim, and up to 30 degrees from evenly spaced. Every other arrow lands beside one of them.
 static void try_rims(void) {
   for (int i = 0; i < SOUNDS; i++) {
     archery_Ring rings[10];
-    int64_t step_um = llround(2000 * pow(61, between(0, 1)));
-    for (int k = 0; k < 10; k++) rings[k] = (archery_Ring){step_um * (k + 1), 10 - k};
-
-    archery_Setup setup = club;
-    setup.rings = (archery_RingSlice){rings, 10};
-    setup.face_diameter_um = 10 * step_um;
+    archery_Setup setup = borderless(rings, llround(2000 * pow(61, between(0, 1))));
     setup.timing_uncertainty_ns = llround(10 * pow(5000, between(0, 1)));
     double turn = between(0, 2 * M_PI), skew = between(0, 1) < 0.5 ? 0 : M_PI / 6;
-    for (int k = 0; k < 4; k++) {
-      double angle = turn + k * M_PI / 2 + between(-skew, skew);
-      setup.microphones.data[k] =
-        (archery_Position){llround(5 * step_um * cos(angle)), llround(5 * step_um * sin(angle))};
-    }
+    place_on_rim(&setup, turn, M_PI / 2, skew);
 
     Spot arrow = anywhere_on_face(&setup);
     if (i % 2) {
@@ -164,6 +174,19 @@ static void try_rims(void) {
       arrow = (Spot){microphone.x + offset.x, microphone.y + offset.y};
     }
     shoot(&setup, arrow);
+  }
+}
+
+// Faces from 20 to 122 cm, timed to between 1 ns and 5 us, with the microphones from 2 to 90 degrees
+// apart. `shoot` expects each arrow to be settled, so a judge only sees those that are in doubt.
+static void try_bunches(void) {
+  for (int i = 0; i < SOUNDS / 10; i++) {
+    archery_Ring rings[10];
+    archery_Setup setup = borderless(rings, llround(between(20000, 122000)));
+    setup.timing_uncertainty_ns = llround(pow(5000, between(0, 1)));
+    double gap = M_PI / 90 * pow(45, between(0, 1));
+    place_on_rim(&setup, between(0, 2 * M_PI), gap, 0.3 * gap);
+    shoot(&setup, anywhere_on_face(&setup));
   }
 }
 
@@ -214,4 +237,5 @@ int main(void) {
              (archery_PositionArray4){{{700000, 300000}, {-500000, -600000}, {-650000, 350000}, {450000, -600000}}});
   try_rims();
   try_extremes();
+  try_bunches();
 }
