@@ -4,7 +4,7 @@
 - **Is the timing uncertainty a limit or a standard deviation?** It's taken as a limit: no arrival time is further than that from the truth. A firmware that knows a standard deviation should give three or four times it.
 - **Should rejected timings call a judge?** Four times can't tell a knock on the stand from a real arrow that an echo spoiled. Both are `rejected`, with no points, and the firmware decides what the scoreboard does about that.
 - **Can the firmware tell an arrow from a sound with the same timings?** The library can't, and scores both. With microphones at the corners, that includes most knocks on the stand's centre line and most sounds from straight in front (README.md).
-- **Which wins when rule 3 and rule 6 conflict?** The work on a shot is limited, and what it hasn't settled goes to a judge, marked `was_cut_short`. With all four microphones bunched on one side, that can be a hit that had only one possible score. Such a layout is accepted, since the spec doesn't say how to space them.
+- **Which wins when rule 3 and rule 6 conflict?** The work on a shot is limited, and what it hasn't settled goes to a judge, marked `was_cut_short`. With all four microphones within a few centimetres of each other, that can be a hit that had only one possible score (README.md says how rarely). Such a layout is accepted, since the spec doesn't say how to space them.
 
 ## Rules that must always hold
 1. A shaft that touches a line earns the higher ring, and one that doesn't touch it doesn't.

@@ -45,9 +45,9 @@ int main(void) {
 }
 ```
 
-It needs a 64-bit processor and no heap. **Leave 77,824 bytes of stack** for a call, which is `archery_stet_stack` in the header. The library's own frames take about 7 KB of that, and the rest is a margin, which covers the C around them and which a release's checks assume. Too little stack isn't detected.
+It needs a 64-bit processor and no heap. **Leave 81,920 bytes of stack** for a call, which is `archery_stet_stack` in the header. The library's own frames take about 8 KB of that, and the rest is a margin, which covers the C around them and which a release's checks assume. Too little stack isn't detected.
 
-An arrow takes about 45 µs on a desktop, and the slowest shot on an absurd setup took about 40 ms.
+An arrow takes about 70 µs on a desktop, and the slowest shot on an absurd setup took about 70 ms.
 
 **The answers are only as good as `timing_uncertainty_ns`.** It's the most that any one time can be out, for any reason. In air, 1 °C changes the speed of sound enough to matter, so make a new target as the temperature changes.
 
@@ -97,7 +97,7 @@ These hold for every accepted setup and any four times. Points are whole microme
 At run time, the only check is that of the setup, in `archery_Target_new`.
 
 ## What's only tested
-- That the work isn't cut short when the microphones are spread around the rim or right on it, on faces from 2 to 122 cm. In a one-off trial of 3.4 million such arrows, with uncertainties of up to 1 ms, two were cut short, and both needed a judge anyway. With the microphones in a bunch, clear hits are sometimes cut short too.
+- That the work isn't cut short when the microphones are spread around the rim or right on it, on faces from 2 to 122 cm. In a one-off trial of 2 million such arrows, with uncertainties of up to 1 ms, none was. Microphones in a bunch are tested too, down to 2° apart on the rim. In one-off trials, none of 30,000 arrows was cut short at 5° apart. At 2° or less, timed to a few nanoseconds, from 1 in 2,500 to 1 in 200 of the clear hits went to a judge.
 - That the impact is the best fit, and that its uncertainty isn't much too large.
 - That a doubtful score is right about as often as its confidence says.
 - The C interface, and how simulated arrows, echoes, knocks and sounds from in front fare (hosts/c/trials.c, which test/hosts.sh runs). That script also runs the example above, and compares the stack size here with the header's.

@@ -294,8 +294,8 @@ test "an arrow beside a microphone on the rim is settled in time" {
   expect shot.lowest_score <= true_score(setup, x, y) <= shot.highest_score
 }
 
-// About one in a million random shots with microphones on the rim was cut short, as this one is.
-test "with microphones on the rim, a rare shot that's cut short needed a judge anyway" {
+// This is one of the hardest of millions of random shots with microphones on the rim.
+test "a very vague shot beside a microphone on the rim is settled" {
   rings = ten_rings_in(1_025_720)
   setup = Setup {
     ..rim_setup(rings, [45.0, 135.0, 225.0, 315.0]),
@@ -306,9 +306,8 @@ test "with microphones on the rim, a rare shot that's cut short needed a judge a
   arrivals = [0, -624_703, -2_386_590, -663_323]
   shot = Target.new(setup).score(arrivals)
   settled = Target.new(setup).score_within(arrivals, 10 * max_steps)
-  expect shot.was_cut_short and not settled.was_cut_short
-  expect shot.verdict == :needs_judge and settled.verdict == :needs_judge
-  expect shot.lowest_score <= settled.lowest_score and settled.highest_score <= shot.highest_score
+  expect not shot.was_cut_short and shot.verdict == :needs_judge
+  expect shot.lowest_score == settled.lowest_score and shot.highest_score == settled.highest_score
 }
 
 test "a clear hit goes through when the microphones are in a bunch" {
@@ -322,6 +321,24 @@ test "a clear hit goes through when the microphones are in a bunch" {
   setup = Setup { ..rim_setup(rings, [0.0; 4]), microphones, timing_uncertainty_ns: 15 }
   shot = Target.new(setup).score([0, -85_363, -174_256, -266_409])
   expect shot.verdict == :clear and shot.score == 1 and not shot.was_cut_short
+}
+
+// This is the exception to rule 3 that NOTES.md gives. The microphones are 3 mm apart.
+test "microphones that almost touch can send a clear hit to a judge, and it says why" {
+  microphones = [
+    at(25_506, -275_934),
+    at(28_205, -275_671),
+    at(31_133, -275_356),
+    at(32_873, -275_153),
+  ]
+  rings = ten_rings_in(554_220)
+  setup = Setup { ..rim_setup(rings, [0.0; 4]), microphones, timing_uncertainty_ns: 3 }
+  arrivals = [0, 7_586, 15_833, 20_738]
+  shot = Target.new(setup).score(arrivals)
+  expect shot.verdict == :needs_judge and shot.was_cut_short
+  expect shot.lowest_score == 0 and shot.highest_score == 1
+  settled = Target.new(setup).score_within(arrivals, 100 * max_steps)
+  expect settled.verdict == :clear and settled.score == 1
 }
 
 test "confidence falls from certain to even as an arrow nears a line" {

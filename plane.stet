@@ -7,6 +7,7 @@ pub const max_length = 20_000_000
 
 pub type Length = Int where 0 <= it <= max_length
 pub type Coordinate = Int where -2 * max_length <= it <= 2 * max_length
+pub type Sixteenths = Int where 0 <= it <= 16 * 6 * max_length
 pub data Point { x: Coordinate, y: Coordinate }
 
 pub const centre = Point { x: 0, y: 0 }
@@ -26,11 +27,10 @@ pub fn Point.distance(self, other: Point) -> Int {
 }
 
 // The distance in sixteenths of a micrometre, rounded down.
-pub fn Point.sixteenths_to(self, other: Point) -> Int {
+pub fn Point.sixteenths_to(self, other: Point) -> Sixteenths {
   spec square = 256 * ((@x - other.x) * (@x - other.x) + (@y - other.y) * (@y - other.y))
 
   claim result * result <= square < (result + 1) * (result + 1)
-  claim 0 <= result <= 16 * 6 * max_length
 
   (256 * @squared_distance(other)).isqrt()
 }
@@ -71,7 +71,7 @@ pub spec fn Patch.has(self, point: Point) -> Bool {
 pub spec fn Patch.extent(self) -> Int { (@xs.high - @xs.low) + (@ys.high - @ys.low) }
 
 // No point in a patch is much further from a place than another is.
-pub proof fn paths_differ_little(patch: Patch, one: Point, other: Point, place: Point) {
+proof fn paths_differ_little(patch: Patch, one: Point, other: Point, place: Point) {
   require patch.has(one), patch.has(other)
 
   claim one.sixteenths_to(place) <= other.sixteenths_to(place) + 16 * patch.extent() + 1
@@ -106,6 +106,51 @@ pub fn Patch.farthest_from(self, other: Point) -> Point {
 
 fn Span.far_end(self, from: Coordinate) -> Coordinate {
   if from - @low > @high - from { @low } else { @high }
+}
+
+// The shortest and the longest path from a patch to a place.
+pub data Reach { place: Point, least: Sixteenths, most: Sixteenths }
+
+pub spec fn Patch.keeps_to(self, reach: Reach) -> Bool {
+  every point: Point {
+    if @has(point) {
+      reach.least <= point.sixteenths_to(reach.place) <= reach.most
+    }
+  }
+}
+
+pub fn Patch.reach(self, place: Point) -> Reach {
+  claim result.place == place, @keeps_to(result)
+  claim result.most - result.least <= 16 * @extent() + 1
+
+  (nearest, farthest) = (@nearest_to(place), @farthest_from(place))
+  proof paths_differ_little(self, farthest, nearest, place)
+  Reach { place, least: nearest.sixteenths_to(place), most: farthest.sixteenths_to(place) }
+}
+
+// The most that the path to one place can exceed the path to the other, from a point in the patch.
+pub fn Patch.greatest_gap(self, one: Reach, other: Reach) -> Int {
+  proved require @keeps_to(one), @keeps_to(other)
+
+  claim every point: Point {
+    if @has(point) {
+      point.sixteenths_to(one.place) - point.sixteenths_to(other.place) <= result
+    }
+  }
+
+  claim -16 * 6 * max_length <= result <= one.most - other.least
+
+  // The paths to two places that are close together grow and shrink together, and their separate
+  // reaches don't show that. But a - b = (a * a - b * b) / (a + b), and that difference of squares
+  // is linear, so it's greatest at a corner. Each 1 allows for the paths being rounded down.
+  corner = Point {
+    x: if other.place.x > one.place.x { @xs.high } else { @xs.low },
+    y: if other.place.y > one.place.y { @ys.high } else { @ys.low },
+  }
+
+  squares = 256 * (corner.squared_distance(one.place) - corner.squared_distance(other.place))
+  sum = if squares >= 0 { one.least + other.least } else { one.most + other.most }
+  min(one.most - other.least, squares / (sum + 1) + 1)
 }
 
 pub fn Patch.square(half_width: Coordinate) -> Patch {

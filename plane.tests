@@ -11,3 +11,13 @@ test "the largest patch takes max_cuts to get down to a point" {
   while patch.only_point() is none { (patch, cuts) = (patch.halves().0, cuts + 1) }
   expect cuts == max_cuts
 }
+
+// The places are 2 cm apart and a metre away. Across the patch, each path changes by 1 mm, and the
+// gap between them by under 20 um.
+test "the gap between the paths to two close places is known far better than either path" {
+  patch = Patch { xs: Span { low: 0, high: 1_000 }, ys: Span { low: 0, high: 1_000 } }
+  one = patch.reach(Point { x: -10_000, y: -1_000_000 })
+  other = patch.reach(Point { x: 10_000, y: -1_000_000 })
+  expect one.most - other.least > 16 * 1_000
+  expect 16 * 19 <= patch.greatest_gap(one, other) <= 16 * 21
+}

@@ -5,6 +5,8 @@
 
 must not panic
 
+import arrays
+
 import ./plane { Patch, Point }
 
 // In millimetres per second. No material carries sound faster than this.
@@ -127,30 +129,17 @@ pub fn Sound.least_misfit(self, patch: Patch) -> Int {
 
   claim if result <= @tolerance { @nearly_fits(patch) }
 
-  (early0, late0) = @start_range(0, patch)
-  (early1, late1) = @start_range(1, patch)
-  (early2, late2) = @start_range(2, patch)
-  (early3, late3) = @start_range(3, patch)
-  latest([early0, early1, early2, early3]) - earliest([late0, late1, late2, late3])
-}
-
-fn Sound.start_range(self, i: Int, patch: Patch) -> (Int, Int) {
-  require 0 <= i < 4
-
-  claim every point: Point {
-    if patch.has(point) { result.0 <= @start(i, point) <= result.1 }
+  reaches = arrays.map(@places, place => patch.reach(place))
+  var least = Int.min_value()
+  for i in 0..4 {
+    for j in 0..4 {
+      if i == j { continue }
+      gap = patch.greatest_gap(reaches[i], reaches[j])
+      least = max(least, @lags[i] - @lags[j] - gap * pm_per_sixteenth)
+    }
   }
 
-  claim result.1 - result.0 <= patch.extent() * pm_per_um + pm_per_sixteenth
-
-  proof plane.paths_differ_little(
-    patch,
-    patch.farthest_from(@places[i]),
-    patch.nearest_to(@places[i]),
-    @places[i],
-  )
-
-  (@start(i, patch.farthest_from(@places[i])), @start(i, patch.nearest_to(@places[i])))
+  least
 }
 
 fn earliest(starts: [Int; 4]) -> Int { min(min(starts[0], starts[1]), min(starts[2], starts[3])) }
