@@ -367,3 +367,39 @@ test "doubtful scores are right about as often as their confidence says" {
 
   expect (promised - right).abs() <= 3 * shots
 }
+
+// The chance of a score, by trying every 2 mm of the searched square. Each place counts in
+// proportion to the range of moments at which an arrow there could have struck.
+fn true_percent(setup: Setup, arrivals: [Int; 4], score: u16) -> F64 {
+  reach = setup.face_diameter_um + setup.shaft_diameter_um
+  var agreeing = 0.0, total = 0.0
+  for x in -reach..=reach by 2_000 {
+    for y in -reach..=reach by 2_000 {
+      var earliest = F64.infinity(), latest = -F64.infinity()
+      for i, microphone in setup.microphones {
+        struck = F64(arrivals[i]) - flight_ns(setup, microphone, F64(x), F64(y))
+        (earliest, latest) = (min(earliest, struck), max(latest, struck))
+      }
+
+      moments = 2.0 * F64(setup.timing_uncertainty_ns) - (latest - earliest)
+      if moments <= 0.0 { continue }
+      total += moments
+      if true_score(setup, F64(x), F64(y)) == score { agreeing += moments }
+    }
+  }
+
+  100.0 * agreeing / total
+}
+
+// The arrow could be anywhere on a sliver that's nearly 40 cm long, and is mostly off the face.
+test "a shot that probably missed the face isn't called nearly certain" {
+  setup = Setup {
+    ..rim_setup(ten_rings, [19.0, 103.0, 226.0, 236.0]),
+    timing_uncertainty_ns: 10_000,
+  }
+
+  arrivals = [0, 2_272_628, 3_331_114, 3_227_433]
+  shot = Target.new(setup).score(arrivals)
+  expect shot.verdict == :needs_judge and shot.score == 1
+  expect (F64(shot.confidence_percent) - true_percent(setup, arrivals, 1)).abs() <= 5.0
+}
