@@ -190,6 +190,41 @@ static void try_bunches(void) {
   }
 }
 
+// Whatever the layout, doubtful scores are right about as often as their confidence says. That's
+// checked for each band of confidence, so that errors each way can't cancel. The arrows land all
+// over the searched square, since the confidence favours no part of it.
+static void try_confidence(double least_degrees, double most_degrees) {
+  enum { BANDS = 4 };
+  int shots[BANDS] = {0}, promised[BANDS] = {0}, right[BANDS] = {0};
+  for (int judged = 0; judged < SOUNDS / 10;) {
+    archery_Ring rings[10];
+    archery_Setup setup = borderless(rings, llround(between(40000, 122000)));
+    setup.timing_uncertainty_ns = llround(500 * pow(40, between(0, 1)));
+    double gap = between(least_degrees, most_degrees) * M_PI / 180;
+    place_on_rim(&setup, between(0, 2 * M_PI), gap, 0.45 * gap);
+
+    double reach = (setup.face_diameter_um + setup.shaft_diameter_um) / 1e3, x = between(-reach, reach);
+    Spot arrow = {x, between(-reach, reach)};
+    archery_Shot shot = score(&setup, hear(&setup, arrow));
+    if (shot.verdict != archery_Verdict_needs_judge) continue;
+    int band = shot.confidence_percent * BANDS / 100;
+    judged++;
+    shots[band]++;
+    promised[band] += shot.confidence_percent;
+    right[band] += 100 * (shot.score == true_score(&setup, arrow));
+  }
+
+  printf("Confidence, with microphones %.0f to %.0f degrees apart:\n", least_degrees, most_degrees);
+  for (int band = 0; band < BANDS; band++) {
+    EXPECT(shots[band] >= 50);
+    double said = 1.0 * promised[band] / shots[band], was = 1.0 * right[band] / shots[band];
+    printf("  %d shots were said to be %.0f%% sure, and %.0f%% were right\n", shots[band], said, was);
+
+    // This allows three standard deviations for sampling, and 1 for rounding down.
+    EXPECT(fabs(said - was) <= 1 + 3 * sqrt(said * (100 - said) / shots[band]));
+  }
+}
+
 // The slowest setups: the largest numbers, every ring, and microphones that can tell almost nothing.
 static void try_extremes(void) {
   archery_Ring rings[archery_max_rings];
@@ -238,4 +273,6 @@ int main(void) {
   try_rims();
   try_extremes();
   try_bunches();
+  try_confidence(30, 90);
+  try_confidence(5, 30);
 }
