@@ -24,3 +24,4 @@
 - The microphones are taken to be in the plane of the face, and the arrow to be square to it.
 - Times may count from any moment, but the firmware has to undo any wrap of its clock between them.
 - If the work runs out before any impact is found or ruled out, the shot goes to a judge with no impact and a score of 0.
+- A doubtful shot's confidence takes an arrow to be as likely anywhere in the searched square, on the face or off it, and each timing error within the uncertainty to be as likely as any other. It errs low if it finds few places to go by, and is 0 if it finds none.

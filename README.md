@@ -45,9 +45,9 @@ int main(void) {
 }
 ```
 
-It needs a 64-bit processor and no heap. **Leave 81,920 bytes of stack** for a call, which is `archery_stet_stack` in the header. The library's own frames take about 8 KB of that, and the rest is a margin, which covers the C around them and which a release's checks assume. Too little stack isn't detected.
+It needs a 64-bit processor and no heap. **Leave 77,824 bytes of stack** for a call, which is `archery_stet_stack` in the header. The library's own frames take about 7 KB of that, and the rest is a margin, which covers the C around them and which a release's checks assume. Too little stack isn't detected.
 
-An arrow takes about 70 µs on a desktop, and the slowest shot on an absurd setup took about 70 ms.
+An arrow takes about 70 µs on a desktop, or 400 µs if it needs a judge. The slowest shot on an absurd setup took about 90 ms.
 
 **The answers are only as good as `timing_uncertainty_ns`.** It's the most that any one time can be out, for any reason. In air, 1 °C changes the speed of sound enough to matter, so make a new target as the temperature changes.
 
@@ -68,6 +68,8 @@ An echo whose path is under 2 cm longer can pass for jitter. In the same trials,
 
 ## How it works
 A point *explains* the timings if an arrow there would give each gap between two arrivals, to within the uncertainty of both. The library searches all the points on a micrometre grid, by branch and bound in exact integers. It finds the best fit on the face, the lowest and highest scores that any explaining point earns, and the farthest such point. The search covers a square that's twice as wide as the face, so it sees when an arrow may have missed. Its work is limited, and if it runs out (`was_cut_short`), what's unsettled goes to a judge. That flag is only about the score. If the work on the best fit or the farthest point runs out, the impact is a poorer fit or its uncertainty is too wide, with no flag.
+
+For a doubtful shot, it samples the explaining points ever more finely until it has 200, and the confidence is the share of their likelihood that earns the score.
 
 ## What's proved
 A setup is accepted exactly when it keeps the limits in NOTES.md, and a refusal names a fault that it really has. The target holds just what the setup gave.
@@ -99,5 +101,5 @@ At run time, the only check is that of the setup, in `archery_Target_new`.
 ## What's only tested
 - That the work isn't cut short when the microphones are spread around the rim or right on it, on faces from 2 to 122 cm. In a one-off trial of 2 million such arrows, with uncertainties of up to 1 ms, none was. Microphones in a bunch are tested too, down to 2° apart on the rim. In one-off trials, none of 30,000 arrows was cut short at 5° apart. At 2° or less, timed to a few nanoseconds, from 1 in 2,500 to 1 in 200 of the clear hits went to a judge.
 - That the impact is the best fit, and that its uncertainty isn't much too large.
-- That a doubtful score is right about as often as its confidence says.
+- That a doubtful score is right about as often as its confidence says, in each quarter of its range, with the microphones from 5° to 90° apart on the rim.
 - The C interface, and how simulated arrows, echoes, knocks and sounds from in front fare (hosts/c/trials.c, which test/hosts.sh runs). That script also runs the example above, and compares the stack size here with the header's.

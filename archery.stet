@@ -268,17 +268,14 @@ fn Target.score_within(self, arrivals: Arrivals, steps: Size) -> Shot {
 
   // Distances are rounded down, so the radius is one more.
   uncertainty_um = 1 - far.floor
+  score = @face.score(impact)
   is_clear = low.floor == -high.floor
   Shot {
     verdict: if is_clear { :clear } else { :needs_judge },
-    score: @face.score(impact),
+    score,
     lowest_score: u16(low.floor),
     highest_score: u16(-high.floor),
-    confidence_percent: if is_clear {
-      100
-    } else {
-      odds.percent_right(@face, heard, impact, uncertainty_um)
-    },
+    confidence_percent: if is_clear { 100 } else { odds.percent_right(@face, heard, score) },
     impact: Impact { position: Position { x_um: impact.x, y_um: impact.y }, uncertainty_um },
     was_cut_short: not (low.is_complete and high.is_complete),
   }

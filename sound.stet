@@ -104,10 +104,12 @@ pub fn Sound.fits(self, point: Point) -> Bool { @misfit(point) <= @tolerance }
 
 pub fn Sound.tolerance_um(self) -> Size { @tolerance / pm_per_um }
 
+pub const max_likelihood = max_path / pm_per_um
+
 // How likely the timings are for an arrow at this point, compared with other points. It's in
 // proportion to the range of moments at which that arrow could have struck.
 pub fn Sound.likelihood(self, point: Point) -> Int {
-  claim 0 <= result <= 1 << 40
+  claim 0 <= result <= max_likelihood
 
   if @fits(point) { (@tolerance - @misfit(point)) / pm_per_um + 1 } else { 0 }
 }
