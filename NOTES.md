@@ -5,6 +5,8 @@
 - **Should rejected timings call a judge?** Four times can't tell a knock on the stand from a real arrow that an echo spoiled. Both are `rejected`, with no points, and the firmware decides what the scoreboard does about that.
 - **Can the firmware tell an arrow from a sound with the same timings?** The library can't, and scores both. With microphones at the corners, that includes most knocks on the stand's centre line and most sounds from straight in front (README.md).
 - **Which wins when rule 3 and rule 6 conflict?** The work on a shot is limited, and what it hasn't settled goes to a judge, marked `was_cut_short`. With all four microphones within a few centimetres of each other, that can be a hit that had only one possible score (README.md says how rarely). Such a layout is accepted, since the spec doesn't say how to space them.
+- **How far off the face can a miss be, and still count as doubt under rule 2?** Only a square that's twice as wide as the face is searched. With the microphones in a row or a bunch, a miss beyond that can have a hit's timings, and goes through with points. Searching farther would instead send every scoring hit on a row to a judge, since each has a mirror image. Such layouts could also be refused.
+- **Should the firmware be told when the impact may not be the best fit?** `was_cut_short` is only about the range of scores. With the microphones in a bunch, the impact can be a poorer fit with no flag, which can change the score that's suggested to a judge, but never a clear one. Reporting it would take another field in `Shot`.
 
 ## Rules that must always hold
 1. A shaft that touches a line earns the higher ring, and one that doesn't touch it doesn't.

@@ -4,7 +4,7 @@ A library for an electronic target's C firmware. It takes the times at which fou
 
 | Verdict | Meaning |
 |-|-|
-| `clear` | Every place where the arrow could be earns this score. |
+| `clear` | Every place on or near the face where the arrow could be earns this score. |
 | `needs_judge` | The timings allow scores from `lowest_score` to `highest_score`. `score` is the best fit's. |
 | `rejected` | No single impact on the face could explain the timings. The score is 0. |
 
@@ -67,7 +67,7 @@ Symmetry is what lets most of those through. For example, the times 506690, 5066
 An echo whose path is under 2 cm longer can pass for jitter. In the same trials, those moved the impact by under 1 cm, and under 0.3% of them went through with the wrong score.
 
 ## How it works
-A point *explains* the timings if an arrow there would give each gap between two arrivals, to within the uncertainty of both. The library searches all the points on a micrometre grid, by branch and bound in exact integers. It finds the best fit on the face, the lowest and highest scores that any explaining point earns, and the farthest such point. The search covers a square that's twice as wide as the face, so it sees when an arrow may have missed. Its work is limited, and if it runs out (`was_cut_short`), what's unsettled goes to a judge. That flag is only about the score. If the work on the best fit or the farthest point runs out, the impact is a poorer fit or its uncertainty is too wide, with no flag.
+A point *explains* the timings if an arrow there would give each gap between two arrivals, to within the uncertainty of both. The library searches all the points on a micrometre grid, by branch and bound in exact integers. It finds the best fit on the face, the lowest and highest scores that any explaining point earns, and the farthest such point. The search covers a square that's twice as wide as the face, so it sees when an arrow may have missed. Its work is limited, and if it runs out (`was_cut_short`), what's unsettled goes to a judge. That flag is only about the score. If the work on the best fit or the farthest point runs out, the impact is a poorer fit or its uncertainty is too wide, with no flag. In one-off trials, that only made a difference when the microphones were in a bunch.
 
 For a doubtful shot, it samples the explaining points ever more finely until it has 200, and the confidence is the share of their likelihood that earns the score.
 
@@ -92,7 +92,8 @@ These hold for every accepted setup and any four times. Points are whole microme
 
 ## Where the proofs stop
 - They take sound to travel straight across the plane of the face, at the speed that the setup gives. They can't say that the timings came from an arrow, or that the uncertainty is honest.
-- They say nothing of where a sound from outside the searched square came from. If an impact on the face explains it, it's scored.
+- They say nothing of where a sound from outside the searched square came from. If an impact on the face explains it, it's scored. In a one-off trial of 200,000 sounds in the face's plane, outside the square and up to 4 m out each way, none earned points on the three layouts above. With the microphones in a row below the face, 0.8% did.
+- They'd still hold if every doubtful shot were cut short with no impact, if the uncertainty were far too large, or if a doubtful confidence were always 0. Only tests rule those out.
 - They show that a call ends, but not how long it takes or how much stack it needs.
 - They're about the Stet source, and trust its compiler and the generated C. The firmware has to pass a target that the library made, and the true number of rings.
 

@@ -17,7 +17,8 @@ pub data Position { x_um: Int, y_um: Int }
 // A scoring ring. Its diameter is measured to the outside of its line.
 pub data Ring { diameter_um: Int, points: u16 }
 
-// What the firmware knows about its target. Any values are safe to pass, and are checked.
+// What the firmware knows about its target. Any values are safe to pass, and are checked, as long
+// as `rings` points to as many rings as it says.
 pub data Setup {
   // Their order is the order of the arrival times.
   microphones: [Position; 4],
@@ -122,13 +123,15 @@ pub type Verdict =
   | rejected
   // The arrow may have earned another score, and a judge should look.
   | needs_judge
-  // Every place where the arrow could be earns this score, which is 0 outside the rings.
+  // Every place on or near the face where the arrow could be earns this score, which is 0 outside
+  // the rings. Near means within the searched square, which is twice as wide as the face.
   | clear
 
 pub data Impact {
-  // The point on the face that explains the timings best.
+  // A point on the face that explains the timings. It's the best fit, or nearly, unless the search
+  // for that ran out of work, which `was_cut_short` doesn't report.
   position: Position,
-  // Every other point that explains them is within this distance of it.
+  // Every other point in the searched square that explains them is within this distance of it.
   uncertainty_um: Int,
 }
 

@@ -195,6 +195,22 @@ test "a knock on the centre line has just an arrow's timings, and so is scored a
   expect shot.verdict == :clear and shot.score == 9
 }
 
+// A row of microphones can't tell a place from its mirror image. This is the exception to rule 2
+// that NOTES.md gives. The searched square ends 1,266 mm below the centre.
+test "a miss with a hit's timings calls a judge, unless it's outside the searched square" {
+  row = [
+    at(600_000, -650_000),
+    at(200_000, -650_000),
+    at(-200_000, -650_000),
+    at(-600_000, -650_000),
+  ]
+  setup = Setup { ..club_setup(), microphones: row }
+  near = Target.new(setup).score(arrivals_from(setup, 0.0, -1_200e3))
+  expect near.verdict == :needs_judge and near.lowest_score == 0 and near.highest_score == 9
+  far = Target.new(setup).score(arrivals_from(setup, 0.0, -1_400e3))
+  expect far.verdict == :clear and far.score == 9
+}
+
 test "times that are absurdly far apart earn nothing" {
   var arrivals = [each(0, 1_000_000); 4]
   arrivals[each(0..4)] = each(Int.min_value(), -1 << 32, 1 << 32, Int.max_value())
