@@ -100,7 +100,7 @@ These hold for every accepted setup and any four times. Points are whole microme
 At run time, the only check is that of the setup, in `archery_Target_new`.
 
 ## What's only tested
-- That the work isn't cut short when the microphones are spread around the rim or right on it, on faces from 2 to 122 cm. In a one-off trial of 2 million such arrows, with uncertainties of up to 1 ms, none was. Microphones in a bunch are tested too, down to 2° apart on the rim. In one-off trials, none of 30,000 arrows was cut short at 5° apart. At 2° or less, timed to a few nanoseconds, from 1 in 2,500 to 1 in 200 of the clear hits went to a judge.
+- That the work isn't cut short when the microphones are spread around the rim or right on it, on faces from 2 to 122 cm. In a one-off trial of 2 million such arrows, with uncertainties of up to 1 ms, none was. Microphones in a bunch are tested too, down to 2° apart on the rim. In one-off trials, none of 30,000 arrows was cut short at 5° apart. At 2°, 2 of 4,932 clear hits went to a judge, and at 0.5°, timed to 10 ns or better, 4 of 715 did.
 - That the impact is the best fit, and that its uncertainty isn't much too large.
 - That a doubtful score is right about as often as its confidence says, in each quarter of its range, with the microphones from 5° to 90° apart on the rim.
 - The C interface, and how simulated arrows, echoes, knocks and sounds from in front fare (hosts/c/trials.c, which test/hosts.sh runs). That script also runs the example above, and compares the stack size here with the header's.
