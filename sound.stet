@@ -5,8 +5,6 @@
 
 must not panic
 
-import arrays
-
 import ./plane { Patch, Point }
 
 // In millimetres per second. No material carries sound faster than this.
@@ -131,7 +129,8 @@ pub fn Sound.least_misfit(self, patch: Patch) -> Int {
 
   claim if result <= @tolerance { @nearly_fits(patch) }
 
-  reaches = arrays.map(@places, place => patch.reach(place))
+  [a, b, c, d] = @places
+  reaches = [patch.reach(a), patch.reach(b), patch.reach(c), patch.reach(d)]
   var least = Int.min_value()
   for i in 0..4 {
     for j in 0..4 {
