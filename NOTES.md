@@ -1,12 +1,7 @@
 # Notes
 
 ## Open questions about the spec
-- **Is the timing uncertainty a limit or a standard deviation?** It's taken as a limit: no arrival time is further than that from the truth. A firmware that knows a standard deviation should give three or four times it.
-- **Should rejected timings call a judge?** Four times can't tell a knock on the stand from a real arrow that an echo spoiled. Both are `rejected`, with no points, and the firmware decides what the scoreboard does about that.
-- **Can the firmware tell an arrow from a sound with the same timings?** The library can't, and scores both. With microphones at the corners, that includes most knocks on the stand's centre line and most sounds from straight in front (README.md).
-- **Which wins when rule 3 and rule 6 conflict?** The work on a shot is limited, and what it hasn't settled goes to a judge, marked `was_cut_short`. With all four microphones within a few centimetres of each other, that can be a hit that had only one possible score (README.md says how rarely). Such a layout is accepted, since the spec doesn't say how to space them.
-- **How far off the face can a miss be, and still count as doubt under rule 2?** Only a square that's twice as wide as the face is searched. With the microphones in a row or a bunch, a miss beyond that can have a hit's timings, and goes through with points. Searching farther would instead send every scoring hit on a row to a judge, since each has a mirror image. Such layouts could also be refused.
-- **Should the firmware be told when the impact may not be the best fit?** `was_cut_short` is only about the range of scores. With the microphones in a bunch, the impact can be a poorer fit with no flag, which can change the score that's suggested to a judge, but never a clear one. Reporting it would take another field in `Shot`.
+None.
 
 ## Rules that must always hold
 1. A shaft that touches a line earns the higher ring, and one that doesn't touch it doesn't.
@@ -15,15 +10,30 @@
 4. Timings that no single impact on the face could explain never earn points.
 5. An arrow on the face that was timed within the uncertainty is never thrown out.
 6. No timings can crash or hang the firmware.
+7. Rules 1 to 6 hold for an arrow whose sound travelled at any speed in the target's range.
+8. Calibrating on an honestly timed and measured sound never loses a true speed that was in the range, and never widens the range.
+
+The owner has settled where they stop:
+- The timing uncertainty is a hard limit: no arrival time is further than that from the truth.
+- Rejected timings call no judge, though they may be a real arrow's that an echo spoiled.
+- A false sound that has an arrow's timings is scored.
+- Rule 6 outranks rule 3. The work on a shot is limited, and what it hasn't settled goes to a judge, marked `was_cut_short`. That flag is only about the range of scores, and a poorer fit has none.
+- Rule 2 covers a square that's twice as wide as the face. With the microphones in a row or a bunch, a miss beyond that can have a hit's timings, and goes through with points.
 
 ## Other rules
 - A ring's diameter is measured to the outside of its line. A shaft that's exactly tangent to it touches it.
 - An arrow is on the face if any of its shaft is. One that's on the face but outside every ring is a clear 0, and one that's surely off the face is rejected.
 - An arrow that may have missed the face goes to a judge only if it may also have earned points.
 - Neighbouring rings may be worth the same, as an inner 10 is. Doubt between those calls no judge, and the ring isn't reported.
-- A setup is refused if two microphones are in one place, or if its rings don't grow outward, don't fit on the face, or gain in value outward. Any other layout of microphones is accepted, and a poor one just calls the judge more often.
+- A setup is refused if two microphones are in one place, or if its rings don't grow outward, don't fit on the face, or gain in value outward. Any other layout of microphones is accepted, even a bunch or a row, and a poor one just calls the judge more often.
 - A setup has 1 to 32 rings, lengths of up to 20 m, a speed of up to 20 km/s and an uncertainty of 1 ns to 1 s. These limits let it do without a heap, and keep its arithmetic exact.
+- A setup's range of speeds is its speed, give or take its speed uncertainty. That's refused, with a reason of its own, if it's negative or takes either end outside 1 mm/s to 20 km/s. If the speed itself is outside those, that's the reason given.
+- A sound travels at one speed in the range, the same to all four microphones. It may be either end or any fraction between, and may differ from the last sound's. The verdict, the range of scores and the impact's uncertainty cover every place that explains the timings at one such speed.
+- If a place on the face explains the timings at the target's own speed, the impact is the one that a target with just that speed gives. Otherwise it's the best fit over the whole range, which is the place that needs the least timing error at any speed.
+- With a speed uncertainty of up to 3%, and microphones that are spread around the rim and timed to a microsecond or two, no arrow runs out of work.
+- Calibrating gives a new target, whose range is those speeds of the old range at which the test sound's place explains its times, allowing for the error in each distance, the timing uncertainty and 3 µm for rounding. The ends are rounded outward to whole mm/s, but never past the old ends. Its own speed is their middle, rounded down, and all else is copied.
+- Calibrating refuses a place beyond the limits for a microphone, an error that's negative or over 20 m, and a sound that no speed in the old range explains. Each has its own reason, and they're checked in that order.
 - The microphones are taken to be in the plane of the face, and the arrow to be square to it.
 - Times may count from any moment, but the firmware has to undo any wrap of its clock between them.
 - If the work runs out before any impact is found or ruled out, the shot goes to a judge with no impact and a score of 0.
-- A doubtful shot's confidence takes an arrow to be as likely anywhere in the searched square, on the face or off it, and each timing error within the uncertainty to be as likely as any other. It errs low if it finds few places to go by, and is 0 if it finds none.
+- A doubtful shot's confidence takes an arrow to be as likely anywhere in the searched square, on the face or off it, each speed in the range to be as likely as any other, and each timing error within the uncertainty to be as likely as any other. It errs low if it finds few places to go by, and is 0 if it finds none.
