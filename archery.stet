@@ -9,7 +9,8 @@ import ./face { Face }
 import ./odds
 import ./plane { Length, Point }
 import ./search { Search }
-import ./sound { Arrivals, Microphones, Speed, Uncertainty }
+import ./sound { Arrivals, Microphones, Uncertainty }
+import ./speeds { Speed }
 
 // A place on the target's plane, in micrometres from the centre of the face.
 pub data Position { x_um: Int, y_um: Int }
@@ -37,7 +38,7 @@ export const max_rings = face.max_rings
 
 // The most that any diameter can be, or any microphone's x or y.
 export const max_length_um = plane.max_length
-export const max_sound_speed_mm_per_s = sound.max_speed
+export const max_sound_speed_mm_per_s = speeds.max_speed
 export const max_timing_uncertainty_ns = sound.max_uncertainty
 
 pub type BadSetup =

@@ -6,14 +6,11 @@
 must not panic
 
 import ./plane { Patch, Point }
-
-// In millimetres per second. No material carries sound faster than this.
-pub const max_speed = 20_000_000
+import ./speeds { Speed }
 
 // In nanoseconds.
 pub const max_uncertainty = 1_000_000_000
 
-pub type Speed = Int where 1 <= it <= max_speed
 pub type Uncertainty = Int where 1 <= it <= max_uncertainty
 
 pub data Microphones { places: [Point; 4], speed: Speed, uncertainty: Uncertainty }

@@ -1,0 +1,96 @@
+// Which speeds could have carried a sound, given how much further it went to one microphone than to
+// another. A speed is kept as a fraction, so none is lost to rounding.
+//
+// Picometres per nanosecond are millimetres per second.
+
+must not panic
+
+// In millimetres per second. No material carries sound faster than this.
+pub const max_speed = 20_000_000
+
+pub type Speed = Int where 1 <= it <= max_speed
+
+// In nanoseconds. The slowest sound covers any path on a target in less.
+pub const max_delay = 1_000_000_000_000_000
+
+// When each microphone heard a sound, in nanoseconds after microphone 0 did.
+pub type Delays = [Delay; 4]
+pub type Delay = Int where -max_delay <= it <= max_delay
+
+// In picometres, the most that the path to microphone i can exceed the path to microphone j.
+pub type Gaps = [[Term; 4]; 4]
+
+// How far out the time between two arrivals can be, in nanoseconds.
+pub type Blur = Int where 0 <= it <= max_delay
+
+// A time or a path. Two of them multiply to an i128.
+pub type Term = Int where -3 * max_delay <= it <= 3 * max_delay
+
+// The speed that covers this path in this time.
+pub data Ratio { pm: Term, ns: Term } where pm >= 1, ns >= 1
+
+// The same with no limit on its terms, so that it can be any fraction.
+pub spec data AnySpeed { pm: Int, ns: Int }
+
+pub spec fn Ratio.exactly(self) -> AnySpeed { AnySpeed { pm: @pm, ns: @ns } }
+
+// Every speed from one end to the other, including both.
+pub type Speeds { pub readonly slowest: Ratio, pub readonly fastest: Ratio }
+  claim @slowest.pm * @fastest.ns <= @fastest.pm * @slowest.ns
+
+pub fn Speeds.between(slowest: Speed, fastest: Speed) -> Speeds {
+  require slowest <= fastest
+
+  Speeds { slowest: Ratio { pm: slowest, ns: 1 }, fastest: Ratio { pm: fastest, ns: 1 } }
+}
+
+pub spec fn Speeds.has(self, speed: AnySpeed) -> Bool {
+  speed.ns >= 1
+    and @slowest.pm * speed.ns <= speed.pm * @slowest.ns
+    and speed.pm * @fastest.ns <= @fastest.pm * speed.ns
+}
+
+// In this time, sound goes no further than this.
+pub spec fn AnySpeed.stays_within(self, ns: Int, pm: Int) -> Bool { ns * @pm <= pm * @ns }
+
+// Each time between two arrivals, less the blur, is no more than sound takes to cover its gap.
+pub spec fn AnySpeed.suits(self, delays: Delays, blur: Int, gaps: Gaps) -> Bool {
+  every i in 0..4 {
+    every j in 0..4 { @stays_within(delays[i] - delays[j] - blur, gaps[i][j]) }
+  }
+}
+
+// Keeps the speeds that suit all of the gaps at once. Returns none if there are none.
+pub fn Speeds.suiting(self, delays: Delays, blur: Blur, gaps: Gaps) -> Speeds? {
+  claim every speed: AnySpeed {
+    (result is some(kept) and kept.has(speed)) == (@has(speed) and speed.suits(delays, blur, gaps))
+  }
+
+  var kept = self
+  for i in 0..4 {
+    for j in 0..4 {
+      kept = try kept.staying_within(delays[i] - delays[j] - blur, gaps[i][j])
+    }
+  }
+
+  kept
+}
+
+fn Speeds.staying_within(self, ns: Term, pm: Term) -> Speeds? {
+  claim every speed: AnySpeed {
+    (result is some(kept) and kept.has(speed)) == (@has(speed) and speed.stays_within(ns, pm))
+  }
+
+  keeps_slowest = i128(ns) * @slowest.pm <= i128(pm) * @slowest.ns
+  keeps_fastest = i128(ns) * @fastest.pm <= i128(pm) * @fastest.ns
+  if keeps_slowest and keeps_fastest { return self }
+  if keeps_slowest {
+    return Speeds { slowest: @slowest, fastest: Ratio { pm, ns } }
+  }
+
+  if keeps_fastest {
+    return Speeds { slowest: Ratio { pm: -pm, ns: -ns }, fastest: @fastest }
+  }
+
+  none
+}
