@@ -315,7 +315,7 @@ fn read_microphones(setup: Setup) -> Microphones fails BadSetup {
 
   speed = Speed.of(setup.sound_speed_mm_per_s) else fail :sound_speed
   uncertainty = Uncertainty.of(setup.timing_uncertainty_ns) else fail :timing_uncertainty
-  Microphones { places, speed, uncertainty }
+  Microphones { places, speed, slowest: speed, fastest: speed, uncertainty }
 }
 
 fn read_place(position: Position) -> Point? {

@@ -13,10 +13,19 @@ fn tiny_face() -> Face {
 type Near = Int where -30 <= it <= 30
 type Jitter = Int where -6 <= it <= 6
 type Blur = Int where 1 <= it <= 4
+type Spread = Int where 0 <= it <= 2
 type FewSteps = Int where 0 <= it <= 60
 
-// The microphones can be anywhere, even in a line. Sound covers a micrometre in a nanosecond.
-data Scene { places: [(Near, Near); 4], x: Near, y: Near, jitters: [Jitter; 4], blur: Blur }
+// The microphones can be anywhere, even in a line. Sound covers a micrometre in a nanosecond,
+// give or take a fifth of that for each step of the spread.
+data Scene {
+  places: [(Near, Near); 4],
+  x: Near,
+  y: Near,
+  jitters: [Jitter; 4],
+  blur: Blur,
+  spread: Spread,
+}
 
 fn Scene.search(self, goal: Goal) -> Search {
   var places = [centre; 4], arrivals = [0; 4]
@@ -25,7 +34,14 @@ fn Scene.search(self, goal: Goal) -> Search {
     arrivals[i] = places[i].distance(Point { x: @x, y: @y }) + @jitters[i]
   }
 
-  microphones = Microphones { places, speed: 1_000_000, uncertainty: @blur }
+  microphones = Microphones {
+    places,
+    speed: 1_000_000,
+    slowest: 1_000_000 - 200_000 * @spread,
+    fastest: 1_000_000 + 200_000 * @spread,
+    uncertainty: @blur,
+  }
+
   Search { face: tiny_face(), sound: microphones.hear(arrivals) else panic("they're close"), goal }
 }
 

@@ -6,14 +6,22 @@
 must not panic
 
 import ./plane { Patch, Point }
-import ./speeds { Speed }
+import ./speeds { AnySpeed, Blur, Delay, Delays, Gaps, Speed, Speeds, max_delay }
 
 // In nanoseconds.
 pub const max_uncertainty = 1_000_000_000
 
 pub type Uncertainty = Int where 1 <= it <= max_uncertainty
 
-pub data Microphones { places: [Point; 4], speed: Speed, uncertainty: Uncertainty }
+// A sound travels at one speed, from the slowest to the fastest. `speed` is the one that's
+// expected.
+pub data Microphones {
+  places: [Point; 4],
+  speed: Speed,
+  slowest: Speed,
+  fastest: Speed,
+  uncertainty: Uncertainty,
+} where slowest <= speed <= fastest
 
 // When each microphone heard the sound, in nanoseconds from any moment.
 pub type Arrivals = [Int; 4]
@@ -28,7 +36,7 @@ const rounding_allowance = 3 * pm_per_um
 
 // **What explains the timings.** Nobody knows when the arrow struck, so only the gaps between the
 // arrivals say anything. An impact at a point explains them if each gap is what the distances from
-// there would give, to within the uncertainty of its two ends.
+// there would give at one speed in the range, to within the uncertainty of its two ends.
 pub spec fn Microphones.explains(self, point: Point, arrivals: Arrivals) -> Bool {
   @explains_within(point, arrivals, 0)
 }
@@ -40,11 +48,27 @@ pub spec fn Microphones.explains_within(
   arrivals: Arrivals,
   margin: Int,
 ) -> Bool {
+  any speed: AnySpeed {
+    @allows(speed) and @explains_at(speed, point, arrivals, margin)
+  }
+}
+
+pub spec fn Microphones.allows(self, speed: AnySpeed) -> Bool {
+  speed.ns >= 1 and @slowest * speed.ns <= speed.pm <= @fastest * speed.ns
+}
+
+pub spec fn Microphones.explains_at(
+  self,
+  speed: AnySpeed,
+  point: Point,
+  arrivals: Arrivals,
+  margin: Int,
+) -> Bool {
   every i in 0..4 {
     every j in 0..4 {
-      (arrivals[i] - arrivals[j]) * @speed
-          - (point.sixteenths_to(@places[i]) - point.sixteenths_to(@places[j])) * 62_500
-        <= 2 * @uncertainty * @speed + 3_000_000 + margin
+      gap = (point.sixteenths_to(@places[i]) - point.sixteenths_to(@places[j])) * 62_500
+      (arrivals[i] - arrivals[j] - 2 * @uncertainty) * speed.pm
+        <= (gap + 3_000_000 + margin) * speed.ns
     }
   }
 }
@@ -55,8 +79,17 @@ const max_path = 100_000_000_000_000_000
 type Path = Int where -max_path <= it <= max_path
 pub type Tolerance = Int where 0 <= it <= max_path / 2
 
-// One sound. Each lag is how much further it seems to have gone than it did to microphone 0.
-pub data Sound { places: [Point; 4], lags: [Path; 4], tolerance: Tolerance }
+// One sound. The tolerance is the greatest misfit that a point can have, and still fit.
+pub data Sound { places: [Point; 4], timing: Timing, tolerance: Tolerance }
+
+pub type Timing =
+  // Each lag is how much further the sound seems to have gone than it did to microphone 0.
+  | at_one_speed([Path; 4])
+  // The times can't be made into paths, since that takes a speed.
+  | over_range(Times)
+
+// The blur is the uncertainty of two arrivals together.
+pub data Times { delays: Delays, blur: Blur, speeds: Speeds } where blur >= 1
 
 // Returns none if the arrivals are too far apart for any point to explain them.
 pub fn Microphones.hear(self, arrivals: Arrivals) -> Sound? {
@@ -64,15 +97,32 @@ pub fn Microphones.hear(self, arrivals: Arrivals) -> Sound? {
     @explains(point, arrivals) == (result is some(sound) and sound.fits(point))
   }
 
-  // A misfit is in picometres of path, so a point that nearly fits does nearly explain the timings.
+  // A point that nearly fits does nearly explain the timings.
   claim every point: Point, margin: Size {
-    if result is some(sound) and sound.misfit(point) <= sound.tolerance + margin {
+    if result is some(sound) and sound.fits_within(point, margin) {
       @explains_within(point, arrivals, margin)
     }
   }
 
-  lags = [0, try @lag(arrivals, 1), try @lag(arrivals, 2), try @lag(arrivals, 3)]
-  Sound { places: @places, lags, tolerance: 2 * @uncertainty * @speed + rounding_allowance }
+  timing: Timing = if @slowest == @fastest {
+    :at_one_speed([0, try @lag(arrivals, 1), try @lag(arrivals, 2), try @lag(arrivals, 3)])
+  } else {
+    :over_range(try @times(arrivals))
+  }
+
+  Sound { places: @places, timing, tolerance: 2 * @uncertainty * @speed + rounding_allowance }
+}
+
+fn Microphones.times(self, arrivals: Arrivals) -> Times? {
+  delays = [0, try delay(arrivals, 1), try delay(arrivals, 2), try delay(arrivals, 3)]
+  Times { delays, blur: 2 * @uncertainty, speeds: Speeds.between(@slowest, @fastest) }
+}
+
+fn delay(arrivals: Arrivals, i: Int) -> Delay? {
+  require 0 <= i < 4
+
+  ns = i128(arrivals[i]) - arrivals[0]
+  if -max_delay <= ns <= max_delay { Int(ns) } else { none }
 }
 
 fn Microphones.lag(self, arrivals: Arrivals, i: Int) -> Path? {
@@ -83,19 +133,72 @@ fn Microphones.lag(self, arrivals: Arrivals, i: Int) -> Path? {
 }
 
 // When an arrow at a point would have struck, as a path, to be heard when microphone i heard it.
-fn Sound.start(self, i: Int, point: Point) -> Int {
+fn Sound.start(self, lags: [Path; 4], i: Int, point: Point) -> Int {
   require 0 <= i < 4
 
-  @lags[i] - point.sixteenths_to(@places[i]) * pm_per_sixteenth
+  lags[i] - point.sixteenths_to(@places[i]) * pm_per_sixteenth
 }
 
 // How far the microphones disagree about when an arrow at this point struck.
 pub fn Sound.misfit(self, point: Point) -> Int {
-  starts = [@start(0, point), @start(1, point), @start(2, point), @start(3, point)]
-  latest(starts) - earliest(starts)
+  match @timing {
+    :at_one_speed(lags) => {
+      starts = [
+        @start(lags, 0, point),
+        @start(lags, 1, point),
+        @start(lags, 2, point),
+        @start(lags, 3, point),
+      ]
+      latest(starts) - earliest(starts)
+    }
+    :over_range(times) => @misfit_over_range(times, gaps_at(@places, point))
+  }
+}
+
+// It's that disagreement at the speed where it's least. That's a time, so it's scaled to make the
+// most that's allowed equal the tolerance. All that's over the tolerance is alike.
+fn Sound.misfit_over_range(self, times: Times, gaps: Gaps) -> Int {
+  least = times.speeds.least_blur(times.delays, times.blur, gaps) else return @tolerance + 1
+  Int(i128(@tolerance) * least / times.blur)
+}
+
+// The gaps between a point's paths, with the allowance for rounding.
+fn gaps_at(places: [Point; 4], point: Point) -> Gaps {
+  [a, b, c, d] = places
+  paths = [
+    point.sixteenths_to(a),
+    point.sixteenths_to(b),
+    point.sixteenths_to(c),
+    point.sixteenths_to(d),
+  ]
+  var gaps: Gaps = [[0; 4]; 4]
+  for i in 0..4 {
+    for j in 0..4 {
+      gaps[i][j] = (paths[i] - paths[j]) * pm_per_sixteenth + rounding_allowance
+    }
+  }
+
+  gaps
 }
 
 pub fn Sound.fits(self, point: Point) -> Bool { @misfit(point) <= @tolerance }
+
+// It would fit, if each gap could be out by this many more picometres.
+pub spec fn Sound.fits_within(self, point: Point, margin: Int) -> Bool {
+  match @timing {
+    :at_one_speed(_) => @misfit(point) <= @tolerance + margin
+    :over_range(times) => any speed: AnySpeed {
+      times.speeds.has(speed) and every i in 0..4 {
+        every j in 0..4 {
+          speed.stays_within(
+            times.delays[i] - times.delays[j] - times.blur,
+            gaps_at(@places, point)[i][j] + margin,
+          )
+        }
+      }
+    }
+  }
+}
 
 pub fn Sound.tolerance_um(self) -> Size { @tolerance / pm_per_um }
 
@@ -112,9 +215,7 @@ pub fn Sound.likelihood(self, point: Point) -> Int {
 // Each point of the patch would fit, if the tolerance grew by twice the patch's extent and 1 um.
 pub spec fn Sound.nearly_fits(self, patch: Patch) -> Bool {
   every point: Point {
-    if patch.has(point) {
-      @misfit(point) <= @tolerance + (2 * patch.extent() + 1) * 1_000_000
-    }
+    if patch.has(point) { @fits_within(point, (2 * patch.extent() + 1) * 1_000_000) }
   }
 }
 
@@ -128,16 +229,32 @@ pub fn Sound.least_misfit(self, patch: Patch) -> Int {
 
   [a, b, c, d] = @places
   reaches = [patch.reach(a), patch.reach(b), patch.reach(c), patch.reach(d)]
-  var least = Int.min_value()
-  for i in 0..4 {
-    for j in 0..4 {
-      if i == j { continue }
-      gap = patch.greatest_gap(reaches[i], reaches[j])
-      least = max(least, @lags[i] - @lags[j] - gap * pm_per_sixteenth)
+  match @timing {
+    :at_one_speed(lags) => {
+      var least = Int.min_value()
+      for i in 0..4 {
+        for j in 0..4 {
+          if i == j { continue }
+          gap = patch.greatest_gap(reaches[i], reaches[j])
+          least = max(least, lags[i] - lags[j] - gap * pm_per_sixteenth)
+        }
+      }
+
+      least
+    }
+    :over_range(times) => {
+      var gaps: Gaps = [[rounding_allowance; 4]; 4]
+      for i in 0..4 {
+        for j in 0..4 {
+          if i == j { continue }
+          gaps[i][j] =
+            patch.greatest_gap(reaches[i], reaches[j]) * pm_per_sixteenth + rounding_allowance
+        }
+      }
+
+      @misfit_over_range(times, gaps)
     }
   }
-
-  least
 }
 
 fn earliest(starts: [Int; 4]) -> Int { min(min(starts[0], starts[1]), min(starts[2], starts[3])) }

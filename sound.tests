@@ -9,6 +9,8 @@ const microphones = Microphones {
     Point { x: 300_000, y: -400_000 },
   ],
   speed: 250_000,
+  slowest: 250_000,
+  fastest: 250_000,
   uncertainty: 1_000,
 }
 
@@ -47,4 +49,38 @@ test "a patch's least misfit is exact for one point, and a floor for more" {
   for x in point.x - around..=point.x {
     for y in point.y..=point.y + around { expect least <= sound.misfit(Point { x, y }) }
   }
+}
+
+const in_any_weather = Microphones { ..microphones, slowest: 240_000, fastest: 260_000 }
+
+// The paths from microphone 0 are 0, 600, 1,000 and 800 mm. These times are at 250,000 mm/s, less
+// the same number of thousandths for each.
+fn hurried(thousandths: [Int; 3]) -> Sound {
+  [a, b, c] = thousandths
+  in_any_weather.hear([0, 2_400 * (1_000 - a), 4_000 * (1_000 - b), 3_200 * (1_000 - c)])
+    else panic("the gaps are short")
+}
+
+test "a point fits at any one speed in the range" {
+  expect hurried([each(-41, -7, 0, 38); 3]).misfit(microphones.places[0]) == 0
+  expect not hurried([each(-43, 39); 3]).fits(microphones.places[0])
+}
+
+test "the gaps can't each have a speed of their own" {
+  expect not hurried([10, 20, 10]).fits(microphones.places[0])
+}
+
+test "over a range, a misfit is the share of the uncertainty that it needs" {
+  half = in_any_weather.hear([500, -512, 0, 0]) else panic("the gaps are short")
+  expect half.misfit(centre) == half.tolerance / 2
+  all = in_any_weather.hear([1_000, -1_012, 0, 0]) else panic("the gaps are short")
+  expect all.misfit(centre) == all.tolerance
+  expect in_any_weather.hear([1_000, -1_013, 0, 0]) is some(sound) and not sound.fits(centre)
+}
+
+test "times that only the slowest speed could explain aren't too far apart" {
+  vague = Microphones { ..microphones, speed: 10_000_000, slowest: 1, fastest: 19_999_999 }
+  expect vague.hear([0, 600_000_000_000, 1_000_000_000_000, 800_000_000_000]) is some(sound)
+    and sound.fits(microphones.places[0])
+  expect vague.hear([Int.max_value(), Int.min_value(), 0, 0]) is none
 }

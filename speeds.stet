@@ -76,6 +76,33 @@ pub fn Speeds.suiting(self, delays: Delays, blur: Blur, gaps: Gaps) -> Speeds? {
   kept
 }
 
+// The least blur with which some speed suits the gaps. Returns none if that's more than `most`.
+pub fn Speeds.least_blur(self, delays: Delays, most: Blur, gaps: Gaps) -> Blur? {
+  claim if result is some(least) { least <= most }
+  claim every blur: Blur {
+    if blur <= most {
+      (result is some(least) and least <= blur) == @can_suit(delays, blur, gaps)
+    }
+  }
+
+  if @suiting(delays, most, gaps) is none { return none }
+  if @suiting(delays, 0, gaps) is not none { return 0 }
+
+  var too_little: Blur = 0, enough = most
+  while enough - too_little > 1 {
+    decreases enough - too_little
+
+    middle = (too_little + enough) / 2
+    if @suiting(delays, middle, gaps) is none { too_little = middle } else { enough = middle }
+  }
+
+  enough
+}
+
+pub spec fn Speeds.can_suit(self, delays: Delays, blur: Int, gaps: Gaps) -> Bool {
+  any speed: AnySpeed { @has(speed) and speed.suits(delays, blur, gaps) }
+}
+
 fn Speeds.staying_within(self, ns: Term, pm: Term) -> Speeds? {
   claim every speed: AnySpeed {
     (result is some(kept) and kept.has(speed)) == (@has(speed) and speed.stays_within(ns, pm))
