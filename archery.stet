@@ -23,15 +23,19 @@ pub data Ring { diameter_um: Int, points: u16 }
 pub data Setup {
   // Their order is the order of the arrival times.
   microphones: [Position; 4],
+  // The speed that's expected.
   sound_speed_mm_per_s: Int,
   // The most that any one arrival time can be early or late. Include the effect of any error in the
-  // microphones' positions and the speed of sound.
+  // microphones' positions.
   timing_uncertainty_ns: Int,
   // The rings, from the innermost out.
   rings: [Ring],
   // The whole face, including any border that scores nothing.
   face_diameter_um: Int,
   shaft_diameter_um: Int,
+  // The most that the true speed of sound can be above or below sound_speed_mm_per_s. Each sound
+  // may travel at any one speed in that range.
+  speed_uncertainty_mm_per_s: Int,
 }
 
 export const max_rings = face.max_rings
@@ -61,6 +65,8 @@ pub type BadSetup =
   | ring_diameter
   // A ring is worth more than one inside it.
   | ring_points
+  // The speed's uncertainty is negative, or takes it below 1 or above max_sound_speed_mm_per_s.
+  | speed_uncertainty
 
 // A setup that has been checked. It owns no memory, and scoring doesn't change it.
 pub type Target { microphones: Microphones, face: Face }
@@ -72,7 +78,7 @@ export fn Target.new(setup: Setup) -> Target fails BadSetup {
     if fails fault { setup.has(fault) }
   }
 
-  claim if succeeds { result.is_from(setup) }
+  claim if succeeds { result.is_from(setup) and result.has_speeds_of(setup) }
   claim terminates
 
   Target { microphones: read_microphones(setup), face: read_face(setup) }
@@ -102,13 +108,17 @@ spec fn Setup.has(self, fault: BadSetup) -> Bool {
       not inner < ring.diameter_um <= @face_diameter_um
     }
     :ring_points => any i in 1..@rings.size { @rings[i].points > @rings[i - 1].points }
+    :speed_uncertainty => {
+      (speed, spread) = (@sound_speed_mm_per_s, @speed_uncertainty_mm_per_s)
+      spread < 0
+        or (1 <= speed <= 20_000_000 and (speed - spread < 1 or speed + spread > 20_000_000))
+    }
   }
 }
 
-// The target holds just what the setup gave.
+// The target holds just what the setup gave, apart from its speeds.
 spec fn Target.is_from(self, setup: Setup) -> Bool {
   (every i in 0..4 { is_at(setup.microphones[i], @microphones.places[i]) })
-    and @microphones.speed == setup.sound_speed_mm_per_s
     and @microphones.uncertainty == setup.timing_uncertainty_ns
     and @face.diameter == setup.face_diameter_um
     and @face.shaft == setup.shaft_diameter_um
@@ -118,6 +128,16 @@ spec fn Target.is_from(self, setup: Setup) -> Bool {
         and @face.slots[i].points == setup.rings[i].points
     }
 }
+
+spec fn Target.has_speeds_of(self, setup: Setup) -> Bool {
+  @microphones.speed == setup.sound_speed_mm_per_s
+    and @microphones.slowest == setup.sound_speed_mm_per_s - setup.speed_uncertainty_mm_per_s
+    and @microphones.fastest == setup.sound_speed_mm_per_s + setup.speed_uncertainty_mm_per_s
+}
+
+// The ends of the target's range of speeds. Both are in it.
+export fn Target.slowest_speed_mm_per_s(self) -> Int { @microphones.slowest }
+export fn Target.fastest_speed_mm_per_s(self) -> Int { @microphones.fastest }
 
 pub type Verdict =
   // No single impact on the face could explain the timings, so there are no points.
@@ -129,10 +149,12 @@ pub type Verdict =
   | clear
 
 pub data Impact {
-  // A point on the face that explains the timings. It's the best fit, or nearly, unless the search
-  // for that ran out of work, which `was_cut_short` doesn't report.
+  // A point on the face that explains the timings, at the target's own speed if any does, or else
+  // at another in its range. It's the best fit, or nearly, unless the search for that ran out of
+  // work, which `was_cut_short` doesn't report.
   position: Position,
-  // Every other point in the searched square that explains them is within this distance of it.
+  // Every other point in the searched square that explains them, at any speed in the range, is
+  // within this distance of it.
   uncertainty_um: Int,
 }
 
@@ -263,8 +285,10 @@ spec fn is_at(position: Position, point: Point) -> Bool {
 fn Target.score_within(self, arrivals: Arrivals, steps: Size) -> Shot {
   heard = @microphones.hear(arrivals) else return rejection
   search = Search { face: @face, sound: heard, goal: :best_fit_on_face }
-  fit = search.run(none, steps)
-  impact = fit.best else return if fit.is_complete { rejection } else { @undecided() }
+  impact = @fit_at_own_speed(arrivals, steps) else {
+    fit = search.run(none, steps)
+    fit.best else return if fit.is_complete { rejection } else { @undecided() }
+  }
 
   low = Search { ..search, goal: :lowest_score }.run(impact, steps)
   high = Search { ..search, goal: :highest_score }.run(impact, steps)
@@ -283,6 +307,15 @@ fn Target.score_within(self, arrivals: Arrivals, steps: Size) -> Shot {
     impact: Impact { position: Position { x_um: impact.x, y_um: impact.y }, uncertainty_um },
     was_cut_short: not (low.is_complete and high.is_complete),
   }
+}
+
+// The timings say little about the speed, so the best fit over a whole range could be anywhere that
+// the range allows. The speed that's expected comes first. Returns none if there's no range, since
+// the usual search is then the same as this one.
+fn Target.fit_at_own_speed(self, arrivals: Arrivals, steps: Size) -> Point? {
+  if @microphones.slowest == @microphones.fastest { return none }
+  heard = try @microphones.at_own_speed().hear(arrivals)
+  Search { face: @face, sound: heard, goal: :best_fit_on_face }.run(none, steps).best
 }
 
 const rejection = Shot {
@@ -315,7 +348,9 @@ fn read_microphones(setup: Setup) -> Microphones fails BadSetup {
 
   speed = Speed.of(setup.sound_speed_mm_per_s) else fail :sound_speed
   uncertainty = Uncertainty.of(setup.timing_uncertainty_ns) else fail :timing_uncertainty
-  Microphones { places, speed, slowest: speed, fastest: speed, uncertainty }
+  spread = setup.speed_uncertainty_mm_per_s
+  if not 0 <= spread <= min(speed - 1, max_sound_speed_mm_per_s - speed) { fail :speed_uncertainty }
+  Microphones { places, speed, slowest: speed - spread, fastest: speed + spread, uncertainty }
 }
 
 fn read_place(position: Position) -> Point? {

@@ -24,6 +24,7 @@ fn club_setup() -> Setup {
     rings: ten_rings,
     face_diameter_um: 1_260_000,
     shaft_diameter_um: 6_000,
+    speed_uncertainty_mm_per_s: 0,
   }
 }
 
@@ -418,4 +419,114 @@ test "a shot that probably missed the face isn't called nearly certain" {
   shot = Target.new(setup).score(arrivals)
   expect shot.verdict == :needs_judge and shot.score == 1
   expect (F64(shot.confidence_percent) - true_percent(setup, arrivals, 1)).abs() <= 5.0
+}
+
+// The air may be 10 degrees warmer or cooler than the setup expects.
+fn all_weather_setup() -> Setup { Setup { ..club_setup(), speed_uncertainty_mm_per_s: 6_000 } }
+
+fn with_speeds(speed: Int, uncertainty: Int) -> (Int, Int) {
+  target = Target.new(Setup {
+    ..club_setup(),
+    sound_speed_mm_per_s: speed,
+    speed_uncertainty_mm_per_s: uncertainty,
+  })
+
+  (target.slowest_speed_mm_per_s(), target.fastest_speed_mm_per_s())
+}
+
+test "both ends of a range of speeds keep the limits on speed" {
+  expect with_speeds(343_000, 0) == (343_000, 343_000)
+  expect with_speeds(343_000, 342_999) == (1, 685_999)
+  expect with_speeds(19_999_999, 1) == (19_999_998, 20_000_000)
+  expect with_speeds(
+    343_000,
+    each(343_000, -1, Int.min_value(), Int.max_value()),
+  ) fails :speed_uncertainty
+  expect with_speeds(20_000_000, 1) fails :speed_uncertainty
+  expect with_speeds(each(0, 20_000_001), 1) fails :sound_speed
+}
+
+fn call_in_any_weather(arrivals: [Int; 4]) -> (Verdict, u16, u16, u16) {
+  shot = Target.new(all_weather_setup()).score(arrivals)
+  (shot.verdict, shot.score, shot.lowest_score, shot.highest_score)
+}
+
+// The first three are at 348,000 mm/s, from (0, 249.5), (330, 320) and (0, 60) mm. Some places
+// would explain the last, if each gap could have its own speed.
+test call_in_any_weather {
+  [0, 0, 995_103, 995_103]             => (:needs_judge, 7, 6, 7)
+  [0, 1_650_562, 2_641_386, 1_614_215] => (:clear, 3, 3, 3)
+  [0, 0, 243_570, 243_570]             => (:clear, 10, 10, 10)
+  [0, 1_365_489, 1_841_535, 766_428]   => (:rejected, 0, 0, 0)
+}
+
+// At the fastest speed and with both times 2 us out, the gap is 7.4 mm longer. That moves the arrow
+// 5.5 mm up the centre line.
+test "the impact is at the setup's own speed if it can be, and its uncertainty covers the range" {
+  arrivals = [0, 0, 995_103, 995_103]
+  at_one_speed = Target.new(club_setup()).score(arrivals)
+  expect at_one_speed.verdict == :clear and at_one_speed.score == 7
+
+  impact = Target.new(all_weather_setup()).score(arrivals).impact else panic("it's on the face")
+  expect impact.position == at_one_speed.impact?.position
+  expect error_um(impact, 0.0, 245_800.0) <= 100.0
+  expect error_um(impact, 0.0, 249_500.0) <= F64(impact.uncertainty_um) <= 5_600.0
+}
+
+test "an arrow that the setup's own speed would throw out gets the best fit over the range" {
+  (x, y) = each((330e3, 320e3), (-400e3, 440e3), (-300e3, -520e3))
+  true_air = Setup {
+    ..club_setup(),
+    sound_speed_mm_per_s: each(337_000, 338_123, 348_000, 349_000),
+  }
+
+  arrivals = arrivals_from(true_air, x, y)
+  expect Target.new(club_setup()).score(arrivals) == rejection
+
+  impact = Target.new(all_weather_setup()).score(arrivals).impact else panic("it's on the face")
+  expect error_um(impact, x, y) <= 100.0
+}
+
+// The times of a sound at any speed, each as early or as late as it may be, or else exact.
+fn jittered_arrivals(
+  setup: Setup,
+  x_um: F64,
+  y_um: F64,
+  speed: F64,
+  edit rng: random.Rng,
+) -> [Int; 4] {
+  var arrivals = [0; 4]
+  for i, microphone in setup.microphones {
+    ns = flight_ns(setup, microphone, x_um, y_um) * F64(setup.sound_speed_mm_per_s) / speed
+    arrivals[i] = whole(ns) + (setup.timing_uncertainty_ns - 1) * rng.between(-1, 1)
+  }
+
+  arrivals
+}
+
+// Either end of the range, or a fraction between them.
+fn some_speed(setup: Setup, edit rng: random.Rng) -> F64 {
+  share = [-1.0, 1.0, 2.0 * rng.float() - 1.0][rng.below(3)]
+  F64(setup.sound_speed_mm_per_s) + share * F64(setup.speed_uncertainty_mm_per_s)
+}
+
+test "an arrow at any speed in the range only goes through with its true score" (seed: u64) {
+  var rng = random.new(seed)
+  setup = Setup {
+    ..club_setup(),
+    microphones: layouts[rng.below(3)],
+    timing_uncertainty_ns: [1_000, 2_000][rng.below(2)],
+    speed_uncertainty_mm_per_s: [1, 600, 6_000, 10_290][rng.below(4)],
+  }
+
+  line = [64_000, 186_000, 430_000, 552_000, 613_000, 632_999][rng.below(6)]
+  radius = F64(min(line + rng.between(-2_000, 2_000), 632_999))
+  (x, y) =
+    polar(radius, if rng.chance(0.5) { F64(rng.below(8)) * 45.0 } else { rng.float() * 360.0 })
+  speed = some_speed(setup, edit rng)
+  shot = Target.new(setup).score(jittered_arrivals(setup, x, y, speed, edit rng))
+  expect shot.verdict != :rejected and not shot.was_cut_short
+  expect shot.lowest_score <= true_score(setup, x, y) <= shot.highest_score
+  expect shot.verdict == :needs_judge or shot.score == true_score(setup, x, y)
+  expect shot.impact is some(impact) and error_um(impact, x, y) <= F64(impact.uncertainty_um)
 }

@@ -23,6 +23,10 @@ pub data Microphones {
   uncertainty: Uncertainty,
 } where slowest <= speed <= fastest
 
+pub fn Microphones.at_own_speed(self) -> Microphones {
+  Microphones { ..self, slowest: @speed, fastest: @speed }
+}
+
 // When each microphone heard the sound, in nanoseconds from any moment.
 pub type Arrivals = [Int; 4]
 
