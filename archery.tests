@@ -530,3 +530,47 @@ test "an arrow at any speed in the range only goes through with its true score" 
   expect shot.verdict == :needs_judge or shot.score == true_score(setup, x, y)
   expect shot.impact is some(impact) and error_um(impact, x, y) <= F64(impact.uncertainty_um)
 }
+
+// The chance of a score, by trying every 0.2 mm within 16 mm of a place, at 101 speeds.
+fn true_percent_over_range(setup: Setup, arrivals: [Int; 4], near: Position, score: u16) -> F64 {
+  var agreeing = 0.0, total = 0.0
+  for x in near.x_um - 16_000..=near.x_um + 16_000 by 200 {
+    for y in near.y_um - 16_000..=near.y_um + 16_000 by 200 {
+      flights = setup.microphones.map(microphone => flight_ns(setup, microphone, F64(x), F64(y)))
+      for step in -50..=50 {
+        own = F64(setup.sound_speed_mm_per_s)
+        speed = own + F64(step * setup.speed_uncertainty_mm_per_s) / 50.5
+        var earliest = F64.infinity(), latest = -F64.infinity()
+        for i in 0..4 {
+          struck = F64(arrivals[i] - arrivals[0]) - flights[i] * own / speed
+          (earliest, latest) = (min(earliest, struck), max(latest, struck))
+        }
+
+        moments = 2.0 * F64(setup.timing_uncertainty_ns) - (latest - earliest)
+        if moments <= 0.0 { continue }
+        total += moments
+        if true_score(setup, F64(x), F64(y)) == score { agreeing += moments }
+      }
+    }
+  }
+
+  100.0 * agreeing / total
+}
+
+// On the centre line, every speed has a place that fits. Away from it, only some do.
+test "confidence takes every speed in the range to be equally likely" {
+  (x, y, speed) = each(
+    (0.0, 249_500.0, 348_000),
+    (0.0, 492_000.0, 340_000),
+    (30e3, 428e3, 347_000),
+    (304e3, 303e3, 348_500),
+  )
+  arrivals = arrivals_from(Setup { ..club_setup(), sound_speed_mm_per_s: speed }, x, y)
+  shot = Target.new(all_weather_setup()).score(arrivals)
+  expect shot.verdict == :needs_judge
+
+  impact = shot.impact else panic("it's on the face")
+  truth = true_percent_over_range(all_weather_setup(), arrivals, impact.position, shot.score)
+  expect impact.uncertainty_um < 16_000
+  expect (F64(shot.confidence_percent) - truth).abs() <= 5.0
+}

@@ -8,7 +8,8 @@ must not panic
 
 import ./face { Face, Points }
 import ./plane { Coordinate, Patch, Point, Span, max_cuts }
-import ./sound { Sound, max_likelihood }
+import ./sound { Sound }
+import ./speeds { max_likelihood }
 
 // This many give an estimate that's good to a few percent.
 const enough_samples = 200
@@ -19,12 +20,12 @@ const max_steps = 100_000
 type Steps = Int where 0 <= it <= max_steps
 
 // How many samples fit, their likelihoods together, and the part of that which earns the score.
-data Tally { samples: Steps = 0, weight: Int = 0, agreeing: Int = 0 }
+data Tally { samples: Steps = 0, weight: i128 = 0, agreeing: i128 = 0 }
   where 0 <= agreeing <= weight, samples <= weight <= samples * max_likelihood
 
 // The chance that the arrow earned `score`, if it's as likely to land in one place as another, and
-// each timing error within the uncertainty is as likely as any other. It's 0 if the work runs out
-// before any sample fits.
+// each speed in the range and each timing error within the uncertainty is as likely as any other.
+// It's 0 if the work runs out before any sample fits.
 pub fn percent_right(face: Face, sound: Sound, score: Points) -> u8 {
   claim result < 100
 

@@ -206,14 +206,15 @@ pub spec fn Sound.fits_within(self, point: Point, margin: Int) -> Bool {
 
 pub fn Sound.tolerance_um(self) -> Size { @tolerance / pm_per_um }
 
-pub const max_likelihood = max_path / pm_per_um
-
 // How likely the timings are for an arrow at this point, compared with other points. It's in
-// proportion to the range of moments at which that arrow could have struck.
-pub fn Sound.likelihood(self, point: Point) -> Int {
-  claim 0 <= result <= max_likelihood
+// proportion to the range of moments at which that arrow could have struck, at each speed.
+pub fn Sound.likelihood(self, point: Point) -> i128 {
+  claim 0 <= result <= speeds.max_likelihood
 
-  if @fits(point) { (@tolerance - @misfit(point)) / pm_per_um + 1 } else { 0 }
+  match @timing {
+    :at_one_speed(_) => if @fits(point) { (@tolerance - @misfit(point)) / pm_per_um + 1 } else { 0 }
+    :over_range(times) => times.speeds.likelihood(times.delays, times.blur, gaps_at(@places, point))
+  }
 }
 
 // Each point of the patch would fit, if the tolerance grew by twice the patch's extent and 1 um.

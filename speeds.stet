@@ -37,6 +37,7 @@ pub spec fn Ratio.exactly(self) -> AnySpeed { AnySpeed { pm: @pm, ns: @ns } }
 // Every speed from one end to the other, including both.
 pub type Speeds { pub readonly slowest: Ratio, pub readonly fastest: Ratio }
   claim @slowest.pm * @fastest.ns <= @fastest.pm * @slowest.ns
+  claim @slowest.ns <= @slowest.pm, @fastest.pm <= max_speed * @fastest.ns
 
 pub fn Speeds.between(slowest: Speed, fastest: Speed) -> Speeds {
   require slowest <= fastest
@@ -120,4 +121,55 @@ fn Speeds.staying_within(self, ns: Term, pm: Term) -> Speeds? {
   }
 
   none
+}
+
+// A likelihood is only an estimate, so it rounds speeds to these parts of a millimetre per second,
+// and times to these parts of a nanosecond.
+const speed_parts = 1 << 20
+const time_parts = 64
+
+type FineSpeed = Int where speed_parts <= it <= max_speed * speed_parts
+type Moments = Int where 0 <= it <= 4 * max_delay * time_parts
+
+// The range of moments rises and falls once across the speeds that suit, so a few of them will do.
+const speeds_to_sample = 8
+
+pub const max_likelihood: i128 = 1 << 103
+
+// How likely the delays are, compared with other gaps, if each speed is as likely as any other.
+// It's the range of moments at which the sound could have started, added up over all the speeds.
+pub fn Speeds.likelihood(self, delays: Delays, blur: Blur, gaps: Gaps) -> i128 {
+  claim 0 <= result <= max_likelihood
+
+  kept = @suiting(delays, blur, gaps) else return 0
+  (low, high) = kept.fine_ends()
+  var total = 0
+  for i in 0..speeds_to_sample {
+    speed = low + (high - low) * (2 * i + 1) / (2 * speeds_to_sample)
+    total += starting_moments(speed, delays, blur, gaps) / speeds_to_sample
+  }
+
+  i128(high - low + 1) * (total + 1)
+}
+
+fn Speeds.fine_ends(self) -> (FineSpeed, FineSpeed) {
+  claim result.0 <= result.1
+
+  low = i128(@slowest.pm) * speed_parts / @slowest.ns
+  high = i128(@fastest.pm) * speed_parts / @fastest.ns
+  (Int(low), Int(high))
+}
+
+// The blur that's left over, after the pair of microphones that needs the most of it.
+fn starting_moments(speed: FineSpeed, delays: Delays, blur: Blur, gaps: Gaps) -> Moments {
+  var least = i128(gaps[0][0]) * speed_parts + i128(blur) * speed
+  for i in 0..4 {
+    for j in 0..4 {
+      least =
+        min(least, i128(gaps[i][j]) * speed_parts - i128(delays[i] - delays[j] - blur) * speed)
+    }
+  }
+
+  // Rounding a speed can take it just outside those that suit.
+  if least <= 0 { 0 } else { Int(least * time_parts / speed) }
 }

@@ -27,3 +27,15 @@ test "blurred times leave a range, which never passes the old ends" {
 }
 
 test "one speed has to suit every gap" { expect suiting([343_250, 0, 343_250, 343_251], 0) is none }
+
+// The gaps are exact at 350 mm/s, so the moments rise to the whole blur there, and fall to nothing
+// 1% to each side. An end of the range at 350 leaves half of that.
+test "a likelihood adds up the starting moments of every speed in the range" {
+  var gaps: Gaps = [[0; 4]; 4]
+  for j in [0, 2, 3] { (gaps[1][j], gaps[j][1]) = (350_000, -350_000) }
+
+  (slowest, fastest, area) =
+    each((300, 400, 35.0), (350, 400, 17.5), (300, 350, 17.5), (360, 400, 0.0))
+  likelihood = Speeds.between(slowest, fastest).likelihood([0, 1_000, 0, 0], 10, gaps)
+  expect (F64(Int(likelihood)) / F64(speed_parts * time_parts) - area).abs() <= area / 50.0
+}
