@@ -1,5 +1,6 @@
 // Locates an arrow from the times at which four microphones heard it, scores it, and says when a
-// judge should look. A firmware builds a Target once, and gives it the times of each sound.
+// judge should look. A firmware builds a Target, and gives it the times of each sound. It can
+// narrow the target's range of speeds with a test sound.
 
 part laws, proofs/between
 
@@ -10,7 +11,7 @@ import ./odds
 import ./plane { Length, Point }
 import ./search { Search }
 import ./sound { Arrivals, Microphones, Uncertainty }
-import ./speeds { Speed }
+import ./speeds { AnySpeed, Speed }
 
 // A place on the target's plane, in micrometres from the centre of the face.
 pub data Position { x_um: Int, y_um: Int }
@@ -40,7 +41,8 @@ pub data Setup {
 
 export const max_rings = face.max_rings
 
-// The most that any diameter can be, or any microphone's x or y.
+// The most that any diameter can be, or the x or y of a microphone or a test sound, or the error
+// in a test sound's distances.
 export const max_length_um = plane.max_length
 export const max_sound_speed_mm_per_s = speeds.max_speed
 export const max_timing_uncertainty_ns = sound.max_uncertainty
@@ -68,7 +70,7 @@ pub type BadSetup =
   // The speed's uncertainty is negative, or takes it below 1 or above max_sound_speed_mm_per_s.
   | speed_uncertainty
 
-// A setup that has been checked. It owns no memory, and scoring doesn't change it.
+// A setup that has been checked. It owns no memory, and scoring and calibrating don't change it.
 pub type Target { microphones: Microphones, face: Face }
 
 export fn Target.new(setup: Setup) -> Target fails BadSetup {
@@ -92,9 +94,7 @@ spec fn Setup.is_good(self) -> Bool {
 // unnoticed.
 spec fn Setup.has(self, fault: BadSetup) -> Bool {
   match fault {
-    :microphone_position => any place in @microphones {
-      not (-20_000_000 <= place.x_um <= 20_000_000 and -20_000_000 <= place.y_um <= 20_000_000)
-    }
+    :microphone_position => any place in @microphones { not place.is_in_limits() }
     :repeated_microphone => any i in 0..4 {
       any j in 0..i { @microphones[i] == @microphones[j] }
     }
@@ -114,6 +114,10 @@ spec fn Setup.has(self, fault: BadSetup) -> Bool {
         or (1 <= speed <= 20_000_000 and (speed - spread < 1 or speed + spread > 20_000_000))
     }
   }
+}
+
+spec fn Position.is_in_limits(self) -> Bool {
+  -20_000_000 <= @x_um <= 20_000_000 and -20_000_000 <= @y_um <= 20_000_000
 }
 
 // The target holds just what the setup gave, apart from its speeds.
@@ -138,6 +142,113 @@ spec fn Target.has_speeds_of(self, setup: Setup) -> Bool {
 // The ends of the target's range of speeds. Both are in it.
 export fn Target.slowest_speed_mm_per_s(self) -> Int { @microphones.slowest }
 export fn Target.fastest_speed_mm_per_s(self) -> Int { @microphones.fastest }
+
+pub type BadCalibration =
+  // The place's x or y is further than max_length_um from 0.
+  | place
+  // The error isn't from 0 to max_length_um.
+  | distance_error
+  // The place doesn't explain the times at any speed in the target's range.
+  | no_speed_explains
+
+// Returns a target whose range is just the speeds that a test sound could have travelled at,
+// rounded outward. Its own speed is the middle of those, rounded down, and all else is the same.
+// It's only good while the air stays as it is, so keep this target to calibrate again when that
+// changes.
+//
+// The times are as for `score`. The place is in the plane of the face, on it or off it. The error
+// is the most that the sound's true distance to any one microphone can differ from the place's. Any
+// values are safe to pass.
+export fn Target.calibrate(
+  self,
+  arrivals_ns: [Int; 4],
+  place: Position,
+  distance_error_um: Int,
+) -> Target fails BadCalibration {
+  // **A sound is refused** just when there's a fault, and for one that it really has.
+  claim succeeds
+    == every fault: BadCalibration { not @has(fault, arrivals_ns, place, distance_error_um) }
+  claim every fault: BadCalibration {
+    if fails fault { @has(fault, arrivals_ns, place, distance_error_um) }
+  }
+
+  // **No speed is lost** that explains the sound, and the range never widens.
+  claim every speed: AnySpeed {
+    if succeeds and @could_travel_at(speed, arrivals_ns, place, distance_error_um) {
+      result.microphones.allows(speed)
+    }
+  }
+
+  claim if succeeds {
+    @microphones.slowest <= result.microphones.slowest
+      and result.microphones.fastest <= @microphones.fastest
+  }
+
+  // Each end is less than 1 mm/s from a speed that explains the sound.
+  claim if succeeds {
+    any speed: AnySpeed {
+      @could_travel_at(speed, arrivals_ns, place, distance_error_um)
+        and speed.pm < (result.microphones.slowest + 1) * speed.ns
+    }
+  }
+
+  claim if succeeds {
+    any speed: AnySpeed {
+      @could_travel_at(speed, arrivals_ns, place, distance_error_um)
+        and speed.pm > (result.microphones.fastest - 1) * speed.ns
+    }
+  }
+
+  claim if succeeds {
+    result.microphones.speed == (result.microphones.slowest + result.microphones.fastest) / 2
+      and result.microphones.places == @microphones.places
+      and result.microphones.uncertainty == @microphones.uncertainty
+      and result.face == @face
+  }
+
+  claim terminates
+  claim never allocates
+
+  point = read_place(place) else fail :place
+  error = Length.of(distance_error_um) else fail :distance_error
+  microphones = @microphones.calibrated(arrivals_ns, point, error) else fail :no_speed_explains
+  Target { microphones, face: @face }
+}
+
+spec fn Target.has(
+  self,
+  fault: BadCalibration,
+  arrivals: Arrivals,
+  place: Position,
+  error_um: Int,
+) -> Bool {
+  match fault {
+    :place => not place.is_in_limits()
+    :distance_error => not 0 <= error_um <= 20_000_000
+    :no_speed_explains => every speed: AnySpeed {
+      not @could_travel_at(speed, arrivals, place, error_um)
+    }
+  }
+}
+
+// The speed is in the range, and the place explains the times at it. A gap has two paths, and so
+// may be out by twice the error.
+spec fn Target.could_travel_at(
+  self,
+  speed: AnySpeed,
+  arrivals: Arrivals,
+  place: Position,
+  error_um: Int,
+) -> Bool {
+  place.is_in_limits()
+    and @microphones.allows(speed)
+    and @microphones.explains_at(
+      speed,
+      Point { x: place.x_um, y: place.y_um },
+      arrivals,
+      2_000_000 * error_um,
+    )
+}
 
 pub type Verdict =
   // No single impact on the face could explain the timings, so there are no points.

@@ -5,7 +5,7 @@
 
 must not panic
 
-import ./plane { Patch, Point }
+import ./plane { Length, Patch, Point }
 import ./speeds { AnySpeed, Blur, Delay, Delays, Gaps, Speed, Speeds, max_delay }
 
 // In nanoseconds.
@@ -117,6 +117,20 @@ pub fn Microphones.hear(self, arrivals: Arrivals) -> Sound? {
   Sound { places: @places, timing, tolerance: 2 * @uncertainty * @speed + rounding_allowance }
 }
 
+// Narrows the range to the speeds at which a sound from this point explains the arrivals, if each
+// of its paths may be out by `error`. Returns none if there are no such speeds.
+pub fn Microphones.calibrated(
+  self,
+  arrivals: Arrivals,
+  point: Point,
+  error: Length,
+) -> Microphones? {
+  times = try @times(arrivals)
+  kept = try times.speeds.suiting(times.delays, times.blur, gaps_at(@places, point, error))
+  (slowest, fastest) = kept.whole_ends()
+  Microphones { ..self, speed: (slowest + fastest) / 2, slowest, fastest }
+}
+
 fn Microphones.times(self, arrivals: Arrivals) -> Times? {
   delays = [0, try delay(arrivals, 1), try delay(arrivals, 2), try delay(arrivals, 3)]
   Times { delays, blur: 2 * @uncertainty, speeds: Speeds.between(@slowest, @fastest) }
@@ -155,7 +169,7 @@ pub fn Sound.misfit(self, point: Point) -> Int {
       ]
       latest(starts) - earliest(starts)
     }
-    :over_range(times) => @misfit_over_range(times, gaps_at(@places, point))
+    :over_range(times) => @misfit_over_range(times, gaps_at(@places, point, 0))
   }
 }
 
@@ -166,8 +180,9 @@ fn Sound.misfit_over_range(self, times: Times, gaps: Gaps) -> Int {
   Int(i128(@tolerance) * least / times.blur)
 }
 
-// The gaps between a point's paths, with the allowance for rounding.
-fn gaps_at(places: [Point; 4], point: Point) -> Gaps {
+// The gaps between a point's paths, with the allowance for rounding, if each may be out by `error`.
+fn gaps_at(places: [Point; 4], point: Point, error: Length) -> Gaps {
+  allowance = rounding_allowance + 2 * error * pm_per_um
   [a, b, c, d] = places
   paths = [
     point.sixteenths_to(a),
@@ -178,7 +193,7 @@ fn gaps_at(places: [Point; 4], point: Point) -> Gaps {
   var gaps: Gaps = [[0; 4]; 4]
   for i in 0..4 {
     for j in 0..4 {
-      gaps[i][j] = (paths[i] - paths[j]) * pm_per_sixteenth + rounding_allowance
+      gaps[i][j] = (paths[i] - paths[j]) * pm_per_sixteenth + allowance
     }
   }
 
@@ -196,7 +211,7 @@ pub spec fn Sound.fits_within(self, point: Point, margin: Int) -> Bool {
         every j in 0..4 {
           speed.stays_within(
             times.delays[i] - times.delays[j] - times.blur,
-            gaps_at(@places, point)[i][j] + margin,
+            gaps_at(@places, point, 0)[i][j] + margin,
           )
         }
       }
@@ -213,7 +228,8 @@ pub fn Sound.likelihood(self, point: Point) -> i128 {
 
   match @timing {
     :at_one_speed(_) => if @fits(point) { (@tolerance - @misfit(point)) / pm_per_um + 1 } else { 0 }
-    :over_range(times) => times.speeds.likelihood(times.delays, times.blur, gaps_at(@places, point))
+    :over_range(times) =>
+      times.speeds.likelihood(times.delays, times.blur, gaps_at(@places, point, 0))
   }
 }
 

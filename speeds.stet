@@ -51,6 +51,15 @@ pub spec fn Speeds.has(self, speed: AnySpeed) -> Bool {
     and speed.pm * @fastest.ns <= @fastest.pm * speed.ns
 }
 
+// The slowest end rounded down, and the fastest rounded up.
+pub fn Speeds.whole_ends(self) -> (Speed, Speed) {
+  claim result.0 * @slowest.ns <= @slowest.pm < (result.0 + 1) * @slowest.ns
+  claim (result.1 - 1) * @fastest.ns < @fastest.pm <= result.1 * @fastest.ns
+  claim result.0 <= result.1
+
+  (@slowest.pm / @slowest.ns, @fastest.pm.ceil_div(@fastest.ns))
+}
+
 // In this time, sound goes no further than this.
 pub spec fn AnySpeed.stays_within(self, ns: Int, pm: Int) -> Bool { ns * @pm <= pm * @ns }
 
