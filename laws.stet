@@ -1,19 +1,23 @@
 // What an archer is promised, from the firmware's setup to the scoreboard. An Arrow is a real
 // one, which lands between the grid's points, and nothing about it is rounded.
+//
+// A target `is_from` its setup whether it's new or has been calibrated, so the laws cover both.
 
 part of archery
 
-// An arrow struck at x / parts and y / parts picometres, at struck / parts nanoseconds. `parts` has
-// no limit, so these can be any fractions.
-pub spec data Arrow { parts: Int, x: Int, y: Int, struck: Int }
+// An arrow struck at x / parts and y / parts picometres. Its sound travelled at speed / parts mm/s,
+// and had gone head_start / parts picometres when the clock read 0, which is negative if it struck
+// later. `parts` has no limit, so these can be any fractions.
+pub spec data Arrow { parts: Int, x: Int, y: Int, speed: Int, head_start: Int }
 
 // An arrow on the face that was timed as well as the setup says is never thrown out. Its true score
 // is in the reported range, and is the shot's score unless a judge is called. One that just missed
 // the face may be rejected instead.
-pub proof fn no_archer_is_wronged(setup: Setup, arrow: Arrow, arrivals: Arrivals) {
-  require setup.is_good(), arrow.is_near_face(setup), arrow.was_timed_well(setup, arrivals)
+pub proof fn no_archer_is_wronged(setup: Setup, target: Target, arrow: Arrow, arrivals: Arrivals) {
+  require setup.is_good(), target.is_from(setup), arrow.has_speed_of(target)
+  require arrow.is_near_face(setup), arrow.was_timed_well(setup, arrivals, 0)
 
-  spec shot = Target.new(setup).score(arrivals)
+  spec shot = target.score(arrivals)
 
   claim if arrow.touches(setup, setup.face_diameter_um) { shot.verdict is not :rejected }
   claim if shot.verdict is :clear { arrow.earns(setup, shot.score) }
@@ -24,11 +28,10 @@ pub proof fn no_archer_is_wronged(setup: Setup, arrow: Arrow, arrivals: Arrivals
   }
 
   // The arrow's score is between those of the grid points just inside and just outside it.
-  target = Target.new(setup)
   inner = arrow.point_toward_centre()
   outer = arrow.point_away_from(plane.centre)
-  points_beside_could_be_it(setup, arrow, arrivals, inner)
-  points_beside_could_be_it(setup, arrow, arrivals, outer)
+  points_beside_could_be_it(setup, target, arrow, arrivals, inner)
+  points_beside_could_be_it(setup, target, arrow, arrivals, outer)
   prove every diameter: Length {
     if arrow.touches(setup, diameter) { face.touches(setup.shaft_diameter_um, inner, diameter) }
   }
@@ -39,10 +42,16 @@ pub proof fn no_archer_is_wronged(setup: Setup, arrow: Arrow, arrivals: Arrivals
 }
 
 // A judge who looks within the reported uncertainty of the impact finds the arrow.
-pub proof fn arrow_is_where_reported(setup: Setup, arrow: Arrow, arrivals: Arrivals) {
-  require setup.is_good(), arrow.is_near_face(setup), arrow.was_timed_well(setup, arrivals)
+pub proof fn arrow_is_where_reported(
+  setup: Setup,
+  target: Target,
+  arrow: Arrow,
+  arrivals: Arrivals,
+) {
+  require setup.is_good(), target.is_from(setup), arrow.has_speed_of(target)
+  require arrow.is_near_face(setup), arrow.was_timed_well(setup, arrivals, 0)
 
-  spec shot = Target.new(setup).score(arrivals)
+  spec shot = target.score(arrivals)
 
   claim if shot.impact is some(impact) {
     arrow.is_within(impact.uncertainty_um * arrow.um(), impact.position)
@@ -51,17 +60,14 @@ pub proof fn arrow_is_where_reported(setup: Setup, arrow: Arrow, arrivals: Arriv
   if shot.impact is some(impact) {
     found = Point { x: impact.position.x_um, y: impact.position.y_um }
     far = arrow.point_away_from(found)
-    points_beside_could_be_it(setup, arrow, arrivals, far)
+    points_beside_could_be_it(setup, target, arrow, arrivals, far)
     is_no_farther(arrow, found, impact.uncertainty_um)
   }
 }
 
 // Nobody waits for a judge who has nothing to decide. A hit that could only have earned one score
 // goes through, and noise is rejected, unless the timings are hard to settle.
-pub proof fn round_is_not_held_up(setup: Setup, arrivals: Arrivals) {
-  require setup.is_good()
-
-  spec target = Target.new(setup)
+pub proof fn round_is_not_held_up(target: Target, arrivals: Arrivals) {
   spec is_hit = any point: Point { target.could_hit(point, arrivals) }
 
   claim if not target.is_in_doubt(arrivals) and not target.is_hard_to_settle(arrivals) {
@@ -69,18 +75,58 @@ pub proof fn round_is_not_held_up(setup: Setup, arrivals: Arrivals) {
   }
 }
 
+// A range of speeds doesn't move an impact that the target's own speed gives.
+pub proof fn own_speed_places_the_impact(target: Target, arrivals: Arrivals) {
+  spec speed = target.microphones.speed
+  spec plain = Target {
+    ..target,
+    microphones: Microphones { ..target.microphones, slowest: speed, fastest: speed },
+  }
+
+  claim if plain.score(arrivals).impact is some(expected) {
+    target.score(arrivals).impact is some(impact) and impact.position == expected.position
+  }
+}
+
+// A test sound that was honestly timed and measured isn't refused, and its speed stays in the
+// range, which doesn't widen. So the laws above hold on the new target while the air stays the
+// same.
+pub proof fn calibrating_keeps_the_true_speed(
+  setup: Setup,
+  target: Target,
+  click: Arrow,
+  arrivals: Arrivals,
+  place: Position,
+  error_um: Int,
+) {
+  require setup.is_good(), target.is_from(setup), click.has_speed_of(target)
+  require place.is_in_limits(), 0 <= error_um <= 20_000_000
+  require click.x == place.x_um * click.um(), click.y == place.y_um * click.um()
+  require click.was_timed_well(setup, arrivals, error_um)
+
+  spec calibrated = target.calibrate(arrivals, place, error_um)
+
+  claim calibrated.is_from(setup), click.has_speed_of(calibrated)
+  claim calibrated.slowest_speed_mm_per_s() >= target.slowest_speed_mm_per_s()
+  claim calibrated.fastest_speed_mm_per_s() <= target.fastest_speed_mm_per_s()
+
+  point = Point { x: place.x_um, y: place.y_um }
+  points_beside_explain_it(setup, target, click, arrivals, point, error_um)
+  prove target.could_travel_at(click.exact_speed(), arrivals, place, error_um)
+}
+
 // The laws would say nothing if no arrow could be timed well. This one is at (63,999.97, 33.5) um,
 // and archery.tests checks its times in floats.
 pub proof fn an_arrow_can_be_timed_well(setup: Setup) {
-  require setup.sound_speed_mm_per_s == 343_000, setup.timing_uncertainty_ns == 2_000
+  require setup.timing_uncertainty_ns == 2_000
   require setup.microphones[0] == Position { x_um: 931_000, y_um: 382_000 }
   require setup.microphones[1] == Position { x_um: -931_000, y_um: 382_000 }
   require setup.microphones[2] == Position { x_um: -931_000, y_um: -382_000 }
   require setup.microphones[3] == Position { x_um: 931_000, y_um: -382_000 }
 
-  spec arrow = Arrow { parts: 1, x: 63_999_970_000, y: 33_500_000, struck: 0 }
+  spec arrow = Arrow { parts: 1, x: 63_999_970_000, y: 33_500_000, speed: 343_000, head_start: 0 }
 
-  claim arrow.was_timed_well(setup, [2_760_131, 3_109_280, 3_109_350, 2_760_210])
+  claim arrow.was_timed_well(setup, [2_760_131, 3_109_280, 3_109_350, 2_760_210], 0)
 }
 
 // A micrometre, in the arrow's units.
@@ -104,14 +150,22 @@ spec fn Arrow.is_at_least(self, length: Int, place: Position) -> Bool {
   length <= 0 or @squared_distance(place) >= length * length
 }
 
-// In the time until each microphone heard it, give or take the uncertainty, sound covers the
-// distance to that microphone.
-spec fn Arrow.was_timed_well(self, setup: Setup, arrivals: Arrivals) -> Bool {
+// Its speed is in the range that the firmware reads from the target.
+spec fn Arrow.has_speed_of(self, target: Target) -> Bool {
+  @parts >= 1
+    and target.slowest_speed_mm_per_s() * @parts
+      <= @speed
+      <= target.fastest_speed_mm_per_s() * @parts
+}
+
+// In the time until each microphone heard it, give or take the uncertainty, its sound covers the
+// distance to that microphone, give or take the error. Only a test sound is allowed an error.
+spec fn Arrow.was_timed_well(self, setup: Setup, arrivals: Arrivals, error_um: Int) -> Bool {
   every i in 0..4 {
-    shortest = (arrivals[i] - setup.timing_uncertainty_ns) * @parts - @struck
-    longest = (arrivals[i] + setup.timing_uncertainty_ns) * @parts - @struck
-    @is_at_least(shortest * setup.sound_speed_mm_per_s, setup.microphones[i])
-      and @is_within(longest * setup.sound_speed_mm_per_s, setup.microphones[i])
+    shortest = @head_start + (arrivals[i] - setup.timing_uncertainty_ns) * @speed
+    longest = @head_start + (arrivals[i] + setup.timing_uncertainty_ns) * @speed
+    @is_at_least(shortest - error_um * @um(), setup.microphones[i])
+      and @is_within(longest + error_um * @um(), setup.microphones[i])
   }
 }
 

@@ -3,6 +3,8 @@
 // A time is multiplied by the speed of sound to give a length of path. Nanoseconds times
 // millimetres per second are picometres, so paths are kept in those, and no time is rounded.
 
+part proofs/ranges
+
 must not panic
 
 import ./plane { Length, Patch, Point }
@@ -86,11 +88,11 @@ pub type Tolerance = Int where 0 <= it <= max_path / 2
 // One sound. The tolerance is the greatest misfit that a point can have, and still fit.
 pub data Sound { places: [Point; 4], timing: Timing, tolerance: Tolerance }
 
-pub type Timing =
-  // Each lag is how much further the sound seems to have gone than it did to microphone 0.
-  | at_one_speed([Path; 4])
-  // The times can't be made into paths, since that takes a speed.
-  | over_range(Times)
+// It takes one speed to make the times into paths, which are far quicker to work with.
+pub type Timing = at_one_speed(Lags) | over_range(Times)
+
+// How much further the sound seems to have gone to each microphone than it did to microphone 0.
+pub type Lags = [Path; 4]
 
 // The blur is the uncertainty of two arrivals together.
 pub data Times { delays: Delays, blur: Blur, speeds: Speeds } where blur >= 1
@@ -109,8 +111,10 @@ pub fn Microphones.hear(self, arrivals: Arrivals) -> Sound? {
   }
 
   timing: Timing = if @slowest == @fastest {
+    proof one_speed_explains(self, arrivals)
     :at_one_speed([0, try @lag(arrivals, 1), try @lag(arrivals, 2), try @lag(arrivals, 3)])
   } else {
+    proof times_explain(self, arrivals)
     :over_range(try @times(arrivals))
   }
 
@@ -125,9 +129,45 @@ pub fn Microphones.calibrated(
   point: Point,
   error: Length,
 ) -> Microphones? {
+  spec margin = 2_000_000 * error
+
+  claim every speed: AnySpeed {
+    if @allows(speed) and @explains_at(speed, point, arrivals, margin) {
+      result is some(new) and new.allows(speed)
+    }
+  }
+
+  claim if result is some(new) { @slowest <= new.slowest and new.fastest <= @fastest }
+  claim if result is some(new) {
+    any speed: AnySpeed {
+      @allows(speed)
+        and @explains_at(speed, point, arrivals, margin)
+        and speed.pm < (new.slowest + 1) * speed.ns
+    }
+  }
+
+  claim if result is some(new) {
+    any speed: AnySpeed {
+      @allows(speed)
+        and @explains_at(speed, point, arrivals, margin)
+        and speed.pm > (new.fastest - 1) * speed.ns
+    }
+  }
+
+  prove every speed: AnySpeed {
+    (@allows(speed) and @explains_at(speed, point, arrivals, margin))
+      == (@times(arrivals) is some(heard)
+        and heard.speeds.has(speed)
+        and speed.suits(heard.delays, heard.blur, gaps_at(@places, point, error)))
+  } by {
+    times_explain_at(self, arrivals, speed, point, error, 0)
+  }
+
   times = try @times(arrivals)
   kept = try times.speeds.suiting(times.delays, times.blur, gaps_at(@places, point, error))
   (slowest, fastest) = kept.whole_ends()
+  prove kept.has(kept.slowest.exactly()) and kept.has(kept.fastest.exactly())
+  prove @allows(kept.slowest.exactly()) and @allows(kept.fastest.exactly())
   Microphones { ..self, speed: (slowest + fastest) / 2, slowest, fastest }
 }
 
@@ -151,7 +191,7 @@ fn Microphones.lag(self, arrivals: Arrivals, i: Int) -> Path? {
 }
 
 // When an arrow at a point would have struck, as a path, to be heard when microphone i heard it.
-fn Sound.start(self, lags: [Path; 4], i: Int, point: Point) -> Int {
+fn Sound.start(self, lags: Lags, i: Int, point: Point) -> Int {
   require 0 <= i < 4
 
   lags[i] - point.sixteenths_to(@places[i]) * pm_per_sixteenth
@@ -160,28 +200,41 @@ fn Sound.start(self, lags: [Path; 4], i: Int, point: Point) -> Int {
 // How far the microphones disagree about when an arrow at this point struck.
 pub fn Sound.misfit(self, point: Point) -> Int {
   match @timing {
-    :at_one_speed(lags) => {
-      starts = [
-        @start(lags, 0, point),
-        @start(lags, 1, point),
-        @start(lags, 2, point),
-        @start(lags, 3, point),
-      ]
-      latest(starts) - earliest(starts)
-    }
+    :at_one_speed(lags) => @misfit_at_one_speed(lags, point)
     :over_range(times) => @misfit_over_range(times, gaps_at(@places, point, 0))
   }
 }
 
-// It's that disagreement at the speed where it's least. That's a time, so it's scaled to make the
+fn Sound.misfit_at_one_speed(self, lags: Lags, point: Point) -> Int {
+  starts = [
+    @start(lags, 0, point),
+    @start(lags, 1, point),
+    @start(lags, 2, point),
+    @start(lags, 3, point),
+  ]
+  latest(starts) - earliest(starts)
+}
+
+// It's the disagreement at the speed where that's least. That's a time, so it's scaled to make the
 // most that's allowed equal the tolerance. All that's over the tolerance is alike.
 fn Sound.misfit_over_range(self, times: Times, gaps: Gaps) -> Int {
+  claim (result <= @tolerance) == times.speeds.can_suit(times.delays, times.blur, gaps)
+
   least = times.speeds.least_blur(times.delays, times.blur, gaps) else return @tolerance + 1
   Int(i128(@tolerance) * least / times.blur)
 }
 
 // The gaps between a point's paths, with the allowance for rounding, if each may be out by `error`.
 fn gaps_at(places: [Point; 4], point: Point, error: Length) -> Gaps {
+  claim every i in 0..4 {
+    every j in 0..4 {
+      result[i][j]
+        == (point.sixteenths_to(places[i]) - point.sixteenths_to(places[j])) * pm_per_sixteenth
+          + rounding_allowance
+          + 2 * error * pm_per_um
+    }
+  }
+
   allowance = rounding_allowance + 2 * error * pm_per_um
   [a, b, c, d] = places
   paths = [
@@ -200,21 +253,53 @@ fn gaps_at(places: [Point; 4], point: Point, error: Length) -> Gaps {
   gaps
 }
 
+// The most that each of those gaps can be, at any point in the patch.
+fn greatest_gaps(places: [Point; 4], patch: Patch) -> Gaps {
+  claim every point: Point {
+    if patch.has(point) {
+      is_just_over(result, gaps_at(places, point, 0), patch.extent())
+    }
+  }
+
+  [a, b, c, d] = places
+  reaches = [patch.reach(a), patch.reach(b), patch.reach(c), patch.reach(d)]
+  var gaps: Gaps = [[0; 4]; 4]
+  for i in 0..4 {
+    for j in 0..4 {
+      gap = if i == j { 0 } else { patch.greatest_gap(reaches[i], reaches[j]) }
+      gaps[i][j] = gap * pm_per_sixteenth + rounding_allowance
+    }
+  }
+
+  prove every i in 0..4 {
+    every j in 0..4 {
+      gap = if i == j { 0 } else { patch.greatest_gap(reaches[i], reaches[j]) }
+      gaps[i][j] == gap * pm_per_sixteenth + rounding_allowance
+    }
+  }
+
+  proof bounds_are_just_over(places, patch, gaps)
+  gaps
+}
+
+// Each bound is at least its gap. It's over by no more than twice the extent and 1 um, and not at
+// all if that's 0.
+spec fn is_just_over(bounds: Gaps, gaps: Gaps, extent: Int) -> Bool {
+  excess = if extent == 0 { 0 } else { (2 * extent + 1) * pm_per_um }
+  every i in 0..4 {
+    every j in 0..4 { gaps[i][j] <= bounds[i][j] <= gaps[i][j] + excess }
+  }
+}
+
 pub fn Sound.fits(self, point: Point) -> Bool { @misfit(point) <= @tolerance }
 
 // It would fit, if each gap could be out by this many more picometres.
 pub spec fn Sound.fits_within(self, point: Point, margin: Int) -> Bool {
   match @timing {
-    :at_one_speed(_) => @misfit(point) <= @tolerance + margin
+    :at_one_speed(lags) => @misfit_at_one_speed(lags, point) <= @tolerance + margin
     :over_range(times) => any speed: AnySpeed {
-      times.speeds.has(speed) and every i in 0..4 {
-        every j in 0..4 {
-          speed.stays_within(
-            times.delays[i] - times.delays[j] - times.blur,
-            gaps_at(@places, point, 0)[i][j] + margin,
-          )
-        }
-      }
+      times.speeds.has(speed)
+        and speed.suits_within(times.delays, times.blur, gaps_at(@places, point, 0), margin)
     }
   }
 }
@@ -240,42 +325,47 @@ pub spec fn Sound.nearly_fits(self, patch: Patch) -> Bool {
   }
 }
 
-// No point in the patch has a smaller misfit than this, which is negative for many large patches.
+// No point in the patch has a smaller misfit than this, which is 0 or less for many large patches.
 pub fn Sound.least_misfit(self, patch: Patch) -> Int {
   claim every point: Point {
     if patch.has(point) { result <= @misfit(point) }
   }
 
+  claim if patch.only_point() is some(point) { result == @misfit(point) }
   claim if result <= @tolerance { @nearly_fits(patch) }
+
+  match @timing {
+    :at_one_speed(lags) => @least_misfit_at_one_speed(lags, patch)
+    :over_range(times) => {
+      proof bounds_give_least_misfit(self, times, patch)
+      @misfit_over_range(times, greatest_gaps(@places, patch))
+    }
+  }
+}
+
+fn Sound.least_misfit_at_one_speed(self, lags: Lags, patch: Patch) -> Int {
+  claim every point: Point {
+    if patch.has(point) {
+      result
+        <= @misfit_at_one_speed(lags, point)
+        <= max(result, 0) + (2 * patch.extent() + 1) * pm_per_um
+    }
+  }
+
+  claim if patch.only_point() is some(point) { result == @misfit_at_one_speed(lags, point) }
 
   [a, b, c, d] = @places
   reaches = [patch.reach(a), patch.reach(b), patch.reach(c), patch.reach(d)]
-  match @timing {
-    :at_one_speed(lags) => {
-      var least = Int.min_value()
-      for i in 0..4 {
-        for j in 0..4 {
-          if i == j { continue }
-          gap = patch.greatest_gap(reaches[i], reaches[j])
-          least = max(least, lags[i] - lags[j] - gap * pm_per_sixteenth)
-        }
-      }
-
-      least
-    }
-    :over_range(times) => {
-      var gaps: Gaps = [[rounding_allowance; 4]; 4]
-      for i in 0..4 {
-        for j in 0..4 {
-          if i == j { continue }
-          gaps[i][j] =
-            patch.greatest_gap(reaches[i], reaches[j]) * pm_per_sixteenth + rounding_allowance
-        }
-      }
-
-      @misfit_over_range(times, gaps)
+  var least = Int.min_value()
+  for i in 0..4 {
+    for j in 0..4 {
+      if i == j { continue }
+      gap = patch.greatest_gap(reaches[i], reaches[j])
+      least = max(least, lags[i] - lags[j] - gap * pm_per_sixteenth)
     }
   }
+
+  least
 }
 
 fn earliest(starts: [Int; 4]) -> Int { min(min(starts[0], starts[1]), min(starts[2], starts[3])) }

@@ -3,6 +3,8 @@
 //
 // Picometres per nanosecond are millimetres per second.
 
+part proofs/fractions
+
 must not panic
 
 // In millimetres per second. No material carries sound faster than this.
@@ -42,6 +44,10 @@ pub type Speeds { pub readonly slowest: Ratio, pub readonly fastest: Ratio }
 pub fn Speeds.between(slowest: Speed, fastest: Speed) -> Speeds {
   require slowest <= fastest
 
+  claim every speed: AnySpeed {
+    result.has(speed) == (speed.ns >= 1 and slowest * speed.ns <= speed.pm <= fastest * speed.ns)
+  }
+
   Speeds { slowest: Ratio { pm: slowest, ns: 1 }, fastest: Ratio { pm: fastest, ns: 1 } }
 }
 
@@ -56,6 +62,9 @@ pub fn Speeds.whole_ends(self) -> (Speed, Speed) {
   claim result.0 * @slowest.ns <= @slowest.pm < (result.0 + 1) * @slowest.ns
   claim (result.1 - 1) * @fastest.ns < @fastest.pm <= result.1 * @fastest.ns
   claim result.0 <= result.1
+  claim every speed: AnySpeed {
+    if @has(speed) { result.0 * speed.ns <= speed.pm <= result.1 * speed.ns }
+  }
 
   (@slowest.pm / @slowest.ns, @fastest.pm.ceil_div(@fastest.ns))
 }
@@ -65,8 +74,21 @@ pub spec fn AnySpeed.stays_within(self, ns: Int, pm: Int) -> Bool { ns * @pm <= 
 
 // Each time between two arrivals, less the blur, is no more than sound takes to cover its gap.
 pub spec fn AnySpeed.suits(self, delays: Delays, blur: Int, gaps: Gaps) -> Bool {
+  @suits_within(delays, blur, gaps, 0)
+}
+
+// The margin is in picometres of path.
+pub spec fn AnySpeed.suits_within(
+  self,
+  delays: Delays,
+  blur: Int,
+  gaps: Gaps,
+  margin: Int,
+) -> Bool {
   every i in 0..4 {
-    every j in 0..4 { @stays_within(delays[i] - delays[j] - blur, gaps[i][j]) }
+    every j in 0..4 {
+      @stays_within(delays[i] - delays[j] - blur, gaps[i][j] + margin)
+    }
   }
 }
 
@@ -95,21 +117,33 @@ pub fn Speeds.least_blur(self, delays: Delays, most: Blur, gaps: Gaps) -> Blur? 
     }
   }
 
-  if @suiting(delays, most, gaps) is none { return none }
-  if @suiting(delays, 0, gaps) is not none { return 0 }
+  proof more_blur_still_suits(self, delays, gaps)
+  if not @is_enough(delays, most, gaps) { return none }
+  if @is_enough(delays, 0, gaps) { return 0 }
 
   var too_little: Blur = 0, enough = most
   while enough - too_little > 1 {
     decreases enough - too_little
+    invariant too_little < enough <= most
+    invariant @can_suit(delays, enough, gaps), not @can_suit(delays, too_little, gaps)
 
     middle = (too_little + enough) / 2
-    if @suiting(delays, middle, gaps) is none { too_little = middle } else { enough = middle }
+    if @is_enough(delays, middle, gaps) { enough = middle } else { too_little = middle }
   }
 
   enough
 }
 
+fn Speeds.is_enough(self, delays: Delays, blur: Blur, gaps: Gaps) -> Bool {
+  claim result == @can_suit(delays, blur, gaps)
+
+  kept = @suiting(delays, blur, gaps) else return false
+  prove kept.has(kept.slowest.exactly())
+  true
+}
+
 pub spec fn Speeds.can_suit(self, delays: Delays, blur: Int, gaps: Gaps) -> Bool {
+  opaque
   any speed: AnySpeed { @has(speed) and speed.suits(delays, blur, gaps) }
 }
 
@@ -166,6 +200,7 @@ fn Speeds.fine_ends(self) -> (FineSpeed, FineSpeed) {
 
   low = i128(@slowest.pm) * speed_parts / @slowest.ns
   high = i128(@fastest.pm) * speed_parts / @fastest.ns
+  proof scaling_keeps_order(@slowest, @fastest, speed_parts)
   (Int(low), Int(high))
 }
 

@@ -66,27 +66,53 @@ proof fn scaling_keeps_order(x: Int, y: Int, length: Int, scale: Int) {
   claim plane.squared(x * scale, y * scale) <= (length * scale) * (length * scale)
 }
 
-// This is why the allowance for rounding is enough.
-proof fn points_beside_could_be_it(setup: Setup, arrow: Arrow, arrivals: Arrivals, point: Point) {
-  require setup.is_good(), arrow.is_near_face(setup), arrow.was_timed_well(setup, arrivals)
+spec fn Arrow.exact_speed(self) -> AnySpeed { AnySpeed { pm: @speed, ns: @parts } }
+
+proof fn points_beside_could_be_it(
+  setup: Setup,
+  target: Target,
+  arrow: Arrow,
+  arrivals: Arrivals,
+  point: Point,
+) {
+  require setup.is_good(), target.is_from(setup), arrow.has_speed_of(target)
+  require arrow.is_near_face(setup), arrow.was_timed_well(setup, arrivals, 0)
   require arrow.is_beside(point)
 
-  claim Target.new(setup).could_be(point, arrivals)
+  claim target.could_be(point, arrivals)
 
-  microphones = Target.new(setup).microphones
-  speed = microphones.speed
+  points_beside_explain_it(setup, target, arrow, arrivals, point, 0)
+  prove target.microphones.allows(arrow.exact_speed())
+}
+
+// This is why the allowance for rounding is enough.
+proof fn points_beside_explain_it(
+  setup: Setup,
+  target: Target,
+  arrow: Arrow,
+  arrivals: Arrivals,
+  point: Point,
+  error_um: Int,
+) {
+  require target.is_from(setup), arrow.parts >= 1, arrow.is_beside(point)
+  require arrow.was_timed_well(setup, arrivals, error_um)
+
+  claim target.microphones.explains_at(arrow.exact_speed(), point, arrivals, 2_000_000 * error_um)
+
+  microphones = target.microphones
+  error = error_um * arrow.um()
   prove every i in 0..4 {
     path = point.sixteenths_to(microphones.places[i]) * 62_500
-    start = (arrivals[i] * speed - path) * arrow.parts - arrow.struck * speed
-    blur = microphones.uncertainty * speed
-    -(blur + 1_415_000) * arrow.parts <= start <= (blur + 1_477_500) * arrow.parts
+    start = arrow.head_start + arrivals[i] * arrow.speed - path * arrow.parts
+    blur = microphones.uncertainty * arrow.speed + error
+    -(blur + 1_415_000 * arrow.parts) <= start <= blur + 1_477_500 * arrow.parts
   } by {
     path_is_nearly_the_same(
       arrow,
       point,
       microphones.places[i],
-      ((arrivals[i] - setup.timing_uncertainty_ns) * arrow.parts - arrow.struck) * speed,
-      ((arrivals[i] + setup.timing_uncertainty_ns) * arrow.parts - arrow.struck) * speed,
+      arrow.head_start + (arrivals[i] - setup.timing_uncertainty_ns) * arrow.speed - error,
+      arrow.head_start + (arrivals[i] + setup.timing_uncertainty_ns) * arrow.speed + error,
     )
   }
 }
