@@ -21,6 +21,7 @@ static const archery_Setup club = {
   .rings = {club_rings, 10},
   .face_diameter_um = 1260000,
   .shaft_diameter_um = 6000,
+  .speed_uncertainty_mm_per_s = 0,
 };
 
 typedef struct { double x, y; } Spot;
