@@ -13,7 +13,13 @@ dist/scoreboard > dist/scoreboard.txt
 diff hosts/c/scoreboard.txt dist/scoreboard.txt
 
 compile hosts/c/trials.c
-dist/trials
+dist/trials ranges > dist/ranges.txt &
+ranges=$!
+status=0
+dist/trials || status=1
+wait "$ranges" || status=1
+cat dist/ranges.txt
+test "$status" = 0
 
 # README.md gives the stack that the header asks for, and an example that works.
 stack=$(sed -n 's/^#define archery_stet_stack //p' dist/c/archery.h)

@@ -69,15 +69,22 @@ static inline archery_IntArray4 hear_at(const archery_Setup *setup, Spot source,
   return times;
 }
 
+// Any speed in the setup's range.
+static inline double some_speed(const archery_Setup *setup) {
+  int64_t spread = setup->speed_uncertainty_mm_per_s;
+  return setup->sound_speed_mm_per_s + (spread ? between(-spread, spread) : 0);
+}
+
 static inline archery_IntArray4 hear(const archery_Setup *setup, Spot source) {
-  return hear_at(setup, source, setup->sound_speed_mm_per_s);
+  return hear_at(setup, source, some_speed(setup));
 }
 
 // One microphone misses the direct sound, and hears an echo whose path is this much longer.
 static inline archery_IntArray4 hear_late(const archery_Setup *setup, Spot source, double least, double most) {
-  archery_IntArray4 times = hear(setup, source);
+  double speed = some_speed(setup);
+  archery_IntArray4 times = hear_at(setup, source, speed);
   int late = (int)between(0, 4);
-  times.data[late] += llround(between(least, most) / setup->sound_speed_mm_per_s * 1e9);
+  times.data[late] += llround(between(least, most) / speed * 1e9);
   return times;
 }
 
@@ -111,10 +118,11 @@ static inline archery_IntArray4 hear_knock_below(const archery_Setup *setup, dou
 static inline archery_IntArray4 hear_from_in_front(const archery_Setup *setup) {
   double x = between(-1000, 1000);
   Spot opposite = {x, between(-1000, 1000)};
-  archery_IntArray4 times = hear(setup, opposite);
+  double speed = some_speed(setup);
+  archery_IntArray4 times = hear_at(setup, opposite, speed);
   for (int i = 0; i < 4; i++) {
     double across = distance(opposite, spot_of(setup->microphones.data[i]));
-    times.data[i] += llround((hypot(across, 18000) - across) / setup->sound_speed_mm_per_s * 1e9);
+    times.data[i] += llround((hypot(across, 18000) - across) / speed * 1e9);
   }
   return times;
 }

@@ -1,6 +1,7 @@
 // Tries the built library on many simulated sounds, and compares its answers with the truth.
 #include <stdio.h>
 #include <stdlib.h>
+#include <string.h>
 #include <time.h>
 #include "range.h"
 
@@ -18,15 +19,21 @@ static archery_Target target_for(const archery_Setup *setup) {
   return made.ok;
 }
 
+// Each pair of microphones sets a limit on the speed, and some speed in the range has to keep them all.
 static bool explains(const archery_Setup *setup, Spot source, archery_IntArray4 times) {
-  double mm_per_ns = setup->sound_speed_mm_per_s / 1e9, earliest = INFINITY, latest = -INFINITY;
+  double slowest = setup->sound_speed_mm_per_s - setup->speed_uncertainty_mm_per_s;
+  double fastest = setup->sound_speed_mm_per_s + setup->speed_uncertainty_mm_per_s;
   for (int i = 0; i < 4; i++) {
-    double start = (times.data[i] - times.data[0]) * mm_per_ns
-      - distance(source, spot_of(setup->microphones.data[i]));
-    earliest = fmin(earliest, start);
-    latest = fmax(latest, start);
+    for (int j = 0; j < 4; j++) {
+      double seconds = (times.data[i] - times.data[j] - 2 * setup->timing_uncertainty_ns) / 1e9;
+      double mm = distance(source, spot_of(setup->microphones.data[i]))
+        - distance(source, spot_of(setup->microphones.data[j])) + rounding_mm;
+      if (seconds > 0) fastest = fmin(fastest, mm / seconds);
+      else if (seconds < 0) slowest = fmax(slowest, mm / seconds);
+      else if (mm < 0) return false;
+    }
   }
-  return latest - earliest <= 2 * setup->timing_uncertainty_ns * mm_per_ns + rounding_mm;
+  return slowest <= fastest;
 }
 
 // Scores any sound, and checks that it only earns points if its impact really explains it.
@@ -50,14 +57,18 @@ static Spot anywhere_on_face(const archery_Setup *setup) {
 }
 
 // Scores an arrow on the face, and checks the shot against the truth.
-static archery_Shot shoot(const archery_Setup *setup, Spot arrow) {
-  archery_Shot shot = score(setup, hear(setup, arrow));
+static archery_Shot shoot_timed(const archery_Setup *setup, Spot arrow, archery_IntArray4 times) {
+  archery_Shot shot = score(setup, times);
   int truth = true_score(setup, arrow);
   EXPECT(shot.impact.is_some && !shot.was_cut_short);
   EXPECT(shot.lowest_score <= truth && truth <= shot.highest_score);
   EXPECT(shot.verdict == archery_Verdict_needs_judge || shot.score == truth);
   EXPECT(distance(arrow, spot_of(shot.impact.value.position)) <= shot.impact.value.uncertainty_um / 1e3);
   return shot;
+}
+
+static archery_Shot shoot(const archery_Setup *setup, Spot arrow) {
+  return shoot_timed(setup, arrow, hear(setup, arrow));
 }
 
 // Returns the percentage of arrows, from all over the face, that needed a judge.
@@ -193,13 +204,14 @@ static void try_bunches(void) {
 // Whatever the layout, doubtful scores are right about as often as their confidence says. That's
 // checked for each band of confidence, so that errors each way can't cancel. The arrows land all
 // over the searched square, since the confidence favours no part of it.
-static void try_confidence(double least_degrees, double most_degrees) {
+static void try_confidence(double least_degrees, double most_degrees, int64_t speed_uncertainty) {
   enum { BANDS = 4 };
   int shots[BANDS] = {0}, promised[BANDS] = {0}, right[BANDS] = {0};
   for (int judged = 0; judged < SOUNDS / 10;) {
     archery_Ring rings[10];
     archery_Setup setup = borderless(rings, llround(between(40000, 122000)));
     setup.timing_uncertainty_ns = llround(500 * pow(40, between(0, 1)));
+    setup.speed_uncertainty_mm_per_s = speed_uncertainty;
     double gap = between(least_degrees, most_degrees) * M_PI / 180;
     place_on_rim(&setup, between(0, 2 * M_PI), gap, 0.45 * gap);
 
@@ -214,7 +226,8 @@ static void try_confidence(double least_degrees, double most_degrees) {
     right[band] += 100 * (shot.score == true_score(&setup, arrow));
   }
 
-  printf("Confidence, with microphones %.0f to %.0f degrees apart:\n", least_degrees, most_degrees);
+  printf("Confidence, with microphones %.0f to %.0f degrees apart, give or take %lld mm/s:\n",
+         least_degrees, most_degrees, (long long)speed_uncertainty);
   for (int band = 0; band < BANDS; band++) {
     EXPECT(shots[band] >= 50);
     double said = 1.0 * promised[band] / shots[band], was = 1.0 * right[band] / shots[band];
@@ -226,20 +239,24 @@ static void try_confidence(double least_degrees, double most_degrees) {
 }
 
 // The slowest setups: the largest numbers, every ring, and microphones that can tell almost nothing.
-static void try_extremes(void) {
+static void try_extremes(int count, bool has_range) {
   archery_Ring rings[archery_max_rings];
   for (int i = 0; i < archery_max_rings; i++) {
     rings[i] = (archery_Ring){archery_max_length_um / archery_max_rings * (i + 1), UINT16_MAX - i};
   }
 
   double slowest = 0;
-  for (int i = 0; i < 300; i++) {
+  for (int i = 0; i < count; i++) {
     archery_Setup setup = club;
     setup.rings = (archery_RingSlice){rings, archery_max_rings};
     setup.face_diameter_um = archery_max_length_um;
     setup.shaft_diameter_um = llround(pow(archery_max_length_um, between(0, 1)));
     setup.sound_speed_mm_per_s = llround(pow(archery_max_sound_speed_mm_per_s, between(0, 1)));
     setup.timing_uncertainty_ns = llround(pow(archery_max_timing_uncertainty_ns, between(0, 1)));
+    if (has_range) {
+      int64_t speed = setup.sound_speed_mm_per_s;
+      setup.speed_uncertainty_mm_per_s = fmin(pow(speed, between(0.5, 1)) - 1, archery_max_sound_speed_mm_per_s - speed);
+    }
     int64_t reach = llround(pow(archery_max_length_um, between(0, 1)));
     setup.microphones = (archery_PositionArray4){{{reach, 0}, {-reach, 0}, {0, reach}, {reach, reach}}};
 
@@ -251,7 +268,101 @@ static void try_extremes(void) {
     EXPECT(shot.verdict != archery_Verdict_rejected);
     EXPECT(shot.lowest_score <= true_score(&setup, arrow) && true_score(&setup, arrow) <= shot.highest_score);
   }
-  printf("The slowest shot on an extreme setup took %.0f ms\n", slowest * 1e3);
+  printf("The slowest shot on an extreme setup%s took %.0f ms\n", has_range ? " with a range" : "", slowest * 1e3);
+}
+
+// This allows three standard deviations for sampling, and so none means none.
+static void expect_about(const char *what, int count, int of, double stated_percent) {
+  double percent = 100.0 * count / of;
+  printf("  %s: %.2f%%\n", what, percent);
+  EXPECT(fabs(percent - stated_percent) <= 3 * sqrt(stated_percent * (100 - stated_percent) / of));
+}
+
+// This is README.md's table of what a range costs on the club's target, in percentages.
+static void try_range(int64_t speed_uncertainty, double judged, double fooled_by_short_echoes) {
+  enum { FEW = SOUNDS / 5 };
+  archery_Setup setup = club;
+  setup.speed_uncertainty_mm_per_s = speed_uncertainty;
+  printf("Give or take %lld mm/s:\n", (long long)speed_uncertainty);
+
+  int calls = 0, wrong = 0;
+  for (int i = 0; i < FEW; i++) {
+    Spot arrow = anywhere_on_face(&setup);
+    calls += shoot(&setup, arrow).verdict == archery_Verdict_needs_judge;
+    archery_Shot shot = score(&setup, hear_late(&setup, arrow, 0, 20));
+    wrong += shot.verdict == archery_Verdict_clear && shot.score != true_score(&setup, arrow);
+  }
+  expect_about("arrows judged", calls, FEW, judged);
+  expect_about("short echoes clear with the wrong score", wrong, FEW, fooled_by_short_echoes);
+
+  // The other false sounds pass about as often as they do with no range.
+  for (size_t n = 0; n < sizeof noises / sizeof *noises; n++) {
+    int passed = 0;
+    for (int i = 0; i < FEW; i++) passed += score(&setup, noises[n].hear(&setup)).verdict != archery_Verdict_rejected;
+    expect_about(noises[n].name, passed, FEW, noises[n].percent[CORNERS]);
+  }
+}
+
+// A range of 3%, with microphones on the rim that are timed to 1 or 2 us. The longest searches are
+// for arrows beside a microphone, or midway between two, whose times are as far out as they may be.
+static void try_rims_with_a_range(void) {
+  for (int i = 0; i < SOUNDS / 20; i++) {
+    archery_Ring rings[10];
+    archery_Setup setup = borderless(rings, i % 2 ? 122000 : llround(between(4000, 122000)));
+    setup.timing_uncertainty_ns = between(0, 1) < 0.5 ? 1000 : 2000;
+    setup.speed_uncertainty_mm_per_s = 10290;
+    double turn = between(0, 2 * M_PI), skew = between(0, 1) < 0.5 ? 0 : M_PI / 6;
+    place_on_rim(&setup, turn, M_PI / 2, skew);
+
+    Spot arrow = anywhere_on_face(&setup);
+    if (i % 3 == 1) {
+      Spot microphone = spot_of(setup.microphones.data[0]), offset = at_radius(between(0, 2.99));
+      arrow = (Spot){microphone.x + offset.x, microphone.y + offset.y};
+    } else if (i % 3 == 2) {
+      double radius = hypot(arrow.x, arrow.y), angle = turn + M_PI / 4 + between(-0.002, 0.002);
+      arrow = (Spot){radius * cos(angle), radius * sin(angle)};
+    }
+
+    // Half of the speeds are at an end of the range.
+    double speed = setup.sound_speed_mm_per_s + setup.speed_uncertainty_mm_per_s * fmax(-1, fmin(1, between(-2, 2)));
+    archery_IntArray4 times;
+    for (int k = 0; k < 4; k++) {
+      double ns = distance(arrow, spot_of(setup.microphones.data[k])) / speed * 1e9;
+      times.data[k] = between(0, 1) < 0.5 ? ceil(ns - setup.timing_uncertainty_ns) : floor(ns + setup.timing_uncertainty_ns);
+    }
+    shoot_timed(&setup, arrow, times);
+  }
+}
+
+// README.md says how often a judge is called, after a click near a microphone in air that's steady.
+static void try_calibrating(void) {
+  enum { FEW = SOUNDS / 10 };
+  archery_Setup setup = club;
+  setup.speed_uncertainty_mm_per_s = 6000;
+  archery_Target wide = target_for(&setup);
+  archery_Position clicker = {600000, 600000};
+
+  int calls = 0;
+  for (int i = 0; i < FEW; i++) {
+    double speed = some_speed(&setup);
+    Spot offset = at_radius(between(0, 0.1));
+    archery_IntArray4 click = hear_at(&setup, (Spot){600 + offset.x, 600 + offset.y}, speed);
+    archery_TargetOrBadCalibration narrow = archery_Target_calibrate(&wide, &click, &clicker, 100);
+    EXPECT(narrow.kind == archery_TargetOrBadCalibration_ok);
+    int64_t slowest = archery_Target_slowest_speed_mm_per_s(&narrow.ok);
+    int64_t fastest = archery_Target_fastest_speed_mm_per_s(&narrow.ok);
+    EXPECT(337000 <= slowest && slowest <= speed && speed <= fastest && fastest <= 349000);
+    EXPECT(fastest - slowest < 700);
+
+    Spot arrow = anywhere_on_face(&setup);
+    archery_IntArray4 times = hear_at(&setup, arrow, speed);
+    archery_Shot shot = archery_Target_score(&narrow.ok, &times);
+    int truth = true_score(&setup, arrow);
+    EXPECT(shot.impact.is_some && shot.lowest_score <= truth && truth <= shot.highest_score);
+    calls += shot.verdict == archery_Verdict_needs_judge;
+  }
+  puts("After calibrating:");
+  expect_about("arrows judged", calls, FEW, 4.4);
 }
 
 static void try_bad_input(void) {
@@ -260,7 +371,22 @@ static void try_bad_input(void) {
   EXPECT(score(&club, (archery_IntArray4){{INT64_MIN, INT64_MAX, 0, -1}}).verdict == archery_Verdict_rejected);
 }
 
-int main(void) {
+static void try_ranges(void) {
+  try_range(600, 5.5, 0.1);
+  try_range(6000, 24.4, 1.3);
+  try_rims_with_a_range();
+  try_calibrating();
+  try_extremes(30, true);
+  try_confidence(60, 90, 6000);
+}
+
+// With the argument `ranges`, it tries targets that have a range of speeds instead.
+int main(int count, char **arguments) {
+  if (count > 1 && strcmp(arguments[1], "ranges") == 0) {
+    try_ranges();
+    return 0;
+  }
+
   try_bad_input();
   clock_t start = clock();
   try_arrows(&club);
@@ -271,8 +397,8 @@ int main(void) {
   try_layout(LOPSIDED, "lopsided",
              (archery_PositionArray4){{{700000, 300000}, {-500000, -600000}, {-650000, 350000}, {450000, -600000}}});
   try_rims();
-  try_extremes();
+  try_extremes(300, false);
   try_bunches();
-  try_confidence(30, 90);
-  try_confidence(5, 30);
+  try_confidence(30, 90, 0);
+  try_confidence(5, 30, 0);
 }
