@@ -1,7 +1,7 @@
 # Notes
 
 ## Open questions about the spec
-None.
+- **Does "no arrow runs out of work" have to hold on faces far larger than an archery target's?** It's taken to be about faces of up to 122 cm. On one that's several metres wide, a range of 3% can cut short an arrow that's midway between two microphones, if all four of its times are as far out as they may be (README.md says how rarely). It goes to a judge. Settling those would take a higher limit on work, and so a slower worst case.
 
 ## Rules that must always hold
 1. A shaft that touches a line earns the higher ring, and one that doesn't touch it doesn't.
@@ -30,7 +30,7 @@ The owner has settled where they stop:
 - A setup's range of speeds is its speed, give or take its speed uncertainty. That's refused, with a reason of its own, if it's negative or takes either end outside 1 mm/s to 20 km/s. If the speed itself is outside those, that's the reason given.
 - A sound travels at one speed in the range, the same to all four microphones. It may be either end or any fraction between, and may differ from the last sound's. The verdict, the range of scores and the impact's uncertainty cover every place that explains the timings at one such speed.
 - If a place on the face explains the timings at the target's own speed, the impact is the one that a target with just that speed gives. Otherwise it's the best fit over the whole range, which is the place that needs the least timing error at any speed.
-- With a speed uncertainty of up to 3%, and microphones that are spread around the rim and timed to a microsecond or two, no arrow runs out of work.
+- With a speed uncertainty of up to 3%, and microphones that are spread around the rim and timed to a microsecond or two, no arrow on a face of up to 122 cm is cut short.
 - Calibrating gives a new target, whose range is those speeds of the old range at which the test sound's place explains its times, allowing for the error in each distance, the timing uncertainty and 3 µm for rounding. The ends are rounded outward to whole mm/s, but never past the old ends. Its own speed is their middle, rounded down, and all else is copied.
 - Calibrating refuses a place beyond the limits for a microphone, an error that's negative or over 20 m, and a sound that no speed in the old range explains. Each has its own reason, and they're checked in that order.
 - The microphones are taken to be in the plane of the face, and the arrow to be square to it.

@@ -9,7 +9,7 @@ A library for an electronic target's C firmware. It takes the times at which fou
 | `rejected` | No single impact on the face could explain the timings. The score is 0. |
 
 ## Using it
-This builds the library, and runs a caller that scores a simulated round:
+This builds the library, and runs a caller that scores a simulated round, and then one in warm air, before and after calibrating:
 
 ```sh
 stet release archery.stet --lib c --freestanding -o out
@@ -33,6 +33,7 @@ int main(void) {
     .rings = {rings, 2},
     .face_diameter_um = 1260000,
     .shaft_diameter_um = 6000,
+    .speed_uncertainty_mm_per_s = 6000,  // The air may be 10 degrees warmer or cooler.
   };
   archery_TargetOrBadSetup target = archery_Target_new(&setup);
   if (target.kind != archery_TargetOrBadSetup_ok) return 1;  // target.failed says what's wrong.
@@ -45,13 +46,13 @@ int main(void) {
 }
 ```
 
-It needs a 64-bit processor and no heap. **Leave 77,824 bytes of stack** for a call, which is `archery_stet_stack` in the header. The library's own frames take about 7 KB of that, and the rest is a margin, which covers the C around them and which a release's checks assume. Too little stack isn't detected.
+It needs a 64-bit processor and no heap. **Leave 77,824 bytes of stack** for a call, which is `archery_stet_stack` in the header. The library's own frames take about 6 KB of that, and the rest is a margin, which covers the C around them and which a release's checks assume. Too little stack isn't detected.
 
-An arrow takes about 70 µs on a desktop, or 400 µs if it needs a judge. The slowest shot on an absurd setup took about 90 ms.
+At one exact speed, an arrow takes about 70 µs on a desktop, or 400 µs if it needs a judge. The slowest shot on an absurd setup took about 90 ms. With a range of speeds, an arrow takes 0.4 to 1.2 ms on average, the hardest on a 122 cm face took about 130 ms, and the slowest on an absurd setup about 0.5 s.
 
-**The answers are only as good as `timing_uncertainty_ns`.** It's the most that any one time can be out, for any reason. In air, 1 °C changes the speed of sound enough to matter, so make a new target as the temperature changes.
+**The answers are only as good as the two uncertainties.** `timing_uncertainty_ns` is the most that any one time can be out, and `speed_uncertainty_mm_per_s` is the most that the speed of sound can be. Leave that 0 only if you know the speed exactly.
 
-**Four times can't expose every false sound.** A sound from somewhere else can have exactly an arrow's timings, and is then scored, nearly always as a clear hit with points. Only the firmware's sound detection can tell those apart. This is how many of each weren't rejected, of 20,000 on a 122 cm face with the timing above:
+**Four times can't expose every false sound.** A sound from somewhere else can have exactly an arrow's timings, and is then scored, nearly always as a clear hit with points. Only the firmware's sound detection can tell those apart. This is how many of each weren't rejected, of 20,000 on a 122 cm face with the timing above and one exact speed:
 
 | False sound | Microphones at the corners | In a diamond | Lopsided |
 |-|-:|-:|-:|
@@ -66,41 +67,75 @@ Symmetry is what lets most of those through. For example, the times 506690, 5066
 
 An echo whose path is under 2 cm longer can pass for jitter. In the same trials, those moved the impact by under 1 cm, and under 0.3% of them went through with the wrong score.
 
-## How it works
-A point *explains* the timings if an arrow there would give each gap between two arrivals, to within the uncertainty of both. The library searches all the points on a micrometre grid, by branch and bound in exact integers. It finds the best fit on the face, the lowest and highest scores that any explaining point earns, and the farthest such point. The search covers a square that's twice as wide as the face, so it sees when an arrow may have missed. Its work is limited, and if it runs out (`was_cut_short`), what's unsettled goes to a judge. That flag is only about the score. If the work on the best fit or the farthest point runs out, the impact is a poorer fit or its uncertainty is too wide, with no flag. In one-off trials, that only made a difference when the microphones were in a bunch.
+## Warm and cool air
+**Choose a range from the temperature.** Sound in air travels at about 331,300 + 600 × °C mm/s. Set the speed for the middle of the temperatures that the air across the face may have, and the speed uncertainty to 600 for each degree that it may be from that. Damp air is faster, by up to 1,300 mm/s at 20 °C and more in the heat, so allow for that too. For 10 to 30 °C in dry air, that's 343,300 give or take 6,000. Each sound may have any one speed in the range.
 
-For a doubtful shot, it samples the explaining points ever more finely until it has 200, and the confidence is the share of their likelihood that earns the score.
+**A range costs judges, and lets more echoes through.** These are for the setup above with ten rings, and arrows from all over a 122 cm face:
+
+| Speed uncertainty, mm/s | 0 | 600 | 3,000 | 6,000 | 10,290 |
+|-|-:|-:|-:|-:|-:|
+| In °C | 0 | 1 | 5 | 10 | 17 |
+| Arrows that go to a judge | 2.8% | 5.5% | 16% | 24% | 32% |
+| Echoes under 2 cm longer that go through with the wrong score | 0.2% | 0.1% | 0.4% | 1.3% | 3% |
+| The farthest that one of those echoes moved an impact | 5 mm | 8 mm | 20 mm | 33 mm | 50 mm |
+
+A range lets an echo pass for a change of speed. At 10,290, which is 3%, even 0.01% of the longer echoes weren't rejected. The other false sounds in the first table passed about as often as they do at one speed, except that knocks through the wood passed twice as often on the lopsided layout. At 3%, the diamond sent 42% of arrows to a judge, and the lopsided layout 34%.
+
+**Calibrating narrows the range.** Make a test sound at a known place in the face's plane, such as a clicker on the frame. Give its times, its place, and the most that its distance to any one microphone may be out:
+
+```
+archery_Position clicker = {600000, 600000};
+archery_TargetOrBadCalibration narrow = archery_Target_calibrate(&target.ok, &click_ns, &clicker, 100);
+if (narrow.kind == archery_TargetOrBadCalibration_ok) { /* Score with &narrow.ok. */ }
+```
+
+The new target keeps just the speeds that explain that sound, and `archery_Target_slowest_speed_mm_per_s` and `archery_Target_fastest_speed_mm_per_s` read any target's range. Put the clicker near one microphone and far from another, since a sound that's equally far from all four tells nothing. The click above narrows a range of 12,000 mm/s to under 700, and about 4% of arrows then go to a judge.
+
+**A calibration lasts only while the air stays the same.** Half a degree can take the speed out of a range that narrow. Arrows can then be thrown out or get the wrong score, and the library can't tell. So calibrate often, and start each time from the first target, which is unchanged. A calibrated target can be calibrated again, but its range can only get narrower. If the first target refuses with `no_speed_explains`, the air is outside its range, or the click was badly timed or measured.
+
+## How it works
+A point *explains* the timings if an arrow there would give each gap between two arrivals, to within the uncertainty of both, at one speed in the range. The library searches all the points on a micrometre grid, by branch and bound in exact integers, with speeds as exact fractions. It finds the best fit on the face, at the target's own speed if there is one and otherwise over the range. Then it finds the lowest and highest scores that any explaining point earns, and the farthest such point. The search covers a square that's twice as wide as the face, so it sees when an arrow may have missed. Its work is limited, and if it runs out (`was_cut_short`), what's unsettled goes to a judge. That flag is only about the score. If the work on the best fit or the farthest point runs out, the impact is a poorer fit or its uncertainty is too wide, with no flag. In one-off trials at one speed, that only made a difference when the microphones were in a bunch. With or without a range, the work on the best fit ran out for 0.1 to 0.2% of arrows that were beside a microphone.
+
+For a doubtful shot, it samples the explaining points ever more finely until it has 200, and the confidence is the share of their likelihood that earns the score. Each point's likelihood is added up over the range of speeds.
 
 ## What's proved
 A setup is accepted exactly when it keeps the limits in NOTES.md, and a refusal names a fault that it really has. The target holds just what the setup gave.
 
-These hold for every accepted setup and every real arrow that was timed within the uncertainty (laws.stet). It can be at any fraction of a micrometre, and nothing is rounded. It has to be in the searched square.
+These hold for every target, new or calibrated, and every real arrow that was timed within the uncertainty (laws.stet). It can be at any fraction of a micrometre, its sound can have any speed in the range, and nothing is rounded. It has to be in the searched square.
 - An arrow on the face is never rejected.
 - Unless it's rejected, its true score is in the reported range. If the shot is clear, it gets the best ring that its shaft touches, even if it only touches the line.
 - It's within the reported uncertainty of any impact that's given.
 
-These hold for every accepted setup and any four times. Points are whole micrometres, paths are measured to 1/16 µm, and a gap is allowed 3 µm of path for rounding.
+These hold for every target and any four times. Points are whole micrometres, paths are measured to 1/16 µm, and a gap is allowed 3 µm of path for rounding.
 - A point scores the best ring that a shaft there touches, even if it only touches the line.
 - A shot that earns points has an impact on the face that explains its timings, and earns that impact's score.
 - Timings that an impact on the face explains are never rejected.
+- If a target with just its own speed would give an impact, the range gives that same point.
 - Unless the shot is rejected, every explaining point in the square has a score in the reported range, and is within the reported uncertainty of any impact that's given. A clear shot's range is one score.
 - Unless the work was cut short, a judge is only called when two explaining points really earn different scores.
-- A hit that could only have earned one score is clear, and timings that no impact on the face explains are rejected, unless they have over 49,000 *near misses*. Neither is cut short with fewer. A near miss is a patch of the search that would have changed the answer, and fails to explain the timings by no more than about twice its width and height together. How many a given target has isn't proved. In a one-off count of 976 clear hits on the setup above, the most was 1,903.
+- A hit that could only have earned one score is clear, and timings that no impact on the face explains are rejected, unless they have over 49,000 *near misses*. Neither is cut short with fewer. A near miss is a patch of the search that would have changed the answer, and fails to explain the timings by no more than about twice its width and height together. How many a given target has isn't proved. In a one-off count of 976 clear hits on the setup above, at one speed, the most was 1,903.
 - The score is always in the reported range. A rejected shot has no impact, and its score, range and confidence are all 0.
 - Confidence is 100 exactly when the shot is clear, is never more, and is 0 if there's no impact.
-- Both calls always end and never panic, and scoring never allocates.
+- Every call ends and never panics, and scoring and calibrating never allocate.
+
+These hold for every calibration.
+- A test sound that was honestly timed and measured, at any speed in the range, isn't refused, and its speed is in the new range.
+- The range never widens. It keeps every speed of the old one at which the place explains the times, and each end is less than 1 mm/s from such a speed.
+- The new target's own speed is the middle of its range, rounded down, and all else is copied.
+- A sound is refused exactly when its place or its error is beyond the limits, or no speed in the range explains it. The reason is a fault that it really has.
 
 ## Where the proofs stop
-- They take sound to travel straight across the plane of the face, at the speed that the setup gives. They can't say that the timings came from an arrow, or that the uncertainty is honest.
+- They take sound to travel straight across the plane of the face, at one speed in the range, so they don't cover a wind, or air that's warmer on one side. They can't say that the timings came from an arrow, that the uncertainties are honest, or that the air hasn't changed since a calibration.
 - They say nothing of where a sound from outside the searched square came from. If an impact on the face explains it, it's scored. In a one-off trial of 200,000 sounds in the face's plane, outside the square and up to 4 m out each way, none earned points on the three layouts above. With the microphones in a row below the face, 0.8% did.
 - They'd still hold if every doubtful shot were cut short with no impact, if the uncertainty were far too large, or if a doubtful confidence were always 0. Only tests rule those out.
 - They show that a call ends, but not how long it takes or how much stack it needs.
 - They're about the Stet source, and trust its compiler and the generated C. The firmware has to pass a target that the library made, and the true number of rings.
 
-At run time, the only check is that of the setup, in `archery_Target_new`.
+At run time, the only checks are those of the setup and the test sound, in `archery_Target_new` and `archery_Target_calibrate`.
 
 ## What's only tested
 - That the work isn't cut short when the microphones are spread around the rim or right on it, on faces from 2 to 122 cm. In a one-off trial of 2 million such arrows, with uncertainties of up to 1 ms, none was. Microphones in a bunch are tested too, down to 2° apart on the rim. In one-off trials, none of 30,000 arrows was cut short at 5° apart. At 2°, 2 of 4,932 clear hits went to a judge, and at 0.5°, timed to 10 ns or better, 4 of 715 did.
-- That the impact is the best fit, and that its uncertainty isn't much too large.
-- That a doubtful score is right about as often as its confidence says, in each quarter of its range, with the microphones from 5° to 90° apart on the rim.
-- The C interface, and how simulated arrows, echoes, knocks and sounds from in front fare (hosts/c/trials.c, which test/hosts.sh runs). That script also runs the example above, and compares the stack size here with the header's.
+- That the work isn't cut short with a range of 3%, on faces from 4 to 122 cm with the microphones spread around the rim and timed to 1 or 2 µs. In one-off trials of 240,000 such arrows, most with every time as far out as it may be, none was, and a search for the hardest found one that took two thirds of the limit. Far larger faces can run out. Of arrows midway between two microphones, mostly with the worst times, 1 in 10,000 did on a 3.7 m face, 1 in 500 at 7.3 m and 2% at 19.5 m. With ordinary jitter, none of 20,000 did at 19.5 m.
+- That the impact is the best fit, at one speed or over a range, and that its uncertainty isn't much too large.
+- That a doubtful score is right about as often as its confidence says, in each quarter of its range, with the microphones from 5° to 90° apart on the rim, and from 60° with a range of speeds.
+- The C interface, and how simulated arrows, echoes, knocks and sounds from in front fare (hosts/c/trials.c, which test/hosts.sh runs). Of the figures for a range, it checks the judges and the false sounds at 600 and 6,000 mm/s with corner microphones, and after calibrating. The rest are from one-off trials. That script also runs the example above, and compares the stack size here with the header's.
