@@ -303,6 +303,51 @@ static void try_range(int64_t speed_uncertainty, double judged, double fooled_by
   }
 }
 
+// How far the microphones disagree about when a sound started, in nanoseconds, at this speed.
+static double disagreement(const archery_Setup *setup, Spot source, archery_IntArray4 times, double speed) {
+  double earliest = INFINITY, latest = -INFINITY;
+  for (int i = 0; i < 4; i++) {
+    double start = times.data[i] - times.data[0] - distance(source, spot_of(setup->microphones.data[i])) / speed * 1e9;
+    earliest = fmin(earliest, start);
+    latest = fmax(latest, start);
+  }
+  return latest - earliest;
+}
+
+// It falls and then rises across the range, so cutting off a third at a time finds the least.
+static double least_disagreement(const archery_Setup *setup, Spot source, archery_IntArray4 times) {
+  double low = setup->sound_speed_mm_per_s - setup->speed_uncertainty_mm_per_s;
+  double high = setup->sound_speed_mm_per_s + setup->speed_uncertainty_mm_per_s;
+  while (high - low > 0.001) {
+    double a = (2 * low + high) / 3, b = (low + 2 * high) / 3;
+    if (disagreement(setup, source, times, a) < disagreement(setup, source, times, b)) high = b;
+    else low = a;
+  }
+  return disagreement(setup, source, times, low);
+}
+
+// An impact that the setup's own speed can't give fits as well as the true place does, to within 1%
+// of the uncertainty of two times, and the 10 ns or so that are allowed for rounding.
+static void try_best_fits(void) {
+  for (int tried = 0; tried < SOUNDS / 40;) {
+    archery_Ring rings[10];
+    archery_Setup own = borderless(rings, 122000);
+    place_on_rim(&own, between(0, 2 * M_PI), M_PI / 2, M_PI / 6);
+    archery_Setup setup = own, steadier;
+    setup.speed_uncertainty_mm_per_s = 10290;
+    steadier = setup;
+    steadier.timing_uncertainty_ns = llround(between(1, 2000));
+
+    Spot microphone = spot_of(setup.microphones.data[0]), offset = at_radius(between(0, 2.99));
+    Spot arrow = tried % 2 ? anywhere_on_face(&setup) : (Spot){microphone.x + offset.x, microphone.y + offset.y};
+    archery_IntArray4 times = hear(&steadier, arrow);
+    if (score(&own, times).impact.is_some) continue;
+    tried++;
+    Spot found = spot_of(shoot_timed(&setup, arrow, times).impact.value.position);
+    EXPECT(least_disagreement(&setup, found, times) <= least_disagreement(&setup, arrow, times) + 40 + 10);
+  }
+}
+
 // A range of 3%, with microphones on the rim that are timed to 1 or 2 us. The longest searches are
 // for arrows beside a microphone, or midway between two, whose times are as far out as they may be.
 static void try_rims_with_a_range(void) {
@@ -376,6 +421,7 @@ static void try_ranges(void) {
   try_range(6000, 24.4, 1.3);
   try_rims_with_a_range();
   try_calibrating();
+  try_best_fits();
   try_extremes(30, true);
   try_confidence(60, 90, 6000);
 }
