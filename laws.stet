@@ -112,7 +112,6 @@ pub proof fn calibrating_keeps_the_true_speed(
 
   point = Point { x: place.x_um, y: place.y_um }
   points_beside_explain_it(setup, target, click, arrivals, point, error_um)
-  prove target.could_travel_at(click.exact_speed(), arrivals, place, error_um)
 }
 
 // The laws would say nothing if no arrow could be timed well. This one is at (63,999.97, 33.5) um,

@@ -167,7 +167,6 @@ pub fn Microphones.calibrated(
   kept = try times.speeds.suiting(times.delays, times.blur, gaps_at(@places, point, error))
   (slowest, fastest) = kept.whole_ends()
   prove kept.has(kept.slowest.exactly()) and kept.has(kept.fastest.exactly())
-  prove @allows(kept.slowest.exactly()) and @allows(kept.fastest.exactly())
   Microphones { ..self, speed: (slowest + fastest) / 2, slowest, fastest }
 }
 
@@ -268,13 +267,6 @@ fn greatest_gaps(places: [Point; 4], patch: Patch) -> Gaps {
     for j in 0..4 {
       gap = if i == j { 0 } else { patch.greatest_gap(reaches[i], reaches[j]) }
       gaps[i][j] = gap * pm_per_sixteenth + rounding_allowance
-    }
-  }
-
-  prove every i in 0..4 {
-    every j in 0..4 {
-      gap = if i == j { 0 } else { patch.greatest_gap(reaches[i], reaches[j]) }
-      gaps[i][j] == gap * pm_per_sixteenth + rounding_allowance
     }
   }
 

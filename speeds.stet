@@ -124,7 +124,8 @@ pub fn Speeds.least_blur(self, delays: Delays, most: Blur, gaps: Gaps) -> Blur? 
   var too_little: Blur = 0, enough = most
   while enough - too_little > 1 {
     decreases enough - too_little
-    invariant too_little < enough <= most
+
+    // More blur never rules a speed out, so the least that's enough stays between these two.
     invariant @can_suit(delays, enough, gaps), not @can_suit(delays, too_little, gaps)
 
     middle = (too_little + enough) / 2

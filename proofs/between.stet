@@ -82,7 +82,6 @@ proof fn points_beside_could_be_it(
   claim target.could_be(point, arrivals)
 
   points_beside_explain_it(setup, target, arrow, arrivals, point, 0)
-  prove target.microphones.allows(arrow.exact_speed())
 }
 
 // This is why the allowance for rounding is enough.

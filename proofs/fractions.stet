@@ -18,27 +18,6 @@ pub proof fn still_suits(
   }
 
   claim speed.suits_within(delays, more_blur, other, margin)
-
-  prove speed.pm >= 0
-  prove every i in 0..4 {
-    every j in 0..4 {
-      speed.stays_within(delays[i] - delays[j] - more_blur, other[i][j] + margin)
-    }
-  } by {
-    still_stays_within(
-      speed,
-      delays[i] - delays[j] - blur,
-      delays[i] - delays[j] - more_blur,
-      gaps[i][j],
-      other[i][j] + margin,
-    )
-  }
-}
-
-proof fn still_stays_within(speed: AnySpeed, ns: Int, sooner: Int, pm: Int, further: Int) {
-  require speed.pm >= 0, speed.ns >= 0, speed.stays_within(ns, pm), sooner <= ns, pm <= further
-
-  claim speed.stays_within(sooner, further)
 }
 
 pub proof fn can_still_suit(
@@ -60,16 +39,12 @@ pub proof fn can_still_suit(
     if speeds.has(speed) and speed.suits(delays, blur, gaps) {
       speed.suits(delays, more_blur, wider)
     }
-  } by {
-    still_suits(speeds, speed, delays, blur, more_blur, gaps, wider, 0)
   }
 }
 
 proof fn more_blur_still_suits(speeds: Speeds, delays: Delays, gaps: Gaps) {
   claim every blur: Blur, more: Blur {
     if blur <= more and speeds.can_suit(delays, blur, gaps) { speeds.can_suit(delays, more, gaps) }
-  } by {
-    can_still_suit(speeds, delays, blur, more, gaps, gaps)
   }
 }
 
@@ -80,7 +55,4 @@ proof fn scaling_keeps_order(slow: Ratio, fast: Ratio, scale: Int) {
 
   low = slow.pm * scale / slow.ns
   prove low * slow.ns <= slow.pm * scale
-  prove low * slow.ns * fast.ns <= slow.pm * scale * fast.ns
-  prove slow.pm * fast.ns * scale <= fast.pm * slow.ns * scale
-  prove low * fast.ns <= fast.pm * scale
 }

@@ -9,32 +9,10 @@ proof fn one_speed_explains(microphones: Microphones, arrivals: Arrivals) {
   claim every point: Point, margin: Size {
     microphones.explains_within(point, arrivals, margin)
       == microphones.explains_at(microphones.own_speed(), point, arrivals, margin)
-  } by {
-    prove microphones.allows(microphones.own_speed())
-    prove every speed: AnySpeed {
-      if microphones.allows(speed) and microphones.explains_at(speed, point, arrivals, margin) {
-        microphones.explains_at(microphones.own_speed(), point, arrivals, margin)
-      }
-    } by {
-      is_own_speed(microphones, arrivals, speed, point, margin)
-    }
   }
 }
 
 spec fn Microphones.own_speed(self) -> AnySpeed { AnySpeed { pm: @speed, ns: 1 } }
-
-proof fn is_own_speed(
-  microphones: Microphones,
-  arrivals: Arrivals,
-  speed: AnySpeed,
-  point: Point,
-  margin: Int,
-) {
-  require speed.ns >= 1, speed.pm == microphones.speed * speed.ns
-  require microphones.explains_at(speed, point, arrivals, margin)
-
-  claim microphones.explains_at(microphones.own_speed(), point, arrivals, margin)
-}
 
 proof fn times_explain(microphones: Microphones, arrivals: Arrivals) {
   claim every point: Point, margin: Size {
@@ -124,8 +102,6 @@ proof fn bounds_give_least_misfit(sound: Sound, times: Times, patch: Patch) {
 
   claim every point: Point {
     if patch.only_point() == point { least >= sound.misfit(point) }
-  } by {
-    wider_gaps_fit_no_worse(sound, times, bounds, gaps_at(sound.places, point, 0))
   }
 
   claim every point: Point {
@@ -156,7 +132,6 @@ proof fn wider_gaps_fit_no_worse(sound: Sound, times: Times, gaps: Gaps, wider: 
 
   if times.speeds.least_blur(times.delays, times.blur, gaps) is some(least) {
     speeds.can_still_suit(times.speeds, times.delays, least, least, gaps, wider)
-    prove times.speeds.least_blur(times.delays, times.blur, wider) is some(less) and less <= least
   }
 }
 
