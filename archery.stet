@@ -37,6 +37,9 @@ pub data Setup {
   // The most that the true speed of sound can be above or below sound_speed_mm_per_s. Each sound
   // may travel at any one speed in that range.
   speed_uncertainty_mm_per_s: Int,
+  // The inner ten, measured to the outside of its line, or 0 if the face has none. It isn't one of
+  // `rings`.
+  x_ring_diameter_um: Int,
 }
 
 export const max_rings = face.max_rings
@@ -69,6 +72,8 @@ pub type BadSetup =
   | ring_points
   // The speed's uncertainty is negative, or takes it below 1 or above max_sound_speed_mm_per_s.
   | speed_uncertainty
+  // The X ring's diameter is negative, or isn't less than the innermost ring's.
+  | x_ring_diameter
 
 // A setup that has been checked. It owns no memory, and scoring and calibrating don't change it.
 pub type Target { microphones: Microphones, face: Face }
@@ -113,6 +118,8 @@ spec fn Setup.has(self, fault: BadSetup) -> Bool {
       spread < 0
         or (1 <= speed <= 20_000_000 and (speed - spread < 1 or speed + spread > 20_000_000))
     }
+    :x_ring_diameter => @x_ring_diameter_um < 0
+      or (@rings.size > 0 and 0 < @rings[0].diameter_um <= @x_ring_diameter_um)
   }
 }
 
@@ -126,6 +133,7 @@ spec fn Target.is_from(self, setup: Setup) -> Bool {
     and @microphones.uncertainty == setup.timing_uncertainty_ns
     and @face.diameter == setup.face_diameter_um
     and @face.shaft == setup.shaft_diameter_um
+    and @face.x_diameter == setup.x_ring_diameter_um
     and @face.ring_count == setup.rings.size
     and every i in 0..setup.rings.size {
       @face.slots[i].diameter == setup.rings[i].diameter_um
@@ -483,7 +491,9 @@ fn read_face(setup: Setup) -> Face fails BadSetup {
     slots[i] = face.Ring { diameter: ring.diameter_um, points: ring.points }
   }
 
-  Face { diameter, shaft, slots, ring_count: setup.rings.size }
+  x_diameter = setup.x_ring_diameter_um
+  if not 0 <= x_diameter < slots[0].diameter { fail :x_ring_diameter }
+  Face { diameter, shaft, slots, ring_count: setup.rings.size, x_diameter }
 }
 
 fn positive_length(um: Int) -> Length? {

@@ -25,6 +25,7 @@ fn club_setup() -> Setup {
     face_diameter_um: 1_260_000,
     shaft_diameter_um: 6_000,
     speed_uncertainty_mm_per_s: 0,
+    x_ring_diameter_um: 0,
   }
 }
 
@@ -661,4 +662,26 @@ test "calibrating keeps the true speed, and arrows at that speed keep their scor
   shot = target.score(jittered_arrivals(setup, x, y, speed, edit rng))
   expect shot.verdict != :rejected and not shot.was_cut_short
   expect shot.lowest_score <= true_score(setup, x, y) <= shot.highest_score
+}
+
+fn with_x_ring(setup: Setup, x_ring_diameter_um: Int) -> Target {
+  Target.new(Setup { ..setup, x_ring_diameter_um })
+}
+
+test "an X ring is smaller than the innermost ring" {
+  expect with_x_ring(club_setup(), each(0, 1, 121_999)) succeeds
+  bad = each(122_000, -1, Int.min_value(), Int.max_value())
+  expect with_x_ring(club_setup(), bad) fails :x_ring_diameter
+}
+
+test "a fault in the rings isn't blamed on the X ring" {
+  x_ring = each(0, 61_000)
+  flat = [Ring { diameter_um: 0, points: 10 }]
+  expect with_x_ring(Setup { ..club_setup(), rings: flat }, x_ring) fails :ring_diameter
+  expect with_x_ring(Setup { ..club_setup(), rings: flat[..0] }, x_ring) fails :ring_count
+}
+
+test "an X ring doesn't count toward max_rings" {
+  rings = List.filled_by(max_rings, i => Ring { diameter_um: 1_000 * (i + 1), points: 1 })
+  expect with_x_ring(Setup { ..club_setup(), rings }, 500) succeeds
 }

@@ -12,8 +12,14 @@ pub type Points = u16
 // The diameter is measured to the outside of the ring's line.
 pub data Ring { diameter: Length, points: Points }
 
-pub data Face { diameter: Length, shaft: Length, slots: [Ring; max_rings], ring_count: Size }
-  where ring_count <= max_rings
+pub data Face {
+  diameter: Length,
+  shaft: Length,
+  slots: [Ring; max_rings],
+  ring_count: Size,
+  // The X ring isn't one of the rings. This is 0 if the face has none.
+  x_diameter: Length,
+} where ring_count <= max_rings
 
 pub fn Face.rings(self) -> [Ring] { @slots[..@ring_count] }
 
@@ -54,6 +60,12 @@ pub fn Face.score(self, point: Point) -> Points {
   }
 
   best
+}
+
+pub fn Face.is_x(self, point: Point) -> Bool {
+  claim result == (@x_diameter != 0 and touches(@shaft, point, @x_diameter))
+
+  @x_diameter > 0 and @is_within(point, @x_diameter)
 }
 
 // Where an arrow is looked for: a square that's twice as wide as the face. It goes past the edge so

@@ -1,10 +1,10 @@
-// A 40 cm face with three rings, for a 6 mm shaft.
+// A 40 cm face with three rings and an X ring, for a 6 mm shaft.
 fn three_rings() -> Face {
   var slots = [Ring { diameter: 0, points: 0 }; max_rings]
   slots[0] = Ring { diameter: 40_000, points: 10 }
   slots[1] = Ring { diameter: 80_000, points: 9 }
   slots[2] = Ring { diameter: 120_000, points: 8 }
-  Face { diameter: 400_000, shaft: 6_000, slots, ring_count: 3 }
+  Face { diameter: 400_000, shaft: 6_000, slots, ring_count: 3, x_diameter: 20_000 }
 }
 
 fn score_at(x: plane.Coordinate, y: plane.Coordinate) -> Points {
@@ -29,6 +29,16 @@ test "half of an odd width isn't rounded up" {
   face = Face { ..three_rings(), shaft: 6_001 }
   expect face.score(Point { x: 23_000, y: 151 }) == 10
   expect face.score(Point { x: 23_000, y: 152 }) == 9
+}
+
+test "a shaft that just touches the X ring's line is an X" {
+  face = three_rings()
+  expect face.is_x(Point { x: 13_000, y: 0 }) and not face.is_x(Point { x: 13_001, y: 0 })
+  expect face.is_x(Point { x: -5_000, y: 12_000 }) and not face.is_x(Point { x: -5_000, y: 12_001 })
+}
+
+test "a shaft that covers the centre is no X on a face with no X ring" {
+  expect not Face { ..three_rings(), x_diameter: 0 }.is_x(centre)
 }
 
 test "a shaft that grazes the edge hits the face" {

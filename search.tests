@@ -7,7 +7,7 @@ fn tiny_face() -> Face {
   slots[0] = Ring { diameter: 9, points: 3 }
   slots[1] = Ring { diameter: 22, points: 2 }
   slots[2] = Ring { diameter: 36, points: 1 }
-  Face { diameter: 36, shaft: 3, slots, ring_count: 3 }
+  Face { diameter: 36, shaft: 3, slots, ring_count: 3, x_diameter: 4 }
 }
 
 type Near = Int where -30 <= it <= 30
