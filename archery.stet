@@ -261,7 +261,8 @@ spec fn Target.could_travel_at(
 pub type Verdict =
   // No single impact on the face could explain the timings, so there are no points.
   | rejected
-  // The arrow may have earned another score, and a judge should look.
+  // The arrow may have earned another score, and a judge should look. An X and a 10 are different
+  // scores, though they're worth the same.
   | needs_judge
   // Every place on or near the face where the arrow could be earns this score, which is 0 outside
   // the rings. Near means within the searched square, which is twice as wide as the face.
@@ -292,6 +293,10 @@ pub data Shot {
   // True if the library reached its limit on work before it had settled the score. The shot then
   // goes to a judge unless it's clear anyway, and its range of scores may be too wide.
   was_cut_short: Bool,
+  // True if `score` is an X, since a shaft at the impact touches the X ring. A judge may change it.
+  is_x: Bool,
+  // True if `highest_score` is an X. The lowest is only one if the shot is a clear X.
+  highest_is_x: Bool,
 }
 
 // How many patches each search may look at, so that no shot holds up the firmware. A usual search
@@ -307,9 +312,10 @@ export fn Target.score(self, arrivals_ns: [Int; 4]) -> Shot {
       is_at(impact.position, point)
         and @could_hit(point, arrivals_ns)
         and result.score == @face.score(point)
+        and result.is_x == @face.is_x(point)
     }
   } else {
-    result.score == 0 and result.verdict is not :clear
+    result.score == 0 and not result.is_x and result.verdict is not :clear
   }
 
   // **No arrow is thrown out,** and noise only reaches a judge if the work was cut short.
@@ -321,7 +327,10 @@ export fn Target.score(self, arrivals_ns: [Int; 4]) -> Shot {
 
   // A rejected shot shows nothing that a scoreboard could take for points.
   claim if result.verdict is :rejected {
-    result.lowest_score == 0 and result.highest_score == 0 and not result.was_cut_short
+    result.lowest_score == 0
+      and result.highest_score == 0
+      and not result.highest_is_x
+      and not result.was_cut_short
   }
 
   // **Doubt goes to a judge.** The answer allows for everywhere that the arrow could be.
@@ -331,8 +340,25 @@ export fn Target.score(self, arrivals_ns: [Int; 4]) -> Shot {
     }
   }
 
+  claim every point: Point {
+    if result.verdict is :clear and @could_be(point, arrivals_ns) {
+      @face.is_x(point) == result.is_x
+    }
+  }
+
+  claim every point: Point {
+    if result.verdict is not :rejected and @could_be(point, arrivals_ns) and @face.is_x(point) {
+      result.highest_is_x or @face.score(point) < result.highest_score
+    }
+  }
+
   claim result.lowest_score <= result.score <= result.highest_score
-  claim if result.verdict is :clear { result.lowest_score == result.highest_score }
+  claim if result.verdict is :clear {
+    result.lowest_score == result.highest_score and result.highest_is_x == result.is_x
+  }
+
+  // **No X without an X ring.**
+  claim if @face.x_diameter == 0 { not result.is_x and not result.highest_is_x }
 
   claim every point: Point, found: Point {
     if result.impact is some(impact)
@@ -344,9 +370,14 @@ export fn Target.score(self, arrivals_ns: [Int; 4]) -> Shot {
 
   // **Clear hits go through.** A judge is only called between two scores that are both possible.
   claim if result.verdict is :needs_judge and not result.was_cut_short {
-    result.lowest_score < result.highest_score
-      and @could_earn(result.lowest_score, arrivals_ns)
-      and @could_earn(result.highest_score, arrivals_ns)
+    any low: Point, high: Point {
+      @could_be(low, arrivals_ns)
+        and @could_be(high, arrivals_ns)
+        and @scores_differ(low, high)
+        and @face.score(low) == result.lowest_score
+        and @face.score(high) == result.highest_score
+        and @face.is_x(high) == result.highest_is_x
+    }
   }
 
   // The work is only cut short on a shot that needs a judge anyway, or after very many near misses.
@@ -371,16 +402,15 @@ spec fn Target.could_hit(self, point: Point, arrivals: Arrivals) -> Bool {
   @face.is_hit(point) and @microphones.explains(point, arrivals)
 }
 
-spec fn Target.could_earn(self, points: u16, arrivals: Arrivals) -> Bool {
-  any point: Point { @could_be(point, arrivals) and @face.score(point) == points }
+// An X is a score of its own.
+spec fn Target.scores_differ(self, one: Point, other: Point) -> Bool {
+  @face.score(one) != @face.score(other) or @face.is_x(one) != @face.is_x(other)
 }
 
 // The timings may be an arrow's on the face, and may be one's with another score.
 spec fn Target.is_in_doubt(self, arrivals: Arrivals) -> Bool {
   any hit: Point, other: Point {
-    @could_hit(hit, arrivals)
-      and @could_be(other, arrivals)
-      and @face.score(hit) != @face.score(other)
+    @could_hit(hit, arrivals) and @could_be(other, arrivals) and @scores_differ(hit, other)
   }
 }
 
@@ -392,8 +422,8 @@ spec fn Target.is_hard_to_settle(self, arrivals: Arrivals) -> Bool {
   low = Search { ..fit, goal: :lowest_score }
   high = Search { ..fit, goal: :highest_score }
   fit.near_misses(Int.max_value()) > 49_000 or any hit: Point {
-    score = Int(@face.score(hit))
-    @could_hit(hit, arrivals) and max(low.near_misses(score), high.near_misses(-score)) > 49_000
+    rank = @face.rank(hit)
+    @could_hit(hit, arrivals) and max(low.near_misses(rank), high.near_misses(-rank)) > 49_000
   }
 }
 
@@ -420,11 +450,13 @@ fn Target.score_within(self, arrivals: Arrivals, steps: Size) -> Shot {
   Shot {
     verdict: if is_clear { :clear } else { :needs_judge },
     score,
-    lowest_score: u16(low.floor),
-    highest_score: u16(-high.floor),
+    lowest_score: face.points_of(low.floor),
+    highest_score: face.points_of(-high.floor),
     confidence_percent: if is_clear { 100 } else { odds.percent_right(@face, heard, score) },
     impact: Impact { position: Position { x_um: impact.x, y_um: impact.y }, uncertainty_um },
     was_cut_short: not (low.is_complete and high.is_complete),
+    is_x: @face.is_x(impact),
+    highest_is_x: face.is_x_rank(-high.floor),
   }
 }
 
@@ -445,6 +477,8 @@ const rejection = Shot {
   confidence_percent: 0,
   impact: none,
   was_cut_short: false,
+  is_x: false,
+  highest_is_x: false,
 }
 
 // Nothing has been found to explain the timings, so they earn nothing yet, but they may be an
@@ -455,6 +489,7 @@ fn Target.undecided(self) -> Shot {
     verdict: :needs_judge,
     highest_score: @face.score(plane.centre),
     was_cut_short: true,
+    highest_is_x: @face.is_x(plane.centre),
   }
 }
 

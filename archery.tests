@@ -685,3 +685,93 @@ test "an X ring doesn't count toward max_rings" {
   rings = List.filled_by(max_rings, i => Ring { diameter_um: 1_000 * (i + 1), points: 1 })
   expect with_x_ring(Setup { ..club_setup(), rings }, 500) succeeds
 }
+
+// The X ring ends at 30.5 mm, so a shaft touches it from up to 33.5 mm out.
+fn x_setup() -> Setup { Setup { ..club_setup(), x_ring_diameter_um: 61_000 } }
+
+// The verdict, the score and its mark, and the range of scores and its mark.
+fn call_with_xs(arrivals: [Int; 4]) -> (Verdict, u16, Bool, u16, u16, Bool) {
+  shot = Target.new(x_setup()).score(arrivals)
+  (shot.verdict, shot.score, shot.is_x, shot.lowest_score, shot.highest_score, shot.highest_is_x)
+}
+
+// The arrows are at (0, 0), (0, 32), (30, 40) and (0, 63.9) mm.
+test call_with_xs {
+  [0, 0, 0, 0]                   => (:clear, 10, true, 10, 10, true)
+  [0, 0, 131_898, 131_898]       => (:clear, 10, true, 10, 10, true)
+  [0, 127_521, 288_606, 168_692] => (:clear, 10, false, 10, 10, false)
+  [0, 0, 263_146, 263_146]       => (:needs_judge, 10, false, 9, 10, false)
+  [0, 0, 0, 1_000_000]           => (:rejected, 0, false, 0, 0, false)
+}
+
+test "an arrow that may or may not touch the X ring goes to a judge" {
+  (y, is_x) = each((33_300.0, true), (33_700.0, false))
+  arrivals = arrivals_from(x_setup(), 0.0, y)
+  expect call_with_xs(arrivals) == (:needs_judge, 10, is_x, 10, 10, true)
+}
+
+test "a face with no X ring gives a clear 10 and no X" {
+  shot = shoot(0.0, each(0.0, 3.0, 33.5))
+  expect shot.verdict == :clear and shot.score == 10 and not shot.is_x and not shot.highest_is_x
+}
+
+test "an X is worth the innermost ring's points, whatever those are" {
+  points: u16 = each(0, 5, 65_535)
+  rings = [Ring { diameter_um: 122_000, points }]
+  shot = Target.new(Setup { ..x_setup(), rings }).score([0; 4])
+  expect shot.verdict == :clear and shot.is_x
+  expect shot.score == points and shot.lowest_score == points and shot.highest_score == points
+}
+
+test "a range of scores can run from a 9 to an X" {
+  shot = with_x_ring(club_setup(), 121_999).score([0, 0, 263_146, 263_146])
+  expect shot.verdict == :needs_judge and shot.is_x
+  expect shot.lowest_score == 9 and shot.highest_score == 10 and shot.highest_is_x
+}
+
+test "a calibrated target keeps its X ring" {
+  shot = click(with_x_ring(all_weather_setup(), 61_000), click_at_348).score([0; 4])
+  expect shot.verdict == :clear and shot.score == 10 and shot.is_x
+}
+
+test "a shot that's cut short beside the X ring isn't passed, and may still be an X" {
+  arrivals = arrivals_from(x_setup(), 33_600.0, 0.0)
+  (target, plain) = (Target.new(x_setup()), Target.new(club_setup()))
+  for steps in 0..300 {
+    shot = target.score_within(arrivals, steps)
+    expect shot.verdict == :needs_judge and shot.highest_score == 10 and shot.highest_is_x
+    expect shot.impact is not none or not shot.is_x
+    expect not plain.score_within(arrivals, steps).highest_is_x
+  }
+}
+
+fn is_true_x(setup: Setup, x_um: F64, y_um: F64) -> Bool {
+  inner_edge = x_um.hypot(y_um) - F64(setup.shaft_diameter_um) / 2.0
+  setup.x_ring_diameter_um > 0 and inner_edge <= F64(setup.x_ring_diameter_um) / 2.0
+}
+
+test "an arrow near the X ring only goes through with its true mark" (seed: u64) {
+  var rng = random.new(seed)
+  setup = Setup {
+    ..club_setup(),
+    microphones: layouts[rng.below(4)],
+    timing_uncertainty_ns: [20, 2_000, 50_000][rng.below(3)],
+    speed_uncertainty_mm_per_s: [0, 6_000][rng.below(2)],
+    x_ring_diameter_um: [1, 61_000, 121_999][rng.below(3)],
+  }
+
+  line = (setup.x_ring_diameter_um + setup.shaft_diameter_um) / 2
+  limit = setup.timing_uncertainty_ns
+  (x, y) = polar(F64(line + rng.between(-limit, limit)) + 0.25, rng.float() * 360.0)
+  speed = some_speed(setup, edit rng)
+  arrivals = jittered_arrivals(setup, x, y, speed, edit rng)
+  shot = Target.new(setup).score(arrivals)
+  expect shot.verdict != :rejected and not shot.was_cut_short
+  expect shot.verdict == :needs_judge or shot.is_x == is_true_x(setup, x, y)
+  expect shot.highest_is_x or not is_true_x(setup, x, y)
+
+  // The X ring changes neither the impact nor the points.
+  plain = with_x_ring(setup, 0).score(arrivals)
+  expect shot.impact == plain.impact and shot.score == plain.score
+  expect shot.lowest_score == plain.lowest_score and shot.highest_score == plain.highest_score
+}

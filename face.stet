@@ -9,6 +9,8 @@ pub const max_rings = 32
 
 pub type Points = u16
 
+pub const max_rank = 2 * 65_535 + 1
+
 // The diameter is measured to the outside of the ring's line.
 pub data Ring { diameter: Length, points: Points }
 
@@ -68,6 +70,19 @@ pub fn Face.is_x(self, point: Point) -> Bool {
   @x_diameter > 0 and @is_within(point, @x_diameter)
 }
 
+// Puts scores in order, as one number: twice the points, and one more for an X.
+pub fn Face.rank(self, point: Point) -> Int {
+  2 * Int(@score(point)) + if @is_x(point) { 1 } else { 0 }
+}
+
+pub fn points_of(rank: Int) -> Points {
+  require 0 <= rank <= max_rank
+
+  u16(rank / 2)
+}
+
+pub fn is_x_rank(rank: Int) -> Bool { rank % 2 == 1 }
+
 // Where an arrow is looked for: a square that's twice as wide as the face. It goes past the edge so
 // that a shot which may have missed the face isn't taken for one that surely hit it.
 pub fn Face.surroundings(self) -> Patch {
@@ -86,6 +101,6 @@ pub fn Face.surroundings(self) -> Patch {
 pub proof fn nearer_is_no_worse(face: Face, near: Point, far: Point) {
   require near.squared_distance(centre) <= far.squared_distance(centre)
 
-  claim face.score(near) >= face.score(far)
+  claim face.score(near) >= face.score(far), face.rank(near) >= face.rank(far)
   claim if face.is_hit(far) { face.is_hit(near) }
 }

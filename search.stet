@@ -8,7 +8,7 @@ part proofs/steps
 
 must not panic
 
-import ./face { Face }
+import ./face { Face, max_rank }
 import ./plane { Patch, Point, centre, max_cuts }
 import ./sound { Sound }
 
@@ -27,8 +27,8 @@ pub spec fn Search.allows(self, point: Point) -> Bool {
 pub fn Search.cost(self, point: Point) -> Int {
   match @goal {
     :best_fit_on_face => @sound.misfit(point)
-    :lowest_score => Int(@face.score(point))
-    :highest_score => -Int(@face.score(point))
+    :lowest_score => @face.rank(point)
+    :highest_score => -@face.rank(point)
     :farthest_from(other) => -point.distance(other)
   }
 }
@@ -154,7 +154,7 @@ pub fn Search.bar(self, best: Point?) -> Int {
 pub spec fn Search.least_conceivable(self) -> Int {
   match @goal {
     :lowest_score => 0
-    :highest_score => -65_535
+    :highest_score => -max_rank
     :best_fit_on_face => Int.min_value()
     :farthest_from(_) => -(1 << 32)
   }
