@@ -285,8 +285,8 @@ pub data Shot {
   // The least and the most that the arrow could have earned.
   lowest_score: u16,
   highest_score: u16,
-  // How likely the score is to be right. It's 100 if the shot is clear, 0 if there's no impact, and
-  // otherwise an estimate that's under 100.
+  // How likely the score is to be right, `is_x` included. It's 100 if the shot is clear, 0 if
+  // there's no impact, and otherwise an estimate that's under 100.
   confidence_percent: u8,
   // None if no point on the face was found to explain the timings.
   impact: Impact?,
@@ -445,14 +445,14 @@ fn Target.score_within(self, arrivals: Arrivals, steps: Size) -> Shot {
 
   // Distances are rounded down, so the radius is one more.
   uncertainty_um = 1 - far.floor
-  score = @face.score(impact)
+  rank = @face.rank(impact)
   is_clear = low.floor == -high.floor
   Shot {
     verdict: if is_clear { :clear } else { :needs_judge },
-    score,
+    score: @face.score(impact),
     lowest_score: face.points_of(low.floor),
     highest_score: face.points_of(-high.floor),
-    confidence_percent: if is_clear { 100 } else { odds.percent_right(@face, heard, score) },
+    confidence_percent: if is_clear { 100 } else { odds.percent_right(@face, heard, rank) },
     impact: Impact { position: Position { x_um: impact.x, y_um: impact.y }, uncertainty_um },
     was_cut_short: not (low.is_complete and high.is_complete),
     is_x: @face.is_x(impact),

@@ -775,3 +775,31 @@ test "an arrow near the X ring only goes through with its true mark" (seed: u64)
   expect shot.impact == plain.impact and shot.score == plain.score
   expect shot.lowest_score == plain.lowest_score and shot.highest_score == plain.highest_score
 }
+
+// The arrow could be anywhere in a square whose corners are 0.97 mm from it along the axes.
+test "confidence is even on the X ring's line, and rises to each side" {
+  percents = [32.4, 33.0, 33.49, 34.0, 34.6].map(y => {
+    Target.new(x_setup()).score(arrivals_from(x_setup(), 0.0, y * 1e3)).confidence_percent
+  })
+
+  expect percents[0] == 100 and percents[4] == 100 and 47 <= percents[2] <= 55
+  expect 85 <= percents[1] <= 99 and 85 <= percents[3] <= 99
+}
+
+test "doubtful Xs and 10s are right about as often as their confidence says" {
+  var rng = random.new(1), promised = 0, right = 0, shots = 0
+  target = Target.new(x_setup())
+  while shots < 1_000 {
+    (x, y) = polar(F64(33_500 + rng.between(-3_000, 3_000)), rng.float() * 360.0)
+    var arrivals = arrivals_from(x_setup(), x, y)
+    for edit time in arrivals { time += rng.between(-1_999, 1_999) }
+
+    shot = target.score(arrivals)
+    if shot.verdict != :needs_judge { continue }
+    shots += 1
+    promised += Int(shot.confidence_percent)
+    if shot.is_x == is_true_x(x_setup(), x, y) { right += 100 }
+  }
+
+  expect (promised - right).abs() <= 3 * shots
+}

@@ -6,7 +6,7 @@
 
 must not panic
 
-import ./face { Face, Points }
+import ./face { Face }
 import ./plane { Coordinate, Patch, Point, Span, max_cuts }
 import ./sound { Sound }
 import ./speeds { max_likelihood }
@@ -23,15 +23,15 @@ type Steps = Int where 0 <= it <= max_steps
 data Tally { samples: Steps = 0, weight: i128 = 0, agreeing: i128 = 0 }
   where 0 <= agreeing <= weight, samples <= weight <= samples * max_likelihood
 
-// The chance that the arrow earned `score`, if it's as likely to land in one place as another, and
-// each speed in the range and each timing error within the uncertainty is as likely as any other.
-// It's 0 if the work runs out before any sample fits.
-pub fn percent_right(face: Face, sound: Sound, score: Points) -> u8 {
+// The chance that the arrow earned the score with this rank, if it's as likely to land in one place
+// as another, and each speed in the range and each timing error within the uncertainty is as likely
+// as any other. It's 0 if the work runs out before any sample fits.
+pub fn percent_right(face: Face, sound: Sound, rank: Int) -> u8 {
   claim result < 100
 
   var tally = Tally {}, steps_left: Steps = max_steps
   for cuts in 2..=max_cuts by 2 {
-    (tally, steps_left) = sample(face, sound, score, cuts, steps_left) else break
+    (tally, steps_left) = sample(face, sound, rank, cuts, steps_left) else break
     if tally.samples >= enough_samples { break }
   }
 
@@ -43,7 +43,7 @@ pub fn percent_right(face: Face, sound: Sound, score: Points) -> u8 {
 
 // Samples the cells that this many cuts make, which all have about the same area. Also returns the
 // steps that are left. Returns none if they run out, since part of a tally would be biased.
-fn sample(face: Face, sound: Sound, score: Points, cuts: Int, steps: Steps) -> (Tally, Steps)? {
+fn sample(face: Face, sound: Sound, rank: Int, cuts: Int, steps: Steps) -> (Tally, Steps)? {
   require 0 <= cuts <= max_cuts
 
   // The patches that are still to be looked at, as a stack, each with the cuts that it has had.
@@ -62,7 +62,7 @@ fn sample(face: Face, sound: Sound, score: Points, cuts: Int, steps: Steps) -> (
       tally = Tally {
         samples: tally.samples + 1,
         weight: tally.weight + likelihood,
-        agreeing: tally.agreeing + if face.score(point) == score { likelihood } else { 0 },
+        agreeing: tally.agreeing + if face.rank(point) == rank { likelihood } else { 0 },
       }
     } else if sound.least_misfit(patch) <= sound.tolerance {
       (one, other) = patch.halves()
