@@ -24,6 +24,13 @@ static const archery_Setup club = {
   .speed_uncertainty_mm_per_s = 0,
 };
 
+// The same, with an X ring that's half as wide as the 10.
+static inline archery_Setup club_with_xs(void) {
+  archery_Setup setup = club;
+  setup.x_ring_diameter_um = 61000;
+  return setup;
+}
+
 typedef struct { double x, y; } Spot;
 
 // A number from `low` to `high`, by SplitMix64, so that each run is the same.
@@ -55,6 +62,10 @@ static inline int true_score(const archery_Setup *setup, Spot arrow) {
     if (touches(setup, arrow, setup->rings.data[i].diameter_um)) return setup->rings.data[i].points;
   }
   return 0;
+}
+
+static inline bool is_true_x(const archery_Setup *setup, Spot arrow) {
+  return setup->x_ring_diameter_um > 0 && touches(setup, arrow, setup->x_ring_diameter_um);
 }
 
 // The times at which the microphones hear a sound that travels at this speed, with timing jitter.

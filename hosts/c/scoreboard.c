@@ -3,8 +3,24 @@
 #include <stdio.h>
 #include "range.h"
 
-// Shows one sound on the scoreboard, and returns the points that go through without a judge.
-static int show(const archery_Target *target, const char *what, archery_IntArray4 times) {
+// What has gone through without a judge.
+typedef struct { int points, xs; } Total;
+
+static void show_total(Total total) {
+  printf("%d points and %d X%s before the judge's calls\n", total.points, total.xs, total.xs == 1 ? "" : "s");
+}
+
+// A score as a scorecard has it.
+typedef struct { char text[12]; } Mark;
+
+static Mark mark(int points, bool is_x) {
+  Mark written = {"X"};
+  if (!is_x) snprintf(written.text, sizeof written.text, "%d", points);
+  return written;
+}
+
+// Shows one sound on the scoreboard, and adds it to the total if it goes through without a judge.
+static void show(const archery_Target *target, Total *total, const char *what, archery_IntArray4 times) {
   archery_Shot shot = archery_Target_score(target, &times);
   printf("%-24s", what);
   if (shot.impact.is_some) {
@@ -16,15 +32,17 @@ static int show(const archery_Target *target, const char *what, archery_IntArray
 
   switch (shot.verdict) {
   case archery_Verdict_clear:
-    printf("%d\n", shot.score);
-    return shot.score;
+    printf("%s\n", mark(shot.score, shot.is_x).text);
+    total->points += shot.score;
+    total->xs += shot.is_x;
+    break;
   case archery_Verdict_needs_judge:
-    printf("JUDGE: %d to %d, and %d%% sure of %d\n", shot.lowest_score, shot.highest_score,
-           shot.confidence_percent, shot.score);
-    return 0;
+    printf("JUDGE: %d to %s, and %d%% sure of %s\n", shot.lowest_score,
+           mark(shot.highest_score, shot.highest_is_x).text, shot.confidence_percent,
+           mark(shot.score, shot.is_x).text);
+    break;
   default:
     puts("rejected");
-    return 0;
   }
 }
 
@@ -33,25 +51,27 @@ static void show_round(const archery_Target *target, const char *title, const Sp
                        const archery_IntArray4 *times, int count) {
   printf("\n%s, at %lld to %lld mm/s:\n", title, (long long)archery_Target_slowest_speed_mm_per_s(target),
          (long long)archery_Target_fastest_speed_mm_per_s(target));
-  int total = 0;
+  archery_Setup setup = club_with_xs();
+  Total total = {0};
   for (int i = 0; i < count; i++) {
     char what[32];
-    snprintf(what, sizeof what, "arrow worth %d", true_score(&club, arrows[i]));
-    total += show(target, what, times[i]);
+    snprintf(what, sizeof what, "arrow worth %s",
+             mark(true_score(&setup, arrows[i]), is_true_x(&setup, arrows[i])).text);
+    show(target, &total, what, times[i]);
   }
-  printf("%d points before the judge's calls\n", total);
+  show_total(total);
 }
 
 // The setup is for 20 C, and the air is at 28 C. Returns false if the library refuses something.
 static bool show_warm_air(const archery_Target *at_one_speed) {
   const double warm_mm_per_s = 348000;
-  enum { ARROWS = 5 };
-  const Spot arrows[ARROWS] = {{12, -35}, {0, 249.5}, {330, 320}, {-367, 5}, {-90, -130}};
+  enum { ARROWS = 6 };
+  const Spot arrows[ARROWS] = {{12, -35}, {0, 249.5}, {330, 320}, {-367, 5}, {-90, -130}, {-8, 14}};
   archery_IntArray4 times[ARROWS];
   for (int i = 0; i < ARROWS; i++) times[i] = hear_at(&club, arrows[i], warm_mm_per_s);
   show_round(at_one_speed, "In warm air with no range", arrows, times, ARROWS);
 
-  archery_Setup setup = club;
+  archery_Setup setup = club_with_xs();
   setup.speed_uncertainty_mm_per_s = 6000;
   archery_TargetOrBadSetup wide = archery_Target_new(&setup);
   if (wide.kind != archery_TargetOrBadSetup_ok) {
@@ -73,21 +93,25 @@ static bool show_warm_air(const archery_Target *at_one_speed) {
 }
 
 int main(void) {
-  archery_TargetOrBadSetup made = archery_Target_new(&club);
+  archery_Setup setup = club_with_xs();
+  archery_TargetOrBadSetup made = archery_Target_new(&setup);
   if (made.kind != archery_TargetOrBadSetup_ok) {
     fprintf(stderr, "bad setup: %d\n", made.failed);
     return 1;
   }
 
   const archery_Target *target = &made.ok;
-  int total = 0;
-  for (int i = 0; i < 6; i++) total += show(target, "arrow", hear(&club, aim(120)));
-  total += show(target, "arrow through a line", hear(&club, at_radius(122)));
-  total += show(target, "arrow grazing a line", hear(&club, at_radius(63.9)));
-  total += show(target, "arrow in the border", hear(&club, at_radius(625)));
-  total += show(target, "arrow with an echo", hear_with_echo(&club, aim(120)));
-  total += show(target, "knock, through the air", hear_knock_in_air(&club));
-  total += show(target, "knock, through the wood", hear_knock_in_wood(&club));
-  printf("%d points before the judge's calls\n", total);
+  Total total = {0};
+  for (int i = 0; i < 6; i++) show(target, &total, "arrow", hear(&club, aim(120)));
+  show(target, &total, "arrow through a line", hear(&club, at_radius(122)));
+  show(target, &total, "arrow grazing a line", hear(&club, at_radius(63.9)));
+  show(target, &total, "arrow in the border", hear(&club, at_radius(625)));
+  show(target, &total, "arrow with an echo", hear_with_echo(&club, aim(120)));
+  show(target, &total, "knock, through the air", hear_knock_in_air(&club));
+  show(target, &total, "knock, through the wood", hear_knock_in_wood(&club));
+  show(target, &total, "arrow in the X ring", hear(&club, at_radius(15)));
+  show(target, &total, "arrow cutting the X", hear(&club, at_radius(32)));
+  show(target, &total, "arrow grazing the X", hear(&club, at_radius(33.4)));
+  show_total(total);
   return show_warm_air(target) ? 0 : 1;
 }
