@@ -42,12 +42,14 @@ static archery_Shot score(const archery_Setup *setup, archery_IntArray4 times) {
   archery_Shot shot = archery_Target_score(&target, &times);
   EXPECT(shot.lowest_score <= shot.score && shot.score <= shot.highest_score);
   EXPECT((shot.confidence_percent == 100) == (shot.verdict == archery_Verdict_clear));
+  EXPECT(!shot.is_x || (shot.highest_is_x && shot.score == setup->rings.data[0].points));
+  EXPECT(!shot.highest_is_x || (setup->x_ring_diameter_um > 0 && shot.highest_score == setup->rings.data[0].points));
   if (shot.impact.is_some) {
     Spot at = spot_of(shot.impact.value.position);
     EXPECT(explains(setup, at, times));
     EXPECT(hypot(at.x, at.y) <= (setup->face_diameter_um + setup->shaft_diameter_um) / 2e3 + 1e-9);
   } else {
-    EXPECT(shot.score == 0 && shot.verdict != archery_Verdict_clear);
+    EXPECT(shot.score == 0 && !shot.is_x && shot.verdict != archery_Verdict_clear);
   }
   return shot;
 }
@@ -63,6 +65,8 @@ static archery_Shot shoot_timed(const archery_Setup *setup, Spot arrow, archery_
   EXPECT(shot.impact.is_some && !shot.was_cut_short);
   EXPECT(shot.lowest_score <= truth && truth <= shot.highest_score);
   EXPECT(shot.verdict == archery_Verdict_needs_judge || shot.score == truth);
+  EXPECT(shot.verdict == archery_Verdict_needs_judge || shot.is_x == is_true_x(setup, arrow));
+  EXPECT(shot.highest_is_x || !is_true_x(setup, arrow));
   EXPECT(distance(arrow, spot_of(shot.impact.value.position)) <= shot.impact.value.uncertainty_um / 1e3);
   return shot;
 }
@@ -410,6 +414,41 @@ static void try_calibrating(void) {
   expect_about("arrows judged", calls, FEW, 4.4);
 }
 
+// README.md says how many of the arrows in the 10 ring go to a judge, with an X ring and without.
+static void try_tens(int64_t speed_uncertainty, double judged_without, double judged_with) {
+  enum { FEW = SOUNDS / 10 };
+  archery_Setup plain = club, setup = club_with_xs();
+  plain.speed_uncertainty_mm_per_s = setup.speed_uncertainty_mm_per_s = speed_uncertainty;
+
+  int without = 0, with = 0;
+  for (int i = 0; i < FEW; i++) {
+    Spot arrow = at_radius(64 * sqrt(between(0, 1)));
+    archery_IntArray4 times = hear(&setup, arrow);
+    without += shoot_timed(&plain, arrow, times).verdict == archery_Verdict_needs_judge;
+    with += shoot_timed(&setup, arrow, times).verdict == archery_Verdict_needs_judge;
+  }
+  printf("Arrows in the 10, give or take %lld mm/s:\n", (long long)speed_uncertainty);
+  expect_about("judged with no X ring", without, FEW, judged_without);
+  expect_about("judged with one", with, FEW, judged_with);
+}
+
+// Arrows beside the line of an X ring of any size are settled in time, on faces from 4 to 122 cm,
+// with a range of 3% or none. Every other face has just one ring, so the line can be near the rim.
+static void try_x_lines(void) {
+  for (int i = 0; i < SOUNDS / 10; i++) {
+    archery_Ring rings[10];
+    archery_Setup setup = borderless(rings, llround(between(4000, 122000)));
+    if (i % 2) setup.rings = (archery_RingSlice){rings + 9, 1};
+    setup.x_ring_diameter_um = between(1, setup.rings.data[0].diameter_um);
+    setup.timing_uncertainty_ns = between(0, 1) < 0.5 ? 1000 : 2000;
+    setup.speed_uncertainty_mm_per_s = between(0, 1) < 0.5 ? 0 : 10290;
+    place_on_rim(&setup, between(0, 2 * M_PI), M_PI / 2, M_PI / 6);
+
+    double radius = (setup.x_ring_diameter_um + setup.shaft_diameter_um) / 2e3 + between(-2, 2);
+    shoot(&setup, at_radius(fmin(radius, setup.face_diameter_um / 2e3)));
+  }
+}
+
 static void try_bad_input(void) {
   archery_Setup blank = {0};
   EXPECT(archery_Target_new(&blank).kind == archery_TargetOrBadSetup_failed);
@@ -447,4 +486,7 @@ int main(int count, char **arguments) {
   try_bunches();
   try_confidence(30, 90, 0);
   try_confidence(5, 30, 0);
+  try_tens(0, 2.3, 4.8);
+  try_tens(6000, 5.7, 10);
+  try_x_lines();
 }
