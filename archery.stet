@@ -360,6 +360,11 @@ export fn Target.score(self, arrivals_ns: [Int; 4]) -> Shot {
   // **No X without an X ring.**
   claim if @face.x_diameter == 0 { not result.is_x and not result.highest_is_x }
 
+  // Even if the work was cut short, the top of the range is a score that the face has.
+  claim result.verdict is :rejected or any point: Point {
+    @face.score(point) == result.highest_score and @face.is_x(point) == result.highest_is_x
+  }
+
   claim every point: Point, found: Point {
     if result.impact is some(impact)
         and is_at(impact.position, found)

@@ -11,8 +11,8 @@ part of archery
 pub spec data Arrow { parts: Int, x: Int, y: Int, speed: Int, head_start: Int }
 
 // An arrow on the face that was timed as well as the setup says is never thrown out. Its true score
-// is in the reported range, and is the shot's score unless a judge is called. One that just missed
-// the face may be rejected instead.
+// is in the reported range, and is the shot's score unless a judge is called. That goes for an X
+// too. One that just missed the face may be rejected instead.
 pub proof fn no_archer_is_wronged(setup: Setup, target: Target, arrow: Arrow, arrivals: Arrivals) {
   require setup.is_good(), target.is_from(setup), arrow.has_speed_of(target)
   require arrow.is_near_face(setup), arrow.was_timed_well(setup, arrivals, 0)
@@ -27,6 +27,9 @@ pub proof fn no_archer_is_wronged(setup: Setup, target: Target, arrow: Arrow, ar
     }
   }
 
+  claim if shot.verdict is :clear { shot.is_x == arrow.is_x(setup) }
+  claim if shot.verdict is not :rejected and arrow.is_x(setup) { shot.highest_is_x }
+
   // The arrow's score is between those of the grid points just inside and just outside it.
   inner = arrow.point_toward_centre()
   outer = arrow.point_away_from(plane.centre)
@@ -38,6 +41,27 @@ pub proof fn no_archer_is_wronged(setup: Setup, target: Target, arrow: Arrow, ar
 
   prove every diameter: Length {
     if face.touches(setup.shaft_diameter_um, outer, diameter) { arrow.touches(setup, diameter) }
+  }
+
+  x_is_worth_the_innermost_ring(setup, target, arrivals)
+  x_earns_the_most(setup, target, inner)
+}
+
+// An X earns just the points of the innermost ring, and so does the top of a range that's an X.
+pub proof fn x_is_worth_the_innermost_ring(setup: Setup, target: Target, arrivals: Arrivals) {
+  require setup.is_good(), target.is_from(setup)
+
+  spec shot = target.score(arrivals)
+
+  claim if shot.is_x { shot.score == setup.rings[0].points }
+  claim if shot.highest_is_x { shot.highest_score == setup.rings[0].points }
+  claim shot.highest_score <= setup.rings[0].points
+
+  prove every point: Point {
+    target.face.score(point) <= setup.rings[0].points
+      and if target.face.is_x(point) { target.face.score(point) == setup.rings[0].points }
+  } by {
+    x_earns_the_most(setup, target, point)
   }
 }
 
@@ -85,6 +109,8 @@ pub proof fn own_speed_places_the_impact(target: Target, arrivals: Arrivals) {
 
   claim if plain.score(arrivals).impact is some(expected) {
     target.score(arrivals).impact is some(impact) and impact.position == expected.position
+  } by {
+    cases target.microphones.slowest == target.microphones.fastest
   }
 }
 
@@ -172,6 +198,10 @@ spec fn Arrow.was_timed_well(self, setup: Setup, arrivals: Arrivals, error_um: I
 spec fn Arrow.touches(self, setup: Setup, diameter_um: Int) -> Bool {
   reach = (diameter_um + setup.shaft_diameter_um) * @um()
   4 * plane.squared(@x, @y) <= reach * reach
+}
+
+spec fn Arrow.is_x(self, setup: Setup) -> Bool {
+  setup.x_ring_diameter_um != 0 and @touches(setup, setup.x_ring_diameter_um)
 }
 
 // It gets every ring that its shaft touches, and no points from a ring that it doesn't.

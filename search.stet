@@ -102,6 +102,7 @@ pub fn Search.run(self, known: Point?, max_steps: Size) -> Answer {
   claim if result.best is some(best) { @allows(best) } else { known is none }
   claim if result.is_complete { result.floor == @bar(result.best) }
   claim result.floor >= @least_conceivable()
+  claim result.floor == @bar(result.best) or @is_conceivable(result.floor)
 
   // It only gives up with nothing better to show if it met a near miss at about every other step.
   claim if not result.is_complete and @bar(result.best) == @bar(known) {
@@ -160,6 +161,11 @@ pub spec fn Search.least_conceivable(self) -> Int {
   }
 }
 
+// However early a search for the highest score stops, its floor is that of a score on this face.
+pub spec fn Search.is_conceivable(self, floor: Int) -> Bool {
+  @goal is not :highest_score or any point: Point { @cost(point) == floor }
+}
+
 // A patch that may hold a point that's allowed, with the least cost and misfit that one could have.
 data Lead { patch: Patch, floor: Int, misfit: Int }
 
@@ -174,7 +180,7 @@ spec fn Search.is_valid(self, lead: Lead) -> Bool {
 
   is_exact =
     lead.patch.only_point() is not some(point) or (@allows(point) and lead.floor == @cost(point))
-  is_floor and is_exact and lead.floor >= @least_conceivable()
+  is_floor and is_exact and lead.floor >= @least_conceivable() and @is_conceivable(lead.floor)
 }
 
 // A lead's floor is only under a bar if its patch does look promising.
