@@ -1,11 +1,11 @@
 # Archery target scorer
 
-A library for an electronic target's C firmware. It takes the times at which four microphones heard a sound, and returns the impact point, its uncertainty, a score, a confidence and one of three verdicts:
+A library for an electronic target's C firmware. It takes the times at which four microphones heard a sound, and returns the impact point, its uncertainty, a score, whether that's an X, a confidence and one of three verdicts:
 
 | Verdict | Meaning |
 |-|-|
 | `clear` | Every place on or near the face where the arrow could be earns this score. |
-| `needs_judge` | The timings allow scores from `lowest_score` to `highest_score`. `score` is the best fit's. |
+| `needs_judge` | The timings allow scores from `lowest_score` to `highest_score`, which is an X if `highest_is_x`. `score` and `is_x` are the best fit's. |
 | `rejected` | No single impact on the face could explain the timings. The score is 0. |
 
 ## Using it
@@ -34,15 +34,19 @@ int main(void) {
     .face_diameter_um = 1260000,
     .shaft_diameter_um = 6000,
     .speed_uncertainty_mm_per_s = 6000,  // The air may be 10 degrees warmer or cooler.
+    .x_ring_diameter_um = 61000,         // Leave this 0 if the face has no X ring.
   };
   archery_TargetOrBadSetup target = archery_Target_new(&setup);
   if (target.kind != archery_TargetOrBadSetup_ok) return 1;  // target.failed says what's wrong.
 
-  archery_IntArray4 arrivals_ns = {{0, 411700, 411700, 0}};
-  archery_Shot shot = archery_Target_score(&target.ok, &arrivals_ns);
-  if (shot.verdict == archery_Verdict_clear) printf("%d points\n", shot.score);  // 9 points
-  else if (shot.verdict == archery_Verdict_needs_judge) puts("Judge, please");
-  else puts("No score");
+  // These print "9 points" and "10 points, X".
+  archery_IntArray4 arrivals_ns[] = {{{0, 411700, 411700, 0}}, {{0, 0, 0, 0}}};
+  for (int i = 0; i < 2; i++) {
+    archery_Shot shot = archery_Target_score(&target.ok, &arrivals_ns[i]);
+    if (shot.verdict == archery_Verdict_clear) printf("%d points%s\n", shot.score, shot.is_x ? ", X" : "");
+    else if (shot.verdict == archery_Verdict_needs_judge) puts("Judge, please");
+    else puts("No score");
+  }
 }
 ```
 
@@ -66,6 +70,13 @@ At one exact speed, an arrow takes about 70 µs on a desktop, or 400 µs if it n
 Symmetry is what lets most of those through. For example, the times 506690, 506690, 210926 and 210926 are a knock on the centre line, and also a clear 9. Every layout has some places that fool it, and other stands and sounds will give other figures.
 
 An echo whose path is under 2 cm longer can pass for jitter. In the same trials, those moved the impact by under 1 cm, and under 0.3% of them went through with the wrong score.
+
+## Xs
+**To ask for Xs,** set `x_ring_diameter_um`, as above. It's measured to the outside of the line, and has to be less than the innermost ring's diameter. Don't list it in `rings`. A calibrated target keeps it.
+
+**To read them,** look at `is_x`, which is set when a shaft at the impact touches the X ring or its line. `score` is then the innermost ring's points. Count an X when the shot is `clear`, and otherwise wait for the judge, as you do for points.
+
+**An X is a score of its own, so doubt between an X and a 10 calls a judge.** Such a shot has 10 as both `lowest_score` and `highest_score`, with `highest_is_x` set, and its confidence is the chance that `is_x` is right. With the setup above and arrows from all over the 10 ring, an X ring takes the share that go to a judge from 2.3% to 4.8% at one exact speed, and from 5.7% to 10% give or take 6,000 mm/s. The other figures on this page are for faces with no X ring, unless they say otherwise.
 
 ## Warm and cool air
 **Choose a range from the temperature.** Sound in air travels at about 331,300 + 600 × °C mm/s. Set the speed for the middle of the temperatures that the air across the face may have, and the speed uncertainty to 600 for each degree that it may be from that. Damp air is faster, by up to 1,300 mm/s at 20 °C and more in the heat, so allow for that too. For 10 to 30 °C in dry air, that's 343,300 give or take 6,000. Each sound may have any one speed in the range.
@@ -104,10 +115,12 @@ A setup is accepted exactly when it keeps the limits in NOTES.md, and a refusal 
 These hold for every target, new or calibrated, and every real arrow that was timed within the uncertainty (laws.stet). It can be at any fraction of a micrometre, its sound can have any speed in the range, and nothing is rounded. It has to be in the searched square.
 - An arrow on the face is never rejected.
 - Unless it's rejected, its true score is in the reported range. If the shot is clear, it gets the best ring that its shaft touches, even if it only touches the line.
+- If the shot is clear, it's marked as an X exactly when there's an X ring and its shaft touches that. Unless it's rejected, a true X is in the reported range.
 - It's within the reported uncertainty of any impact that's given.
 
-These hold for every target and any four times. Points are whole micrometres, paths are measured to 1/16 µm, and a gap is allowed 3 µm of path for rounding.
+These hold for every target and any four times. Points are whole micrometres, paths are measured to 1/16 µm, and a gap is allowed 3 µm of path for rounding. An X and a 10 are different scores.
 - A point scores the best ring that a shaft there touches, even if it only touches the line.
+- A shot is marked as an X exactly when it has an impact, there's an X ring, and a shaft at the impact touches that. An X earns just the innermost ring's points. With no X ring, no range reaches an X either.
 - A shot that earns points has an impact on the face that explains its timings, and earns that impact's score.
 - Timings that an impact on the face explains are never rejected.
 - If a target with just its own speed would give an impact, the range gives that same point.
@@ -136,6 +149,8 @@ At run time, the only checks are those of the setup and the test sound, in `arch
 ## What's only tested
 - That the work isn't cut short when the microphones are spread around the rim or right on it, on faces from 2 to 122 cm. In a one-off trial of 2 million such arrows, with uncertainties of up to 1 ms, none was. Microphones in a bunch are tested too, down to 2° apart on the rim. In one-off trials, none of 30,000 arrows was cut short at 5° apart. At 2°, 2 of 4,932 clear hits went to a judge, and at 0.5°, timed to 10 ns or better, 4 of 715 did.
 - That the work isn't cut short with a range of 3%, on faces from 4 to 122 cm with the microphones spread around the rim and timed to 1 or 2 µs. In one-off trials of 240,000 such arrows, most with every time as far out as it may be, none was, and a search for the hardest found one that took two thirds of the limit. Far larger faces can run out. Of arrows midway between two microphones, mostly with the worst times, 1 in 10,000 did on a 3.7 m face, 1 in 500 at 7.3 m and 2% at 19.5 m. With ordinary jitter, none of 20,000 did at 19.5 m.
+- That the work isn't cut short beside the line of an X ring of any size, on the same faces from 4 to 122 cm, with a range of 3% or none. In a one-off trial of 80,000 such arrows, with ordinary jitter, none was.
+- That an X ring changes neither the impact nor the points, and that a doubtful X or 10 is right about as often as its confidence says.
 - That the impact is the best fit, at one speed or over a range, and that its uncertainty isn't much too large.
 - That a doubtful score is right about as often as its confidence says, in each quarter of its range, with the microphones from 5° to 90° apart on the rim, and from 60° with a range of speeds.
-- The C interface, and how simulated arrows, echoes, knocks and sounds from in front fare (hosts/c/trials.c, which test/hosts.sh runs). Of the figures for a range, it checks the judges and the false sounds at 600 and 6,000 mm/s with corner microphones, and after calibrating. The rest are from one-off trials. That script also runs the example above, and compares the stack size here with the header's.
+- The C interface, and how simulated arrows, echoes, knocks and sounds from in front fare (hosts/c/trials.c, which test/hosts.sh runs). Of the figures for a range, it checks the judges and the false sounds at 600 and 6,000 mm/s with corner microphones, and after calibrating. It checks the figures for Xs too. The rest are from one-off trials. That script also runs the example above, and compares the stack size here with the header's.

@@ -30,4 +30,5 @@ fi
 
 sed -n '/^```c$/,/^```$/p' README.md | grep -v '^```' > dist/example.c
 compile dist/example.c
-test "$(dist/example)" = "9 points"
+test "$(dist/example)" = "9 points
+10 points, X"
