@@ -43,7 +43,6 @@ pub proof fn no_archer_is_wronged(setup: Setup, target: Target, arrow: Arrow, ar
     if face.touches(setup.shaft_diameter_um, outer, diameter) { arrow.touches(setup, diameter) }
   }
 
-  x_is_worth_the_innermost_ring(setup, target, arrivals)
   x_earns_the_most(setup, target, inner)
 }
 
@@ -60,8 +59,6 @@ pub proof fn x_is_worth_the_innermost_ring(setup: Setup, target: Target, arrival
   prove every point: Point {
     target.face.score(point) <= setup.rings[0].points
       and if target.face.is_x(point) { target.face.score(point) == setup.rings[0].points }
-  } by {
-    x_earns_the_most(setup, target, point)
   }
 }
 

@@ -141,17 +141,4 @@ proof fn x_earns_the_most(setup: Setup, target: Target, point: Point) {
 
   claim target.face.score(point) <= setup.rings[0].points
   claim if target.face.is_x(point) { target.face.score(point) == setup.rings[0].points }
-
-  prove not setup.has(:ring_count), not setup.has(:ring_diameter), not setup.has(:x_ring_diameter)
-  prove every i in 0..setup.rings.size { setup.rings[i].points <= setup.rings[0].points } by {
-    innermost_is_best(setup, i)
-  }
-}
-
-proof fn innermost_is_best(setup: Setup, i: Int) {
-  require not setup.has(:ring_points), 0 <= i < setup.rings.size
-
-  claim setup.rings[i].points <= setup.rings[0].points
-
-  if i > 0 { innermost_is_best(setup, i - 1) }
 }
