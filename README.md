@@ -112,22 +112,22 @@ For a doubtful shot, it samples the explaining points ever more finely until it 
 ## What's proved
 A setup is accepted exactly when it keeps the limits in NOTES.md, and a refusal names a fault that it really has. The target holds just what the setup gave.
 
-These hold for every target, new or calibrated, and every real arrow that was timed within the uncertainty (laws.stet). It can be at any fraction of a micrometre, its sound can have any speed in the range, and nothing is rounded. It has to be in the searched square.
+These hold for every target, new or calibrated, and every real arrow that was timed within the uncertainty (laws.stet). It can be at any fraction of a micrometre, its sound can have any speed in the target's range, and nothing is rounded. It has to be in the searched square, which is twice as wide as the face.
 - An arrow on the face is never rejected.
-- Unless it's rejected, its true score is in the reported range. If the shot is clear, it gets the best ring that its shaft touches, even if it only touches the line.
-- If the shot is clear, it's marked as an X exactly when there's an X ring and its shaft touches that. Unless it's rejected, a true X is in the reported range.
+- If the shot is clear, it gets the best ring that its shaft touches, even if it only touches the line. It's then an X exactly when its shaft touches an X ring.
+- Unless it's rejected, its true score is in the reported range of scores, and that goes for an X too.
 - It's within the reported uncertainty of any impact that's given.
 
-These hold for every target and any four times. Points are whole micrometres, paths are measured to 1/16 µm, and a gap is allowed 3 µm of path for rounding. An X and a 10 are different scores.
+These hold for every target and any four times. A point *explains* the timings if an arrow there could have given them, within the uncertainties. Points are on a micrometre grid, paths are measured to 1/16 µm, and a gap is allowed 3 µm of path for rounding. An X and a 10 are different scores.
 - A point scores the best ring that a shaft there touches, even if it only touches the line.
-- A shot is marked as an X exactly when it has an impact, there's an X ring, and a shaft at the impact touches that. An X earns just the innermost ring's points. With no X ring, no range reaches an X either.
+- A shot is marked as an X exactly when it has an impact, there's an X ring, and a shaft at the impact touches that. An X earns just the innermost ring's points. With no X ring, `highest_is_x` is never set either.
 - A shot that earns points has an impact on the face that explains its timings, and earns that impact's score.
 - Timings that an impact on the face explains are never rejected.
-- If a target with just its own speed would give an impact, the range gives that same point.
-- Unless the shot is rejected, every explaining point in the square has a score in the reported range, and is within the reported uncertainty of any impact that's given. A clear shot's range is one score.
+- Adding a speed uncertainty never moves an impact that the target would give without it.
+- Unless the shot is rejected, every explaining point in the square has a score in the reported range of scores, and is within the reported uncertainty of any impact that's given. A clear shot's range is one score.
 - Unless the work was cut short, a judge is only called when two explaining points really earn different scores.
-- A hit that could only have earned one score is clear, and timings that no impact on the face explains are rejected, unless they have over 49,000 *near misses*. Neither is cut short with fewer. A near miss is a patch of the search that would have changed the answer, and fails to explain the timings by no more than about twice its width and height together. How many a given target has isn't proved. In a one-off count of 976 clear hits on the setup above, at one speed, the most was 1,903.
-- The score is always in the reported range. A rejected shot has no impact, and its score, range and confidence are all 0.
+- A hit that could only have earned one score is clear, and timings that no impact on the face explains are rejected, unless the work is cut short. For those, that takes over 49,000 *near misses*, which are patches of the search that almost explain the timings and would have changed the answer. It isn't proved that a real arrow has fewer, and a rare one has more.
+- The score is always from `lowest_score` to `highest_score`. A rejected shot has no impact, and its score, range and confidence are all 0.
 - Confidence is 100 exactly when the shot is clear, is never more, and is 0 if there's no impact.
 - Every call ends and never panics, and scoring and calibrating never allocate.
 
@@ -140,6 +140,7 @@ These hold for every calibration.
 ## Where the proofs stop
 - They take sound to travel straight across the plane of the face, at one speed in the range, so they don't cover a wind, or air that's warmer on one side. They can't say that the timings came from an arrow, that the uncertainties are honest, or that the air hasn't changed since a calibration.
 - They say nothing of where a sound from outside the searched square came from. If an impact on the face explains it, it's scored. In a one-off trial of 200,000 sounds in the face's plane, outside the square and up to 4 m out each way, none earned points on the three layouts above. With the microphones in a row below the face, 0.8% did.
+- They don't say that every clear hit goes through. A near miss is a patch that fails to explain the timings by no more than about twice its width and height together, and nothing limits how many there are. Of 976 clear hits on the setup above, at one speed, the most was 1,903. But with a speed uncertainty of 3%, a clear hit near a microphone can be cut short and go to a judge (REVIEWS.md).
 - They'd still hold if every doubtful shot were cut short with no impact, if the uncertainty were far too large, or if a doubtful confidence were always 0. Only tests rule those out.
 - They show that a call ends, but not how long it takes or how much stack it needs.
 - They're about the Stet source, and trust its compiler and the generated C. The firmware has to pass a target that the library made, and the true number of rings.
@@ -148,7 +149,7 @@ At run time, the only checks are those of the setup and the test sound, in `arch
 
 ## What's only tested
 - That the work isn't cut short when the microphones are spread around the rim or right on it, on faces from 2 to 122 cm. In a one-off trial of 2 million such arrows, with uncertainties of up to 1 ms, none was. Microphones in a bunch are tested too, down to 2° apart on the rim. In one-off trials, none of 30,000 arrows was cut short at 5° apart. At 2°, 2 of 4,932 clear hits went to a judge, and at 0.5°, timed to 10 ns or better, 4 of 715 did.
-- That the work isn't cut short with a range of 3%, on faces from 4 to 122 cm with the microphones spread around the rim and timed to 1 or 2 µs. In one-off trials of 240,000 such arrows, most with every time as far out as it may be, none was, and a search for the hardest found one that took two thirds of the limit. Far larger faces can run out. Of arrows midway between two microphones, mostly with the worst times, 1 in 10,000 did on a 3.7 m face, 1 in 500 at 7.3 m and 2% at 19.5 m. With ordinary jitter, none of 20,000 did at 19.5 m.
+- That the work is seldom cut short with a range of 3%, on faces from 4 to 122 cm with the microphones spread around the rim and timed to 1 or 2 µs. In one-off trials of 240,000 such arrows, most with every time as far out as it may be, none was. But a search for the hardest found some that are, about 4 cm from a microphone on a 122 cm face. NOTES.md rules that out, so it's a bug (REVIEWS.md). Far larger faces run out more often. Of arrows midway between two microphones, mostly with the worst times, 1 in 10,000 did on a 3.7 m face, 1 in 500 at 7.3 m and 2% at 19.5 m. With ordinary jitter, none of 20,000 did at 19.5 m.
 - That the work isn't cut short beside the line of an X ring of any size, on the same faces from 4 to 122 cm, with a range of 3% or none. In a one-off trial of 80,000 such arrows, with ordinary jitter, none was.
 - That an X ring changes neither the impact nor the points, and that a doubtful X or 10 is right about as often as its confidence says.
 - That the impact is the best fit, at one speed or over a range, and that its uncertainty isn't much too large.
