@@ -30,3 +30,22 @@ These were C callers of the released library, and aren't committed.
 - 49,000 arrows from known places, most beside a line, on random setups of up to 20 m and 32 rings, with ties in points and the worst allowed times. A third were calibrated first. Scores, Xs, ranges and uncertainties all held. Each was scored again with no X ring and its times moved to an end of the clock, which changed neither impact nor points. The slowest took 0.7 s.
 - 22,000 doubtful shots' confidences, against a separate Monte Carlo model. All were within 10 points.
 - 86,000 hard arrows at 3% on a 122 cm face, of which none was cut short. Then I climbed toward the most work, by counting steps in a scratch copy, and that found the bug.
+
+## 2027-01-06, at 8815496
+I looked where the review above didn't, and found no new bug. Its bug is still there: its first input is still cut short.
+
+### For the owner to decide
+README.md or NOTES.md allows each of these, but each could hurt an archer. Unless it says otherwise, the setup is the ticket's, and each share is of 5,000 arrows from all over the rings, with ordinary jitter.
+- **A light wind throws arrows out and passes wrong scores, and a range of speeds doesn't cover it.** With 3 m/s across the face toward +x, a 9 at (-67, 0) mm gives 242753, 0, 0, 242753, and is a clear 10. In that wind, 63% of arrows were rejected and 4.3% passed with the wrong score. Give or take 6,000 mm/s, which holds every path's speed, it was still 35% and 1.0%. At 1 m/s and one exact speed, it was 12% and 1.7%. README.md says only that the proofs don't cover a wind.
+- **An echo at two neighbouring microphones can make a 9 a clear X.** An arrow at (0, -100) mm whose paths to both bottom microphones are 10 cm longer gives 119540, 119540, 0, 0. With both 5 cm longer, 5% of arrows passed with the wrong score, and 24% of those in the 9 and 10 rings. README.md's table has "none" for echoes of that length, and doesn't say that it means an echo at one microphone.
+- **Timings that nothing explains can go to a judge as "0 to X".** Take the diamond above, on a 1,220 mm face with a 61 mm X ring, timed to 2,000 ns, give or take 10,290 mm/s. The times 1363999, 1367838, 3270309, 3274390 give `needs_judge` with no impact, a score of 0 and `was_cut_short`. Given more work, a scratch copy rejects them. They're a sound at (407.490, 407.533) mm, midway between two microphones, with each time about 5 ns beyond the uncertainty. That happened to 9 of 86,000 such sounds, and to none of 81,000 that were just within the uncertainty. Whoever fixes the bug above may want this case too.
+- **An echo in a test sound can be accepted, and lose the true speed.** Give or take 6,000 mm/s, in air at 343,000, let the click of the ticket's case 6 have a first path that's 5 mm longer. The times 0, 3426498, 4933109, 3426498 give a range of 343,998 to 344,049, and 0.8% of arrows then passed with the wrong score. At 10 mm it's refused.
+- **Microphones in front of the face can't be described in a setup.** At 3 cm that hardly mattered. At 10 cm, 5% of arrows were rejected and 3% passed with the wrong score.
+
+### What I tried
+These were C and Python callers of the released library, and aren't committed.
+- 3.2 million arrows on faces of 40, 60, 80 and 122 cm, timed to between 1 ns and 20 µs, with ranges of up to 5.8%. The seven layouts included an oblong frame, a small face in a large one, and a face off its centre. None was rejected, cut short or passed with a wrong score or X.
+- 48,000 sounds beside a line, or beside a microphone that's just inside or outside the rim, against a scratch copy with 80 times the work and 25 times the samples. Verdicts and impacts were the same, no uncertainty was more than 5% wider, and confidences were within 8 points.
+- 52,000 sounds, with one time of each that wasn't rejected slid to the nanosecond at which it is. That found the "0 to X" above. Then 900 climbs toward the most work, for honest arrows midway between two microphones, found none that's cut short.
+- 94,000 calibrations against a model in exact fractions, at the limits, at the ends of the clock and up to three in a row. 100,000 setups, most with one or more faults. 3,000 faces that were small enough to try every point, with ties and rings worth 0 or 65,535. All agreed.
+- The C side: four threads on one target, each rounding mode with floating-point traps on, a copied target whose setup's rings were overwritten, calibrating in place, five sets of compiler flags, and a link with no C library. All were right, and scoring used about 5,700 bytes of stack.
