@@ -104,6 +104,22 @@ The new target keeps just the speeds that explain that sound, and `archery_Targe
 
 **A calibration lasts only while the air stays the same.** Half a degree can take the speed out of a range that narrow. Arrows can then be thrown out or get the wrong score, and the library can't tell. So calibrate often, and start each time from the first target, which is unchanged. A calibrated target can be calibrated again, but its range can only get narrower. If the first target refuses with `no_speed_explains`, the air is outside its range, or the click was badly timed or measured.
 
+## Wind
+**A light wind throws arrows out and passes wrong scores,** and the library can't tell. In 3 m/s across the face, a 9 at (-67, 0) mm has just the times of a 10 in still air, and is a clear 10. **A range of speeds is no cure.** A wind speeds a sound to one microphone and slows it to another, and a range only allows one speed to all four.
+
+**Add 10 ns to the timing uncertainty for each m/s of wind, times the millimetres from the centre of the face to the farthest microphone.** Go by the strongest gust. The microphones above are 920 mm out, so that's 9,200 ns for each m/s, and 3 m/s takes their 2,000 ns to 29,600. The rule covers up to 15 m/s from any direction, in air down to -10 °C, if the microphones are around the rim and the wind is the same all over the face. It has a margin for cold air, so at 343,000 mm/s and up to 5 m/s, 8,000 ns for each m/s is enough for the setup above.
+
+**That costs many judges,** so shelter the target if you can. These are for the setup above with ten rings and its X ring, at one exact speed unless it says otherwise, with arrows from all over the rings and a wind from left to right:
+
+| Wind | Allowed for by | Rejected | Clear with the wrong score | Go to a judge |
+|-|-|-:|-:|-:|
+| 1 m/s | Nothing | 12% | **1.7%** | 1.8% |
+| 3 m/s | Nothing | 64% | **4.5%** | 0.8% |
+| 3 m/s | A speed uncertainty of 6,000 mm/s | 35% | **1.1%** | 10% |
+| 1 m/s | Adding 9,200 ns | none | none | 17% |
+| 3 m/s | Adding 27,600 ns | none | none | 45% |
+| 5 m/s | Adding 46,000 ns | none | none | 73% |
+
 ## How it works
 A point *explains* the timings if an arrow there would give each gap between two arrivals, to within the uncertainty of both, at one speed in the range. The library searches all the points on a micrometre grid, by branch and bound in exact integers, with speeds as exact fractions. It finds the best fit on the face, at the target's own speed if there is one and otherwise over the range. Then it finds the lowest and highest scores that any explaining point earns, and the farthest such point. The search covers a square that's twice as wide as the face, so it sees when an arrow may have missed. Its work is limited, and if it runs out (`was_cut_short`), what's unsettled goes to a judge. That flag is only about the score. If the work on the best fit or the farthest point runs out, the impact is a poorer fit or its uncertainty is too wide, with no flag. In one-off trials at one speed, that only made a difference when the microphones were in a bunch. With or without a range, the work on the best fit ran out for 0.1 to 0.2% of arrows that were beside a microphone.
 
@@ -138,7 +154,7 @@ These hold for every calibration.
 - A sound is refused exactly when its place or its error is beyond the limits, or no speed in the range explains it. The reason is a fault that it really has.
 
 ## Where the proofs stop
-- They take sound to travel straight across the plane of the face, at one speed in the range, so they don't cover a wind, or air that's warmer on one side. They can't say that the timings came from an arrow, that the uncertainties are honest, or that the air hasn't changed since a calibration.
+- They take sound to travel straight across the plane of the face, at one speed in the range, so they don't cover a wind, or air that's warmer on one side, except as an error in the times. They can't say that the timings came from an arrow, that the uncertainties are honest, or that the air hasn't changed since a calibration.
 - They say nothing of where a sound from outside the searched square came from. If an impact on the face explains it, it's scored. In a one-off trial of 200,000 sounds in the face's plane, outside the square and up to 4 m out each way, none earned points on the three layouts above. With the microphones in a row below the face, 0.8% did.
 - They don't say that every clear hit goes through. A near miss is a patch that fails to explain the timings by no more than about twice its width and height together, and nothing limits how many there are. Of 976 clear hits on the setup above, at one speed, the most was 1,903. But with a speed uncertainty of 3%, a clear hit near a microphone can be cut short and go to a judge (REVIEWS.md).
 - They'd still hold if every doubtful shot were cut short with no impact, if the uncertainty were far too large, or if a doubtful confidence were always 0. Only tests rule those out.
@@ -154,4 +170,5 @@ At run time, the only checks are those of the setup and the test sound, in `arch
 - That an X ring changes neither the impact nor the points, and that a doubtful X or 10 is right about as often as its confidence says.
 - That the impact is the best fit, at one speed or over a range, and that its uncertainty isn't much too large.
 - That a doubtful score is right about as often as its confidence says, in each quarter of its range, with the microphones from 5° to 90° apart on the rim, and from 60° with a range of speeds.
+- The rule for a wind, on faces from 40 to 122 cm with the microphones from on the rim to half as far out again, and its table.
 - The C interface, and how simulated arrows, echoes, knocks and sounds from in front fare (hosts/c/trials.c, which test/hosts.sh runs). Of the figures for a range, it checks the judges and the false sounds at 600 and 6,000 mm/s with corner microphones, and after calibrating. It checks the figures for Xs too. The rest are from one-off trials. That script also runs the example above, and compares the stack size here with the header's.

@@ -27,7 +27,7 @@ pub data Setup {
   // The speed that's expected.
   sound_speed_mm_per_s: Int,
   // The most that any one arrival time can be early or late. Include the effect of any error in the
-  // microphones' positions.
+  // microphones' positions, and of any wind. README.md says how much to add for that.
   timing_uncertainty_ns: Int,
   // The rings, from the innermost out.
   rings: [Ring],

@@ -803,3 +803,16 @@ test "doubtful Xs and 10s are right about as often as their confidence says" {
 
   expect (promised - right).abs() <= 3 * shots
 }
+
+fn call_timed_to(timing_uncertainty_ns: Int, arrivals: [Int; 4]) -> (Verdict, u16, u16) {
+  shot = Target.new(Setup { ..x_setup(), timing_uncertainty_ns }).score(arrivals)
+  (shot.verdict, shot.lowest_score, shot.highest_score)
+}
+
+// It's a 9 at (-67, 0) mm, in 3 m/s toward +x. An arrow at (-58.9, 0) mm gives these times in still
+// air. README.md's rule for that wind makes the uncertainty 29,600 ns.
+test "a wind can pass a wrong score, unless the timing uncertainty allows for it" {
+  arrivals = [242_753, 0, 0, 242_753]
+  expect call_timed_to(2_000, arrivals) == (:clear, 10, 10)
+  expect call_timed_to(each(26_000, 29_600), arrivals) == (:needs_judge, 9, 10)
+}

@@ -13,12 +13,15 @@ dist/scoreboard > dist/scoreboard.txt
 diff hosts/c/scoreboard.txt dist/scoreboard.txt
 
 compile hosts/c/trials.c
-dist/trials ranges > dist/ranges.txt &
-ranges=$!
+parts="basics ranges warnings"
+pids=""
+for part in $parts; do
+  dist/trials "$part" > "dist/$part.txt" &
+  pids="$pids $!"
+done
 status=0
-dist/trials || status=1
-wait "$ranges" || status=1
-cat dist/ranges.txt
+for pid in $pids; do wait "$pid" || status=1; done
+for part in $parts; do cat "dist/$part.txt"; done
 test "$status" = 0
 
 # README.md gives the stack that the header asks for, and an example that works.

@@ -90,6 +90,29 @@ static inline archery_IntArray4 hear(const archery_Setup *setup, Spot source) {
   return hear_at(setup, source, some_speed(setup));
 }
 
+// The times of a sound whose paths are this much longer than the straight ones across the face.
+static inline archery_IntArray4 hear_longer(const archery_Setup *setup, Spot source, const double mm[4]) {
+  archery_IntArray4 times = hear_at(setup, source, setup->sound_speed_mm_per_s);
+  for (int i = 0; i < 4; i++) times.data[i] += llround(mm[i] / setup->sound_speed_mm_per_s * 1e9);
+  return times;
+}
+
+// In millimetres per second. It blows across the face in x and y, and toward the archer in z.
+typedef struct { double x, y, z; } Wind;
+
+// The sound spreads out from a centre that drifts with the wind.
+static inline archery_IntArray4 hear_in_wind(const archery_Setup *setup, Spot source, Wind wind) {
+  double speed = setup->sound_speed_mm_per_s, longer[4];
+  double squares = speed * speed - wind.x * wind.x - wind.y * wind.y - wind.z * wind.z;
+  for (int i = 0; i < 4; i++) {
+    Spot microphone = spot_of(setup->microphones.data[i]);
+    double path = distance(source, microphone);
+    double along = wind.x * (microphone.x - source.x) + wind.y * (microphone.y - source.y);
+    longer[i] = speed * (sqrt(along * along + squares * path * path) - along) / squares - path;
+  }
+  return hear_longer(setup, source, longer);
+}
+
 // One microphone misses the direct sound, and hears an echo whose path is this much longer.
 static inline archery_IntArray4 hear_late(const archery_Setup *setup, Spot source, double least, double most) {
   double speed = some_speed(setup);

@@ -449,6 +449,98 @@ static void try_x_lines(void) {
   }
 }
 
+// What became of some arrows whose times may be further out than the setup allows.
+typedef struct { int rejected, wrong, judged; } Fates;
+
+static void count_fate(Fates *fates, const archery_Setup *setup, Spot arrow, archery_IntArray4 times) {
+  archery_Shot shot = score(setup, times);
+  bool is_right = shot.score == true_score(setup, arrow) && shot.is_x == is_true_x(setup, arrow);
+  fates->rejected += shot.verdict == archery_Verdict_rejected;
+  fates->wrong += shot.verdict == archery_Verdict_clear && !is_right;
+  fates->judged += shot.verdict == archery_Verdict_needs_judge;
+}
+
+static void expect_fates(Fates fates, int of, double rejected, double wrong, double judged) {
+  expect_about("rejected", fates.rejected, of, rejected);
+  expect_about("clear with the wrong score", fates.wrong, of, wrong);
+  expect_about("judged", fates.judged, of, judged);
+}
+
+static Spot anywhere_in_rings(void) { return at_radius(610 * sqrt(between(0, 1))); }
+
+// A face of 40 to 122 cm, in air from -10 to 40 C. Each microphone is from on the rim to half as far
+// out again, and up to 30 degrees from evenly spaced. The clock is perfect, so that a rule for what
+// to add to its uncertainty gets no help from it.
+static archery_Setup any_target(archery_Ring rings[10]) {
+  archery_Setup setup = borderless(rings, llround(between(40000, 122000)));
+  setup.sound_speed_mm_per_s = 331300 + 600 * (between(0, 1) < 0.5 ? -10 : llround(between(-10, 40)));
+  setup.timing_uncertainty_ns = 1;
+  place_on_rim(&setup, between(0, 2 * M_PI), M_PI / 2, between(0, 1) < 0.5 ? 0 : M_PI / 6);
+  for (int k = 0; k < 4; k++) {
+    archery_Position *microphone = &setup.microphones.data[k];
+    double scale = fmax(1, between(0.5, 1.5));
+    *microphone = (archery_Position){llround(scale * microphone->x_um), llround(scale * microphone->y_um)};
+  }
+  return setup;
+}
+
+// Half of these are at the edge of the face, where it's nearest to a microphone.
+static Spot any_arrow(const archery_Setup *setup) {
+  if (between(0, 1) < 0.5) return anywhere_on_face(setup);
+  Spot microphone = spot_of(setup->microphones.data[(int)between(0, 4)]);
+  double scale = setup->face_diameter_um / 2e3 / hypot(microphone.x, microphone.y);
+  return (Spot){scale * microphone.x, scale * microphone.y};
+}
+
+// The arrow's own place explains its times once this is added, and its shot allows for the truth.
+static void expect_covered(archery_Setup setup, double added_ns, Spot arrow, archery_IntArray4 times) {
+  setup.timing_uncertainty_ns += llround(added_ns);
+  EXPECT(explains(&setup, arrow, times));
+  shoot_timed(&setup, arrow, times);
+}
+
+// This is a row of README.md's table for a wind that blows from left to right.
+static void try_wind(double m_per_s, int64_t speed_uncertainty, int64_t added_ns, double rejected, double wrong, double judged) {
+  enum { FEW = SOUNDS / 5 };
+  archery_Setup setup = club_with_xs();
+  setup.speed_uncertainty_mm_per_s = speed_uncertainty;
+  setup.timing_uncertainty_ns += added_ns;
+
+  Fates fates = {0};
+  for (int i = 0; i < FEW; i++) {
+    Spot arrow = anywhere_in_rings();
+    count_fate(&fates, &setup, arrow, hear_in_wind(&club, arrow, (Wind){1000 * m_per_s, 0, 0}));
+  }
+  printf("A wind of %.0f m/s, give or take %lld mm/s, with %lld ns added:\n",
+         m_per_s, (long long)speed_uncertainty, (long long)added_ns);
+  expect_fates(fates, FEW, rejected, wrong, judged);
+}
+
+// README.md's rule is 10 ns for each m/s, and each millimetre from the centre to the farthest
+// microphone. It's for winds of up to 15 m/s, from any direction.
+static void try_rule_for_wind(void) {
+  for (int i = 0; i < SOUNDS / 5; i++) {
+    archery_Ring rings[10];
+    archery_Setup setup = any_target(rings);
+    double farthest = 0;
+    for (int k = 0; k < 4; k++) farthest = fmax(farthest, distance(spot_of(setup.microphones.data[k]), (Spot){0, 0}));
+
+    double m_per_s = fmin(15, between(0, 20)), tilt = i % 4 ? 0 : between(-M_PI / 2, M_PI / 2);
+    Spot across = at_radius(1000 * m_per_s * cos(tilt)), arrow = any_arrow(&setup);
+    Wind wind = {across.x, across.y, 1000 * m_per_s * sin(tilt)};
+    expect_covered(setup, 10 * m_per_s * farthest, arrow, hear_in_wind(&setup, arrow, wind));
+  }
+
+  // The club's target can do with a little less, at its own speed and in up to 5 m/s.
+  archery_Setup perfect = club;
+  perfect.timing_uncertainty_ns = 1;
+  for (int i = 0; i < SOUNDS / 20; i++) {
+    double m_per_s = fmin(5, between(0, 10));
+    Spot across = at_radius(1000 * m_per_s), arrow = any_arrow(&perfect);
+    expect_covered(perfect, 8000 * m_per_s, arrow, hear_in_wind(&perfect, arrow, (Wind){across.x, across.y, 0}));
+  }
+}
+
 static void try_bad_input(void) {
   archery_Setup blank = {0};
   EXPECT(archery_Target_new(&blank).kind == archery_TargetOrBadSetup_failed);
@@ -465,13 +557,18 @@ static void try_ranges(void) {
   try_confidence(60, 90, 6000);
 }
 
-// With the argument `ranges`, it tries targets that have a range of speeds instead.
-int main(int count, char **arguments) {
-  if (count > 1 && strcmp(arguments[1], "ranges") == 0) {
-    try_ranges();
-    return 0;
-  }
+// The wrong scores that README.md warns of, and its rules for avoiding them.
+static void try_warnings(void) {
+  try_wind(1, 0, 0, 12, 1.7, 1.8);
+  try_wind(3, 0, 0, 64, 4.5, 0.8);
+  try_wind(3, 6000, 0, 35, 1.1, 10);
+  try_wind(1, 0, 9200, 0, 0, 17);
+  try_wind(3, 0, 27600, 0, 0, 45);
+  try_wind(5, 0, 46000, 0, 0, 73);
+  try_rule_for_wind();
+}
 
+static void try_basics(void) {
   try_bad_input();
   clock_t start = clock();
   try_arrows(&club);
@@ -489,4 +586,13 @@ int main(int count, char **arguments) {
   try_tens(0, 2.3, 4.8);
   try_tens(6000, 5.7, 10);
   try_x_lines();
+}
+
+// The trials are in parts, so that they can run side by side.
+int main(int count, char **arguments) {
+  EXPECT(count == 2);
+  if (strcmp(arguments[1], "basics") == 0) try_basics();
+  else if (strcmp(arguments[1], "ranges") == 0) try_ranges();
+  else if (strcmp(arguments[1], "warnings") == 0) try_warnings();
+  else EXPECT(!"the argument names a part");
 }
