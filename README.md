@@ -60,7 +60,7 @@ At one exact speed, an arrow takes about 70 µs on a desktop, or 400 µs if it n
 
 | False sound | Microphones at the corners | In a diamond | Lopsided |
 |-|-:|-:|-:|
-| An echo whose path is 2 cm to 1 m longer | none | none | none |
+| An echo at **one** microphone, whose path is 2 cm to 1 m longer | none | none | none |
 | A knock on a leg, through the air | none | none | none |
 | A knock on a leg, through the wood | none | 0.2% | 1.5% |
 | A knock through the wood, anywhere across the stand, 0.7 to 1.3 m below the centre | 5% | 0.1% | 0.5% |
@@ -69,7 +69,19 @@ At one exact speed, an arrow takes about 70 µs on a desktop, or 400 µs if it n
 
 Symmetry is what lets most of those through. For example, the times 506690, 506690, 210926 and 210926 are a knock on the centre line, and also a clear 9. Every layout has some places that fool it, and other stands and sounds will give other figures.
 
-An echo whose path is under 2 cm longer can pass for jitter. In the same trials, those moved the impact by under 1 cm, and under 0.3% of them went through with the wrong score.
+An echo at one microphone whose path is under 2 cm longer can pass for jitter. In the same trials, those moved the impact by under 1 cm, and under 0.3% of them went through with the wrong score.
+
+**Echoes at two neighbouring microphones do get through, even long ones.** All of this page's other figures for echoes are for one microphone. These are for the setup above with ten rings and its X ring, at one exact speed, with arrows from all over the rings:
+
+| How much longer the two paths are | Not rejected | Clear with the wrong score | Wrongly a clear X |
+|-|-:|-:|-:|
+| Both 2 cm | 21% | **5.1%** | 0.07% |
+| Both 5 cm | 8.2% | **5.4%** | 0.17% |
+| Both 10 cm | 3.9% | **3.8%** | 0.19% |
+| Both 30 cm | 1.1% | **1%** | 0.07% |
+| Each its own length, from 2 cm to 1 m | 0.32% | **0.27%** | 0.002% |
+
+**A false sound or an echo can be a clear X, and so break a tie.** A 9 at (0, -100) mm is a clear X if its paths to both bottom microphones are 10 cm longer. So is a 10 at (24, 24) mm, if just its first path is 2 mm longer. With the same setup, 32% of the sounds from 18 m in front were clear Xs. Before Xs decide a tie, look at the face.
 
 ## Xs
 **To ask for Xs,** set `x_ring_diameter_um`, as above. It's measured to the outside of the line, and has to be less than the innermost ring's diameter. Don't list it in `rings`. A calibrated target keeps it.
@@ -87,7 +99,7 @@ An echo whose path is under 2 cm longer can pass for jitter. In the same trials,
 |-|-:|-:|-:|-:|-:|
 | In °C | 0 | 1 | 5 | 10 | 17 |
 | Arrows that go to a judge | 2.8% | 5.5% | 16% | 24% | 32% |
-| Echoes under 2 cm longer that go through with the wrong score | 0.2% | 0.1% | 0.4% | 1.3% | 3% |
+| Echoes at one microphone, under 2 cm longer, that go through with the wrong score | 0.2% | 0.1% | 0.4% | 1.3% | 3% |
 | The farthest that one of those echoes moved an impact | 5 mm | 8 mm | 20 mm | 33 mm | 50 mm |
 
 A range lets an echo pass for a change of speed. At 10,290, which is 3%, even 0.01% of the longer echoes weren't rejected. The other false sounds in the first table passed about as often as they do at one speed, except that knocks through the wood passed twice as often on the lopsided layout. At 3%, the diamond sent 42% of arrows to a judge, and the lopsided layout 34%.
@@ -171,4 +183,4 @@ At run time, the only checks are those of the setup and the test sound, in `arch
 - That the impact is the best fit, at one speed or over a range, and that its uncertainty isn't much too large.
 - That a doubtful score is right about as often as its confidence says, in each quarter of its range, with the microphones from 5° to 90° apart on the rim, and from 60° with a range of speeds.
 - The rule for a wind, on faces from 40 to 122 cm with the microphones from on the rim to half as far out again, and its table.
-- The C interface, and how simulated arrows, echoes, knocks and sounds from in front fare (hosts/c/trials.c, which test/hosts.sh runs). Of the figures for a range, it checks the judges and the false sounds at 600 and 6,000 mm/s with corner microphones, and after calibrating. It checks the figures for Xs too. The rest are from one-off trials. That script also runs the example above, and compares the stack size here with the header's.
+- The C interface, and how simulated arrows, echoes, knocks and sounds from in front fare (hosts/c/trials.c, which test/hosts.sh runs). Of the figures for a range, it checks the judges and the false sounds at 600 and 6,000 mm/s with corner microphones, and after calibrating. It checks the figures for Xs and for echoes at two microphones too. The rest are from one-off trials. That script also runs the example above, and compares the stack size here with the header's.

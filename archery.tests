@@ -816,3 +816,11 @@ test "a wind can pass a wrong score, unless the timing uncertainty allows for it
   expect call_timed_to(2_000, arrivals) == (:clear, 10, 10)
   expect call_timed_to(each(26_000, 29_600), arrivals) == (:needs_judge, 9, 10)
 }
+
+// The first is a 9 at (0, -100) mm, whose paths to both bottom microphones are 10 cm longer. The
+// second is a 10 at (24, 24) mm, whose first path is 2 mm longer. The third is a sound that's 18 m
+// in front, and 0.5 m off the axis.
+test "an echo or a false sound that has just an X's timings is a clear X" {
+  arrivals = each([119_540, 119_540, 0, 0], [0, 94_949, 192_076, 94_949], [0, 0, 105_103, 105_103])
+  expect call_with_xs(arrivals) == (:clear, 10, true, 10, 10, true)
+}

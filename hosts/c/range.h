@@ -126,6 +126,15 @@ static inline archery_IntArray4 hear_with_echo(const archery_Setup *setup, Spot 
   return hear_late(setup, source, 20, 1000);
 }
 
+// Two neighbours among the club's microphones each hear an echo, whose paths are this much longer.
+static inline archery_IntArray4 hear_two_echoes(Spot source, double one_mm, double other_mm) {
+  double longer[4] = {0};
+  int first = (int)between(0, 4);
+  longer[first] = one_mm;
+  longer[(first + 1) % 4] = other_mm;
+  return hear_longer(&club, source, longer);
+}
+
 // Somewhere on one of the stand's legs, below the frame.
 static inline Spot on_the_stand(void) {
   double side = between(0, 1) < 0.5 ? -1 : 1;

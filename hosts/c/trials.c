@@ -449,8 +449,10 @@ static void try_x_lines(void) {
   }
 }
 
+static bool is_clear_x(archery_Shot shot) { return shot.verdict == archery_Verdict_clear && shot.is_x; }
+
 // What became of some arrows whose times may be further out than the setup allows.
-typedef struct { int rejected, wrong, judged; } Fates;
+typedef struct { int rejected, wrong, judged, false_xs; } Fates;
 
 static void count_fate(Fates *fates, const archery_Setup *setup, Spot arrow, archery_IntArray4 times) {
   archery_Shot shot = score(setup, times);
@@ -458,6 +460,7 @@ static void count_fate(Fates *fates, const archery_Setup *setup, Spot arrow, arc
   fates->rejected += shot.verdict == archery_Verdict_rejected;
   fates->wrong += shot.verdict == archery_Verdict_clear && !is_right;
   fates->judged += shot.verdict == archery_Verdict_needs_judge;
+  fates->false_xs += is_clear_x(shot) && !is_true_x(setup, arrow);
 }
 
 static void expect_fates(Fates fates, int of, double rejected, double wrong, double judged) {
@@ -541,6 +544,29 @@ static void try_rule_for_wind(void) {
   }
 }
 
+// This is a row of README.md's table for echoes at two neighbouring microphones.
+static void try_two_echoes(double least_mm, double most_mm, double passed, double wrong, double false_xs) {
+  archery_Setup setup = club_with_xs();
+  Fates fates = {0};
+  for (int i = 0; i < SOUNDS; i++) {
+    Spot arrow = anywhere_in_rings();
+    double one = between(least_mm, most_mm), other = between(least_mm, most_mm);
+    count_fate(&fates, &setup, arrow, hear_two_echoes(arrow, one, other));
+  }
+  printf("Two echoes that are %.0f to %.0f mm longer:\n", least_mm, most_mm);
+  expect_about("not rejected", SOUNDS - fates.rejected, SOUNDS, passed);
+  expect_about("clear with the wrong score", fates.wrong, SOUNDS, wrong);
+  expect_about("wrongly a clear X", fates.false_xs, SOUNDS, false_xs);
+}
+
+static void try_xs_from_in_front(void) {
+  archery_Setup setup = club_with_xs();
+  int xs = 0;
+  for (int i = 0; i < SOUNDS / 5; i++) xs += is_clear_x(score(&setup, hear_from_in_front(&setup)));
+  puts("Sounds from 18 m in front:");
+  expect_about("a clear X", xs, SOUNDS / 5, 32);
+}
+
 static void try_bad_input(void) {
   archery_Setup blank = {0};
   EXPECT(archery_Target_new(&blank).kind == archery_TargetOrBadSetup_failed);
@@ -566,6 +592,13 @@ static void try_warnings(void) {
   try_wind(3, 0, 27600, 0, 0, 45);
   try_wind(5, 0, 46000, 0, 0, 73);
   try_rule_for_wind();
+
+  try_two_echoes(20, 20, 21, 5.1, 0.07);
+  try_two_echoes(50, 50, 8.2, 5.4, 0.17);
+  try_two_echoes(100, 100, 3.9, 3.8, 0.19);
+  try_two_echoes(300, 300, 1.1, 1, 0.07);
+  try_two_echoes(20, 1000, 0.32, 0.27, 0.002);
+  try_xs_from_in_front();
 }
 
 static void try_basics(void) {
