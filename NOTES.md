@@ -19,7 +19,7 @@ The owner has settled where they stop:
 - The timing uncertainty is a hard limit: no arrival time is further than that from the truth.
 - Rejected timings call no judge, though they may be a real arrow's that an echo spoiled.
 - A false sound or an echo that has an arrow's timings is scored, even as a clear X.
-- The library doesn't guess at a wind. The timing uncertainty has to allow for it, and README.md says by how much.
+- The library doesn't guess at a wind, or at microphones that are out of the face's plane. The timing uncertainty has to allow for those, and README.md says by how much.
 - Rule 6 outranks rule 3. The work on a shot is limited, and what it hasn't settled goes to a judge, marked `was_cut_short`. That flag is only about the range of scores, and a poorer fit has none.
 - Rule 2 covers a square that's twice as wide as the face. With the microphones in a row or a bunch, a miss beyond that can have a hit's timings, and goes through with points.
 - "No arrow runs out of work" is about faces of up to 122 cm.

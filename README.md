@@ -24,7 +24,8 @@ A program of your own compiles the same way, and out/archery.h describes each fi
 #include "archery.h"
 
 int main(void) {
-  // Positions are in micrometres from the centre of the face. Rings go from the innermost out.
+  // Positions are in micrometres from the centre of the face, and the microphones are in its plane.
+  // Rings go from the innermost out.
   archery_Ring rings[] = {{.diameter_um = 122000, .points = 10}, {.diameter_um = 244000, .points = 9}};
   archery_Setup setup = {
     .microphones = {{{650000, 650000}, {-650000, 650000}, {-650000, -650000}, {650000, -650000}}},
@@ -55,6 +56,21 @@ It needs a 64-bit processor and no heap. **Leave 77,824 bytes of stack** for a c
 At one exact speed, an arrow takes about 70 µs on a desktop, or 400 µs if it needs a judge. The slowest shot on an absurd setup took about 90 ms. With a range of speeds, an arrow takes 0.4 to 1.2 ms on average, the hardest on a 122 cm face took about 130 ms, and the slowest on an absurd setup about 0.5 s.
 
 **The answers are only as good as the two uncertainties.** `timing_uncertainty_ns` is the most that any one time can be out, and `speed_uncertainty_mm_per_s` is the most that the speed of sound can be. Leave that 0 only if you know the speed exactly.
+
+**The microphones belong in the plane of the face.** A setup can't say that they're in front of it or behind it, and the library can't tell. With those above on a frame 10 cm in front, a 1 at (0, 553) mm is a clear 2.
+
+**If they aren't in the plane, add 1,600 ns to the timing uncertainty for each millimetre of √(g² + h²) − g.** That's how much longer the shortest path gets. h is the farthest that a microphone is from the plane. g is the least distance along the plane from a microphone to a shaft's middle, with the shaft touching the face, or 0 if a microphone is over the face. For the setup above g is 286 mm, so 10 cm in front adds 17 mm, or 27,200 ns. The rule covers arrows on the face, in air down to -10 °C. Add it on top of what a [wind](#wind) needs.
+
+That costs judges, most of all with microphones near the rim, like the diamond's, which are 640 mm from the centre. These are for the setup above with ten rings and its X ring, at one exact speed, with arrows from all over the rings:
+
+| Microphones | In front by | Added, ns | Rejected | Clear with the wrong score | Go to a judge |
+|-|-:|-:|-:|-:|-:|
+| At the corners | 3 cm | 0 | none | **0.01%** | 2.5% |
+| | | 2,600 | none | none | 6.3% |
+| | 10 cm | 0 | 5% | **2.9%** | 2.2% |
+| | | 27,200 | none | none | 44% |
+| In a diamond | 3 cm | 0 | 0.7% | **0.2%** | 2.9% |
+| | | 38,100 | none | none | 74% |
 
 **Four times can't expose every false sound.** A sound from somewhere else can have exactly an arrow's timings, and is then scored, nearly always as a clear hit with points. Only the firmware's sound detection can tell those apart. This is how many of each weren't rejected, of 20,000 on a 122 cm face with the timing above and one exact speed:
 
@@ -166,7 +182,7 @@ These hold for every calibration.
 - A sound is refused exactly when its place or its error is beyond the limits, or no speed in the range explains it. The reason is a fault that it really has.
 
 ## Where the proofs stop
-- They take sound to travel straight across the plane of the face, at one speed in the range, so they don't cover a wind, or air that's warmer on one side, except as an error in the times. They can't say that the timings came from an arrow, that the uncertainties are honest, or that the air hasn't changed since a calibration.
+- They take sound to travel straight across the plane of the face, at one speed in the range, so they don't cover a wind, microphones out of that plane, or air that's warmer on one side, except as an error in the times. They can't say that the timings came from an arrow, that the uncertainties are honest, or that the air hasn't changed since a calibration.
 - They say nothing of where a sound from outside the searched square came from. If an impact on the face explains it, it's scored. In a one-off trial of 200,000 sounds in the face's plane, outside the square and up to 4 m out each way, none earned points on the three layouts above. With the microphones in a row below the face, 0.8% did.
 - They don't say that every clear hit goes through. A near miss is a patch that fails to explain the timings by no more than about twice its width and height together, and nothing limits how many there are. Of 976 clear hits on the setup above, at one speed, the most was 1,903. But with a speed uncertainty of 3%, a clear hit near a microphone can be cut short and go to a judge (REVIEWS.md).
 - They'd still hold if every doubtful shot were cut short with no impact, if the uncertainty were far too large, or if a doubtful confidence were always 0. Only tests rule those out.
@@ -182,5 +198,5 @@ At run time, the only checks are those of the setup and the test sound, in `arch
 - That an X ring changes neither the impact nor the points, and that a doubtful X or 10 is right about as often as its confidence says.
 - That the impact is the best fit, at one speed or over a range, and that its uncertainty isn't much too large.
 - That a doubtful score is right about as often as its confidence says, in each quarter of its range, with the microphones from 5° to 90° apart on the rim, and from 60° with a range of speeds.
-- The rule for a wind, on faces from 40 to 122 cm with the microphones from on the rim to half as far out again, and its table.
+- The rules for a wind and for microphones up to 30 cm out of the plane, on faces from 40 to 122 cm with the microphones from on the rim to half as far out again, and their tables.
 - The C interface, and how simulated arrows, echoes, knocks and sounds from in front fare (hosts/c/trials.c, which test/hosts.sh runs). Of the figures for a range, it checks the judges and the false sounds at 600 and 6,000 mm/s with corner microphones, and after calibrating. It checks the figures for Xs and for echoes at two microphones too. The rest are from one-off trials. That script also runs the example above, and compares the stack size here with the header's.

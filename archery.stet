@@ -22,12 +22,13 @@ pub data Ring { diameter_um: Int, points: u16 }
 // What the firmware knows about its target. Any values are safe to pass, and are checked, as long
 // as `rings` points to as many rings as it says.
 pub data Setup {
-  // Their order is the order of the arrival times.
+  // They belong in the plane of the face. Their order is the order of the arrival times.
   microphones: [Position; 4],
   // The speed that's expected.
   sound_speed_mm_per_s: Int,
   // The most that any one arrival time can be early or late. Include the effect of any error in the
-  // microphones' positions, and of any wind. README.md says how much to add for that.
+  // microphones' positions. README.md says how much to add for a wind, and for microphones that are
+  // out of the face's plane.
   timing_uncertainty_ns: Int,
   // The rings, from the innermost out.
   rings: [Ring],

@@ -824,3 +824,11 @@ test "an echo or a false sound that has just an X's timings is a clear X" {
   arrivals = each([119_540, 119_540, 0, 0], [0, 94_949, 192_076, 94_949], [0, 0, 105_103, 105_103])
   expect call_with_xs(arrivals) == (:clear, 10, true, 10, 10, true)
 }
+
+// It's a 1 at (0, 553) mm, heard from 10 cm in front. README.md's rule for that makes the
+// uncertainty 29,200 ns.
+test "microphones in front of the face can pass a wrong score, unless the uncertainty allows for it" {
+  arrivals = [0, 0, 2_059_074, 2_059_074]
+  expect call_timed_to(2_000, arrivals) == (:clear, 2, 2)
+  expect call_timed_to(each(23_000, 29_200), arrivals) == (:needs_judge, 1, 2)
+}

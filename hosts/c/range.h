@@ -97,6 +97,16 @@ static inline archery_IntArray4 hear_longer(const archery_Setup *setup, Spot sou
   return times;
 }
 
+// Each microphone is this far in front of the face, or behind it if that's negative.
+static inline archery_IntArray4 hear_ahead(const archery_Setup *setup, Spot source, const double mm[4]) {
+  double longer[4];
+  for (int i = 0; i < 4; i++) {
+    double across = distance(source, spot_of(setup->microphones.data[i]));
+    longer[i] = hypot(across, mm[i]) - across;
+  }
+  return hear_longer(setup, source, longer);
+}
+
 // In millimetres per second. It blows across the face in x and y, and toward the archer in z.
 typedef struct { double x, y, z; } Wind;
 

@@ -94,6 +94,8 @@ static archery_IntArray4 hear_knock_in_middle(const archery_Setup *setup) { retu
 
 enum { CORNERS, DIAMOND, LOPSIDED, LAYOUTS };
 
+static const archery_PositionArray4 diamond = {{{640000, 0}, {0, 640000}, {-640000, 0}, {0, -640000}}};
+
 // This is README.md's table: the percentage of each false sound that isn't rejected. Those have
 // just the timings of an arrow, and `score` checks that each one does.
 static const struct {
@@ -567,6 +569,42 @@ static void try_xs_from_in_front(void) {
   expect_about("a clear X", xs, SOUNDS / 5, 32);
 }
 
+// This is a row of README.md's table for microphones that are in front of the face.
+static void try_frame(archery_PositionArray4 microphones, double ahead_mm, int64_t added_ns, double rejected, double wrong, double judged) {
+  enum { FEW = SOUNDS / 5 };
+  archery_Setup real = club_with_xs();
+  real.microphones = microphones;
+  archery_Setup setup = real;
+  setup.timing_uncertainty_ns += added_ns;
+
+  Fates fates = {0};
+  double ahead[4] = {ahead_mm, ahead_mm, ahead_mm, ahead_mm};
+  for (int i = 0; i < FEW; i++) {
+    Spot arrow = anywhere_in_rings();
+    count_fate(&fates, &setup, arrow, hear_ahead(&real, arrow, ahead));
+  }
+  printf("Microphones %.0f mm in front, with %lld ns added:\n", ahead_mm, (long long)added_ns);
+  expect_fates(fates, FEW, rejected, wrong, judged);
+}
+
+// README.md's rule is 1,600 ns for each millimetre by which the shortest path is made longer. The
+// microphones are up to 30 cm from the plane, and on every other target each has its own distance.
+static void try_rule_for_frames(void) {
+  for (int i = 0; i < SOUNDS / 5; i++) {
+    archery_Ring rings[10];
+    archery_Setup setup = any_target(rings);
+    double most = pow(300, between(0, 1)), ahead[4], gap = INFINITY;
+    for (int k = 0; k < 4; k++) {
+      ahead[k] = i % 2 ? most : most * fmax(-1, fmin(1, between(-2, 2)));
+      gap = fmin(gap, distance(spot_of(setup.microphones.data[k]), (Spot){0, 0}) - setup.face_diameter_um / 2e3);
+    }
+
+    gap = fmax(0, gap - setup.shaft_diameter_um / 2e3);
+    Spot arrow = any_arrow(&setup);
+    expect_covered(setup, 1600 * (hypot(gap, most) - gap), arrow, hear_ahead(&setup, arrow, ahead));
+  }
+}
+
 static void try_bad_input(void) {
   archery_Setup blank = {0};
   EXPECT(archery_Target_new(&blank).kind == archery_TargetOrBadSetup_failed);
@@ -599,6 +637,14 @@ static void try_warnings(void) {
   try_two_echoes(300, 300, 1.1, 1, 0.07);
   try_two_echoes(20, 1000, 0.32, 0.27, 0.002);
   try_xs_from_in_front();
+
+  try_frame(club.microphones, 30, 0, 0, 0.01, 2.5);
+  try_frame(club.microphones, 30, 2600, 0, 0, 6.3);
+  try_frame(club.microphones, 100, 0, 5, 2.9, 2.2);
+  try_frame(club.microphones, 100, 27200, 0, 0, 44);
+  try_frame(diamond, 30, 0, 0.7, 0.2, 2.9);
+  try_frame(diamond, 30, 38100, 0, 0, 74);
+  try_rule_for_frames();
 }
 
 static void try_basics(void) {
@@ -608,7 +654,7 @@ static void try_basics(void) {
   printf("An arrow takes %.0f us\n", 1e6 * (clock() - start) / CLOCKS_PER_SEC / SOUNDS);
 
   try_layout(CORNERS, "corners", club.microphones);
-  try_layout(DIAMOND, "diamond", (archery_PositionArray4){{{640000, 0}, {0, 640000}, {-640000, 0}, {0, -640000}}});
+  try_layout(DIAMOND, "diamond", diamond);
   try_layout(LOPSIDED, "lopsided",
              (archery_PositionArray4){{{700000, 300000}, {-500000, -600000}, {-650000, 350000}, {450000, -600000}}});
   try_rims();
