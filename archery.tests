@@ -832,3 +832,48 @@ test "microphones in front of the face can pass a wrong score, unless the uncert
   expect call_timed_to(2_000, arrivals) == (:clear, 2, 2)
   expect call_timed_to(each(23_000, 29_200), arrivals) == (:needs_judge, 1, 2)
 }
+
+// The microphones are just outside a face with no border, and the speed is known to 3%.
+fn diamond_setup() -> Setup {
+  Setup {
+    ..club_setup(),
+    microphones: layouts[1],
+    face_diameter_um: 1_220_000,
+    timing_uncertainty_ns: 1_000,
+    speed_uncertainty_mm_per_s: 10_290,
+  }
+}
+
+fn expect_sharp_one(setup: Setup, arrivals: [Int; 4], x_um: F64, y_um: F64) {
+  shot = Target.new(setup).score(arrivals)
+  expect shot.verdict == :clear and shot.score == 1 and not shot.was_cut_short
+  expect shot.impact is some(impact)
+    and error_um(impact, x_um, y_um) <= F64(impact.uncertainty_um) < 5_000.0
+}
+
+// Each arrow is 4 cm short of a microphone, at the slowest speed. A miss that's 4 cm behind it, at
+// the fastest, has nearly the same times.
+test "a clear hit near a microphone goes through" {
+  (face_diameter_um, x_ring_diameter_um) = each((1_220_000, 0), (1_220_000, 61_000), (1_260_000, 0))
+  setup = Setup { ..diamond_setup(), face_diameter_um, x_ring_diameter_um }
+  expect_sharp_one(setup, [112_592, 2_640_949, 3_733_658, 2_640_793], 602_207.0, 103.0)
+}
+
+test "a clear hit near a microphone on a diagonal goes through" {
+  microphones = [
+    at(450_000, 450_000),
+    at(-450_000, 450_000),
+    at(-450_000, -450_000),
+    at(450_000, -450_000),
+  ]
+
+  setup = Setup { ..diamond_setup(), microphones }
+  expect_sharp_one(setup, [112_651, 2_627_479, 3_713_313, 2_627_757], 423_493.0, 423_958.0)
+}
+
+test "a doubtful hit near a microphone is settled" {
+  setup = Setup { ..diamond_setup(), timing_uncertainty_ns: 2_000 }
+  shot = Target.new(setup).score([113_631, 2_639_051, 3_732_696, 2_639_462])
+  expect shot.verdict == :needs_judge and not shot.was_cut_short
+  expect shot.lowest_score == 0 and shot.highest_score == 1
+}
