@@ -451,6 +451,95 @@ static void try_x_lines(void) {
   }
 }
 
+// A target on which NOTES.md says that nothing is cut short. Its microphones are on the rim of the
+// rings or just outside it, and they're evenly spaced, or mirrored about the angle `turn`, or neither.
+static archery_Setup promised_target(archery_Ring rings[10], double turn, bool is_axis_between) {
+  archery_Setup setup = borderless(rings, between(0, 1) < 0.8 ? 122000 : llround(between(4000, 122000)));
+  setup.timing_uncertainty_ns = llround(fmax(1000, fmin(2000, between(0, 3000))));
+  setup.speed_uncertainty_mm_per_s = llround(fmax(0, fmin(10290, between(-5000, 35000))));
+  if (between(0, 1) < 0.5) setup.x_ring_diameter_um = rings[0].diameter_um / 2;
+
+  double radius = setup.face_diameter_um / 2.0 * fmax(1, between(0.95, 1.06)), style = between(0, 1);
+  double a = style < 0.5 ? 0 : between(-M_PI / 6, M_PI / 6), b = style < 0.5 ? 0 : between(-M_PI / 6, M_PI / 6);
+  double skews[2][4] = {{0, a, 0, -a}, {a, b, -b, -a}};
+  for (int k = 0; k < 4; k++) {
+    double angle = turn + k * M_PI / 2 + (is_axis_between ? M_PI / 4 : 0)
+      + (style < 0.85 ? skews[is_axis_between][k] : between(-M_PI / 6, M_PI / 6));
+    setup.microphones.data[k] = (archery_Position){llround(radius * cos(angle)), llround(radius * sin(angle))};
+  }
+
+  if (between(0, 1) < 0.5) setup.face_diameter_um += setup.face_diameter_um / 30;
+  return setup;
+}
+
+// The search's grid makes an axis or a diagonal special, and so is an angle that's very near one.
+static double any_turn(void) {
+  double style = between(0, 1), on_grid = M_PI / 4 * (int)between(0, 8);
+  return style < 0.4 ? on_grid : style < 0.7 ? on_grid + between(-0.001, 0.001) : between(0, 2 * M_PI);
+}
+
+// Each time is late by its share of the uncertainty, from -1 to 1.
+static archery_IntArray4 hear_off_by(const archery_Setup *setup, Spot source, double speed, const double shares[4]) {
+  archery_IntArray4 times;
+  for (int k = 0; k < 4; k++) {
+    double ns = distance(source, spot_of(setup->microphones.data[k])) / speed * 1e9;
+    times.data[k] = llround(ns + shares[k] * setup->timing_uncertainty_ns);
+  }
+  return times;
+}
+
+static double slowest_to_settle;
+
+static archery_Shot settle(const archery_Setup *setup, archery_IntArray4 times) {
+  clock_t start = clock();
+  archery_Shot shot = score(setup, times);
+  slowest_to_settle = fmax(slowest_to_settle, (double)(clock() - start) / CLOCKS_PER_SEC);
+  EXPECT(!shot.was_cut_short);
+
+  // A search for the farthest point that runs out of work has no flag, but shows here.
+  if (shot.verdict == archery_Verdict_clear && shot.score > 0) {
+    EXPECT(shot.impact.value.uncertainty_um < setup->face_diameter_um / 10);
+  }
+  return shot;
+}
+
+static bool is_same_call(archery_Shot one, archery_Shot other) {
+  return one.verdict == other.verdict && one.lowest_score == other.lowest_score
+    && one.highest_score == other.highest_score && one.highest_is_x == other.highest_is_x;
+}
+
+// The work is longest where some place only just explains the timings, or only just fails to. So
+// this moves one time by up to `ns`, and closes in on the nanosecond at which the answer changes.
+// Every sound on the way has to be settled.
+static void slide_to_edge(const archery_Setup *setup, archery_IntArray4 times, int k, int64_t ns) {
+  archery_Shot first = settle(setup, times);
+  int64_t same = times.data[k], changed = same + ns;
+  while (llabs(changed - same) > 1) {
+    times.data[k] = (same + changed) / 2;
+    if (is_same_call(settle(setup, times), first)) same = times.data[k];
+    else changed = times.data[k];
+  }
+}
+
+// Behind a microphone, in line with another, the gap between their paths hardly changes from place
+// to place. These sounds are there, on the face or off it, with that gap at a limit. One that's off
+// the face at the fastest speed has nearly the times of an arrow that's on it at the slowest.
+static void try_edges_behind_microphones(void) {
+  for (int i = 0; i < SOUNDS / 100; i++) {
+    archery_Ring rings[10];
+    archery_Setup setup = promised_target(rings, any_turn(), false);
+    int other = i % 5 ? 2 : 1, sign = i % 2 ? 1 : -1;
+    Spot near = spot_of(setup.microphones.data[0]), far = spot_of(setup.microphones.data[other]);
+    double behind = sign > 0 ? between(0, 0.02) : between(0.015, 0.032);
+    Spot source = {near.x + behind * (near.x - far.x), near.y + behind * (near.y - far.y)};
+
+    double shares[4] = {-sign, between(-0.5, 0.5), between(-0.5, 0.5), between(-0.5, 0.5)};
+    shares[other] = sign;
+    double speed = setup.sound_speed_mm_per_s - sign * setup.speed_uncertainty_mm_per_s;
+    slide_to_edge(&setup, hear_off_by(&setup, source, speed, shares), other, sign * 512);
+  }
+}
+
 static bool is_clear_x(archery_Shot shot) { return shot.verdict == archery_Verdict_clear && shot.is_x; }
 
 // What became of some arrows whose times may be further out than the setup allows.
@@ -621,6 +710,11 @@ static void try_ranges(void) {
   try_confidence(60, 90, 6000);
 }
 
+static void try_edges(void) {
+  try_edges_behind_microphones();
+  printf("The slowest sound at the edge between two answers took %.0f ms\n", slowest_to_settle * 1e3);
+}
+
 // The wrong scores that README.md warns of, and its rules for avoiding them.
 static void try_warnings(void) {
   try_wind(1, 0, 0, 12, 1.7, 1.8);
@@ -672,6 +766,7 @@ int main(int count, char **arguments) {
   EXPECT(count == 2);
   if (strcmp(arguments[1], "basics") == 0) try_basics();
   else if (strcmp(arguments[1], "ranges") == 0) try_ranges();
+  else if (strcmp(arguments[1], "edges") == 0) try_edges();
   else if (strcmp(arguments[1], "warnings") == 0) try_warnings();
   else EXPECT(!"the argument names a part");
 }
