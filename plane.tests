@@ -21,3 +21,13 @@ test "the gap between the paths to two close places is known far better than eit
   expect one.most - other.least > 16 * 1_000
   expect 16 * 19 <= patch.greatest_gap(one, other) <= 16 * 21
 }
+
+// The patch is 0.1 mm wide and 4 cm behind one place, in line with the other. The gap between the
+// paths is 1,280 mm all over it, to within a sixteenth of a micrometre.
+test "tangents know a gap that hardly changes, where the reaches are far out" {
+  patch = Patch { xs: Span { low: 680_000, high: 680_100 }, ys: Span { low: -50, high: 50 } }
+  (near, far) = (Point { x: 640_000, y: 0 }, Point { x: -640_000, y: 0 })
+  expect patch.greatest_gap(patch.reach(far), patch.reach(near)) >= 16 * 1_280_090
+  expect patch.greatest_gap_along(patch.tangent(far), patch.tangent(near)) <= 16 * 1_280_000 + 1
+  expect patch.greatest_gap_along(patch.tangent(near), patch.tangent(far)) <= -16 * 1_280_000 + 2
+}

@@ -360,5 +360,50 @@ fn Sound.least_misfit_at_one_speed(self, lags: Lags, patch: Patch) -> Int {
   least
 }
 
+// True only if no point in the patch fits. This takes longer than least_misfit, but it can tell
+// from a much larger patch, where a gap hardly changes from one point to the next.
+pub fn Sound.rules_out(self, patch: Patch) -> Bool {
+  claim every point: Point {
+    if result and patch.has(point) { not @fits(point) }
+  }
+
+  gaps = greatest_gaps_along(@places, patch)
+  match @timing {
+    :at_one_speed(lags) => {
+      for i in 0..4 {
+        for j in 0..4 {
+          if lags[i] - lags[j] - (gaps[i][j] - rounding_allowance) > @tolerance { return true }
+        }
+      }
+
+      false
+    }
+    :over_range(times) => not times.speeds.is_enough(times.delays, times.blur, gaps)
+  }
+}
+
+// The most that each of gaps_at's gaps can be at any point in the patch, going by its tangents.
+fn greatest_gaps_along(places: [Point; 4], patch: Patch) -> Gaps {
+  claim every point: Point {
+    every i in 0..4 {
+      every j in 0..4 {
+        if patch.has(point) { gaps_at(places, point, 0)[i][j] <= result[i][j] }
+      }
+    }
+  }
+
+  [a, b, c, d] = places
+  tangents = [patch.tangent(a), patch.tangent(b), patch.tangent(c), patch.tangent(d)]
+  var gaps: Gaps = [[0; 4]; 4]
+  for i in 0..4 {
+    for j in 0..4 {
+      gap = patch.greatest_gap_along(tangents[i], tangents[j])
+      gaps[i][j] = gap * pm_per_sixteenth + rounding_allowance
+    }
+  }
+
+  gaps
+}
+
 fn earliest(starts: [Int; 4]) -> Int { min(min(starts[0], starts[1]), min(starts[2], starts[3])) }
 fn latest(starts: [Int; 4]) -> Int { max(max(starts[0], starts[1]), max(starts[2], starts[3])) }

@@ -1,3 +1,4 @@
+import arrays
 import ./plane { Span, centre }
 
 // Sound covers a millimetre in 4 us here, and the microphones are 500 mm from the centre.
@@ -83,4 +84,29 @@ test "times that only the slowest speed could explain aren't too far apart" {
   expect vague.hear([0, 600_000_000_000, 1_000_000_000_000, 800_000_000_000]) is some(sound)
     and sound.fits(microphones.places[0])
   expect vague.hear([Int.max_value(), Int.min_value(), 0, 0]) is none
+}
+
+// The sound is 3 cm behind microphone 0, in line with microphone 2, whose time is then made later.
+// No place is more than 1,000 mm further from 2 than from 0.
+fn from_behind(heard_by: Microphones, late_ns: Int) -> Sound {
+  source = Point { x: 318_000, y: 424_000 }
+  var arrivals =
+    arrays.map(heard_by.places, place => source.distance(place) * 1_000_000 / heard_by.slowest)
+  arrivals[0] -= 1_000
+  arrivals[2] = arrivals[0] + 1_000_000_000_000 / heard_by.slowest + late_ns
+  heard_by.hear(arrivals) else panic("the gaps are short")
+}
+
+test "a patch that just fails to fit is ruled out, long before its least misfit can tell" {
+  heard_by = each(microphones, in_any_weather)
+  patch = Patch {
+    xs: Span { low: 317_900, high: 318_100 },
+    ys: Span { low: 423_900, high: 424_100 },
+  }
+
+  fitting = from_behind(heard_by, 2_012)
+  expect fitting.fits(Point { x: 318_000, y: 424_000 }) and not fitting.rules_out(patch)
+
+  late = from_behind(heard_by, 2_015)
+  expect late.least_misfit(patch) <= late.tolerance and late.rules_out(patch)
 }

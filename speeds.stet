@@ -135,7 +135,8 @@ pub fn Speeds.least_blur(self, delays: Delays, most: Blur, gaps: Gaps) -> Blur? 
   enough
 }
 
-fn Speeds.is_enough(self, delays: Delays, blur: Blur, gaps: Gaps) -> Bool {
+// Whether some speed suits the gaps with this much blur.
+pub fn Speeds.is_enough(self, delays: Delays, blur: Blur, gaps: Gaps) -> Bool {
   claim result == @can_suit(delays, blur, gaps)
 
   kept = @suiting(delays, blur, gaps) else return false

@@ -1,0 +1,78 @@
+// Lemmas for plane.stet, which say that a tangent stays close to its path.
+
+part of plane
+
+proof fn slopes_are_not_too_steep(x: Slope, y: Slope, length: Int) {
+  require x.abs() < length, y.abs() < length, squared(x, y) <= length * length
+
+  spec slopes = squared(slope_of(x, length), slope_of(y, length))
+
+  claim slopes <= steepest * steepest
+
+  prove slopes * (length * length) <= squared(x, y) * (steepest * steepest)
+}
+
+proof fn path_is_no_shorter(tangent: Tangent, point: Point) {
+  require squared(tangent.x, tangent.y) <= steepest * steepest
+
+  claim tangent.along(point) < (point.sixteenths_to(tangent.place) + 1) * fine
+
+  (x, y) = (point.x - tangent.place.x, point.y - tangent.place.y)
+  above = point.sixteenths_to(tangent.place) + 1
+  dot_is_less(tangent.x, tangent.y, steepest, 16 * x, 16 * y, above)
+}
+
+// A step that's shorter than b goes less than a * b along one that's no longer than a.
+proof fn dot_is_less(x1: Int, y1: Int, a: Int, x2: Int, y2: Int, b: Int) {
+  require 0 < a, squared(x1, y1) <= a * a
+  require 0 < b, squared(x2, y2) < b * b
+
+  claim x1 * x2 + y1 * y2 < a * b
+
+  prove squared(b * x1 - a * x2, b * y1 - a * y2) >= 0
+  prove b * b * squared(x1, y1) <= b * b * (a * a)
+  prove a * a * squared(x2, y2) < a * a * (b * b)
+  prove (a * b) * (x1 * x2 + y1 * y2) < (a * b) * (a * b)
+}
+
+proof fn path_is_little_longer(tangent: Tangent, point: Point, r: Radius, most: Int) {
+  spec x = point.x - tangent.place.x
+  spec y = point.y - tangent.place.y
+
+  require bulge(x, tangent.x, r) + bulge(y, tangent.y, r) + r * r * fine <= most
+  require tangent.excess == most / (2 * r) + 1
+
+  claim point.sixteenths_to(tangent.place) * fine <= tangent.along(point) + tangent.excess
+
+  path = point.sixteenths_to(tangent.place)
+  prove (path - r) * (path - r) >= 0
+  prove 2 * r * path <= 256 * squared(x, y) + r * r
+  prove 2 * r * (path * fine - tangent.along(point)) <= most
+  prove most < 2 * r * tangent.excess
+}
+
+proof fn dividing_rounds_toward_zero(value: Int, whole: Int) {
+  require whole >= 1
+
+  spec rounded = value / whole * whole
+
+  claim rounded * rounded <= value * value
+
+  prove rounded.abs() <= value.abs()
+}
+
+proof fn bulge_is_greatest_at_an_end(low: Int, at: Int, high: Int, slope: Slope, r: Radius) {
+  require -4 * max_length <= low <= 4 * max_length, -4 * max_length <= high <= 4 * max_length
+
+  claim if low <= at <= high {
+    bulge(at, slope, r) <= max(bulge(low, slope, r), bulge(high, slope, r))
+  }
+
+  if low <= at <= high {
+    tilt = 2 * slope * r
+    prove bulge(high, slope, r) - bulge(at, slope, r)
+      == (high - at) * (256 * fine * (high + at) - tilt)
+    prove bulge(low, slope, r) - bulge(at, slope, r)
+      == (at - low) * (tilt - 256 * fine * (at + low))
+  }
+}
