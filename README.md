@@ -149,7 +149,7 @@ The new target keeps just the speeds that explain that sound, and `archery_Targe
 | 5 m/s | Adding 46,000 ns | none | none | 73% |
 
 ## How it works
-A point *explains* the timings if an arrow there would give each gap between two arrivals, to within the uncertainty of both, at one speed in the range. The library searches all the points on a micrometre grid, by branch and bound in exact integers, with speeds as exact fractions. It finds the best fit on the face, at the target's own speed if there is one and otherwise over the range. Then it finds the lowest and highest scores that any explaining point earns, and the farthest such point. The search covers a square that's twice as wide as the face, so it sees when an arrow may have missed. Its work is limited, and if it runs out (`was_cut_short`), what's unsettled goes to a judge. That flag is only about the score. If the work on the best fit or the farthest point runs out, the impact is a poorer fit or its uncertainty is too wide, with no flag. In one-off trials at one speed, that only made a difference when the microphones were in a bunch. With or without a range, the work on the best fit ran out for 0.1 to 0.2% of arrows that were beside a microphone.
+A point *explains* the timings if an arrow there would give each gap between two arrivals, to within the uncertainty of both, at one speed in the range. The library searches all the points on a micrometre grid, by branch and bound in exact integers, with speeds as exact fractions. It finds the best fit on the face, at the target's own speed if there is one and otherwise over the range. Then it finds the lowest and highest scores that any explaining point earns, and the farthest such point. The search covers a square that's twice as wide as the face, so it sees when an arrow may have missed. A search that doesn't finish in 100,000 patches makes a second, careful pass, which follows each path's tangent to drop patches that only just fail. That's limited too, and if the work runs out (`was_cut_short`), what's unsettled goes to a judge. That flag is only about the score. If the work on the best fit or the farthest point runs out, the impact is a poorer fit or its uncertainty is too wide, with no flag. In one-off trials at one speed, that only made a difference when the microphones were in a bunch. With or without a range, the work on the best fit ran out for 0.1 to 0.2% of arrows that were beside a microphone.
 
 For a doubtful shot, it samples the explaining points ever more finely until it has 200, and the confidence is the share of their likelihood that earns the score. Each point's likelihood is added up over the range of speeds.
 
@@ -184,7 +184,7 @@ These hold for every calibration.
 ## Where the proofs stop
 - They take sound to travel straight across the plane of the face, at one speed in the range, so they don't cover a wind, microphones out of that plane, or air that's warmer on one side, except as an error in the times. They can't say that the timings came from an arrow, that the uncertainties are honest, or that the air hasn't changed since a calibration.
 - They say nothing of where a sound from outside the searched square came from. If an impact on the face explains it, it's scored. In a one-off trial of 200,000 sounds in the face's plane, outside the square and up to 4 m out each way, none earned points on the three layouts above. With the microphones in a row below the face, 0.8% did.
-- They don't say that every clear hit goes through. A near miss is a patch that fails to explain the timings by no more than about twice its width and height together, and nothing limits how many there are. Of 976 clear hits on the setup above, at one speed, the most was 1,903. But with a speed uncertainty of 3%, a clear hit near a microphone can be cut short and go to a judge (REVIEWS.md).
+- They don't say that every clear hit goes through. A near miss is a patch that fails to explain the timings by no more than about twice its width and height together, and nothing limits how many there are. Of 976 clear hits on the setup above, at one speed, the most was 1,903.
 - They'd still hold if every doubtful shot were cut short with no impact, if the uncertainty were far too large, or if a doubtful confidence were always 0. Only tests rule those out.
 - They show that a call ends, but not how long it takes or how much stack it needs.
 - They're about the Stet source, and trust its compiler and the generated C. The firmware has to pass a target that the library made, and the true number of rings.

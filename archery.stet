@@ -300,8 +300,7 @@ pub data Shot {
   highest_is_x: Bool,
 }
 
-// How many patches each search may look at, so that no shot holds up the firmware. A usual search
-// takes a few hundred.
+// How many patches a search's careful pass may look at, so that no shot holds up the firmware.
 const max_steps = 100_000
 
 // Scores one sound, from when each microphone heard it. The times are in nanoseconds from any

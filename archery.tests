@@ -341,8 +341,8 @@ test "a clear hit goes through when the microphones are in a bunch" {
   expect shot.verdict == :clear and shot.score == 1 and not shot.was_cut_short
 }
 
-// This is the exception to rule 3 that NOTES.md gives. The microphones are 3 mm apart.
-test "microphones that almost touch can send a clear hit to a judge, and it says why" {
+// The microphones are 3 mm apart.
+test "a clear hit goes through when the microphones almost touch" {
   microphones = [
     at(25_506, -275_934),
     at(28_205, -275_671),
@@ -351,12 +351,8 @@ test "microphones that almost touch can send a clear hit to a judge, and it says
   ]
   rings = ten_rings_in(554_220)
   setup = Setup { ..rim_setup(rings, [0.0; 4]), microphones, timing_uncertainty_ns: 3 }
-  arrivals = [0, 7_586, 15_833, 20_738]
-  shot = Target.new(setup).score(arrivals)
-  expect shot.verdict == :needs_judge and shot.was_cut_short
-  expect shot.lowest_score == 0 and shot.highest_score == 1
-  settled = Target.new(setup).score_within(arrivals, 100 * max_steps)
-  expect settled.verdict == :clear and settled.score == 1
+  shot = Target.new(setup).score([0, 7_586, 15_833, 20_738])
+  expect shot.verdict == :clear and shot.score == 1 and not shot.was_cut_short
 }
 
 test "confidence falls from certain to even as an arrow nears a line" {

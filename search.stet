@@ -91,33 +91,61 @@ spec fn Search.looks_promising(self, patch: Patch, bar: Int) -> Bool {
   }
 }
 
-// Looks at up to `max_steps` patches, for a point that's better than the one that's `known`.
+// How many patches a quick pass may look at. A usual one takes a few hundred.
+const quick_steps = 100_000
+
+// Looks for a point that's better than the one that's `known`. If a quick pass doesn't finish, a
+// careful one looks at up to `max_steps` patches.
 pub fn Search.run(self, known: Point?, max_steps: Size) -> Answer {
   proved require if known is some(point) { @allows(point) }
 
-  claim every point: Point {
-    if @allows(point) { result.floor <= @cost(point) }
+  claim @is_answered_by(result, known, max_steps)
+
+  quick = @pass(known, min(max_steps, quick_steps), :quick)
+
+  // Any point that fits will settle the score, so a better fit isn't worth a long wait.
+  has_fit = @goal is :best_fit_on_face and quick.best != known
+  if quick.is_complete or has_fit { return quick }
+  @pass(quick.best, max_steps, :careful)
+}
+
+pub spec fn Search.is_answered_by(self, answer: Answer, known: Point?, max_steps: Int) -> Bool {
+  is_floor = every point: Point {
+    if @allows(point) { answer.floor <= @cost(point) }
   }
 
-  claim if result.best is some(best) { @allows(best) } else { known is none }
-  claim if result.is_complete { result.floor == @bar(result.best) }
-  claim result.floor >= @least_conceivable()
-  claim result.floor == @bar(result.best) or @is_conceivable(result.floor)
+  is_allowed = if answer.best is some(best) { @allows(best) } else { known is none }
+  is_floor_reportable = answer.floor >= @least_conceivable()
+    and (answer.floor == @bar(answer.best) or @is_conceivable(answer.floor))
 
   // It only gives up with nothing better to show if it met a near miss at about every other step.
-  claim if not result.is_complete and @bar(result.best) == @bar(known) {
-    max_steps <= 2 * (@near_misses(@bar(known)) + max_cuts)
+  has_tried = if answer.is_complete {
+    answer.floor == @bar(answer.best)
+  } else {
+    @bar(answer.best) < @bar(known) or max_steps <= 2 * (@near_misses(@bar(known)) + max_cuts)
   }
+
+  is_floor and is_allowed and is_floor_reportable and has_tried
+}
+
+// A careful pass takes longer over each patch, and drops more of those in which nothing fits.
+type Care = quick | careful
+
+fn Search.pass(self, known: Point?, max_steps: Size, care: Care) -> Answer {
+  proved require if known is some(point) { @allows(point) }
+
+  claim @is_answered_by(result, known, max_steps)
+  claim result.best == known or @bar(result.best) < @bar(known)
 
   spec first_bar = @bar(known)
   spec enough = @steps_for(@face.surroundings(), first_bar)
 
   var best = known, bar = @bar(known), pending = Pending {}
-  if @lead(@face.surroundings()) is some(lead) { pending.push(lead) }
+  if @lead(@face.surroundings(), care) is some(lead) { pending.push(lead) }
 
   proof steps_at_start(self, pending.list(), first_bar)
   for step in 0..max_steps {
-    invariant bar == @bar(best), bar <= first_bar
+    invariant bar == @bar(best), best == known or bar < first_bar
     invariant if bar == first_bar { step + @steps_left(pending.list(), first_bar) <= enough }
     invariant every i in 0..pending.size { @is_tight(pending.leads[i]) }
     invariant if best is some(point) { @allows(point) } else { known is none }
@@ -138,8 +166,8 @@ pub fn Search.run(self, known: Point?, max_steps: Size) -> Answer {
       bar = @bar(best)
     } else {
       (one, other) = lead.patch.halves()
-      pending.push_best_last(@lead(one), @lead(other))
-      proof steps_after_cut(self, rest, lead, pending.list(), bar)
+      pending.push_best_last(@lead(one, care), @lead(other, care))
+      proof steps_after_cut(self, rest, lead, pending.list(), bar, care)
     }
   }
 
@@ -192,7 +220,7 @@ spec fn Search.is_tight(self, lead: Lead) -> Bool {
 }
 
 // Returns none if no point in the patch can be allowed.
-fn Search.lead(self, patch: Patch) -> Lead? {
+fn Search.lead(self, patch: Patch, care: Care) -> Lead? {
   proved require every point: Point {
     if patch.has(point) { @face.surroundings().has(point) }
   }
@@ -208,6 +236,7 @@ fn Search.lead(self, patch: Patch) -> Lead? {
   misfit = @sound.least_misfit(patch)
   if misfit > @sound.tolerance { return none }
   if @goal is :best_fit_on_face and not @face.is_hit(patch.nearest_to(centre)) { return none }
+  if care is :careful and @sound.rules_out(patch) { return none }
 
   Lead { patch, floor: @least_cost(patch, misfit), misfit }
 }

@@ -60,9 +60,9 @@ fn Search.least_cost_of_all(self) -> Int? {
   costs.min()
 }
 
-test "a search agrees with trying every point" (scene: Scene, goal: Goal) {
+test "a search agrees with trying every point" (scene: Scene, goal: Goal, care: Care) {
   search = scene.search(goal)
-  answer = search.run(none, 100_000)
+  answer = search.pass(none, 100_000, care)
   least = search.least_cost_of_all()
   expect answer.is_complete
   expect (answer.best is none) == (least is none)
@@ -83,4 +83,9 @@ test "a search that runs out of steps has a true floor" (
     expect answer.floor <= cost
     expect answer.best is not none or not answer.is_complete
   }
+}
+
+test "a careful pass finds just what a quick one does" (scene: Scene, goal: Goal) {
+  search = scene.search(goal)
+  expect search.pass(none, 100_000, :careful) == search.pass(none, 100_000, :quick)
 }

@@ -1,4 +1,4 @@
-// Lemmas for Search.run, which count its steps up to the first point that beats a bar.
+// Lemmas for Search.pass, which count its steps up to the first point that beats a bar.
 
 part of search
 
@@ -39,13 +39,20 @@ proof fn steps_after_skip(search: Search, rest: [Lead], lead: Lead, bar: Int) {
   }
 }
 
-proof fn steps_after_cut(search: Search, rest: [Lead], lead: Lead, after: [Lead], bar: Int) {
+proof fn steps_after_cut(
+  search: Search,
+  rest: [Lead],
+  lead: Lead,
+  after: [Lead],
+  bar: Int,
+  care: Care,
+) {
   require search.is_valid(lead), search.is_tight(lead), lead.floor < bar
   require lead.patch.only_point() is none
 
   spec halves = lead.patch.halves()
-  spec a = search.lead(halves.0)
-  spec b = search.lead(halves.1)
+  spec a = search.lead(halves.0, care)
+  spec b = search.lead(halves.1, care)
 
   require after == rest + listed(a) + listed(b) or after == rest + listed(b) + listed(a)
 

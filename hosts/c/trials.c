@@ -540,6 +540,18 @@ static void try_edges_behind_microphones(void) {
   }
 }
 
+// This is the exception to rule 3 that NOTES.md gives. It's a 3 on a face that's 20 m wide, midway
+// between two microphones, and its times are as far out as they may be.
+static void try_running_out_of_work(void) {
+  archery_Ring rings[10];
+  archery_Setup setup = borderless(rings, 2000000);
+  setup.speed_uncertainty_mm_per_s = 10290;
+  setup.microphones = (archery_PositionArray4){{{10000000, 0}, {0, 10000000}, {-10000000, 0}, {0, -10000000}}};
+  archery_Shot shot = score(&setup, (archery_IntArray4){{20672953, 20676959, 47481626, 47485635}});
+  EXPECT(shot.verdict == archery_Verdict_needs_judge && shot.was_cut_short);
+  EXPECT(shot.lowest_score == 0 && shot.highest_score == 10);
+}
+
 static bool is_clear_x(archery_Shot shot) { return shot.verdict == archery_Verdict_clear && shot.is_x; }
 
 // What became of some arrows whose times may be further out than the setup allows.
@@ -713,6 +725,7 @@ static void try_ranges(void) {
 static void try_edges(void) {
   try_edges_behind_microphones();
   printf("The slowest sound at the edge between two answers took %.0f ms\n", slowest_to_settle * 1e3);
+  try_running_out_of_work();
 }
 
 // The wrong scores that README.md warns of, and its rules for avoiding them.
