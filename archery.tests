@@ -873,3 +873,26 @@ test "a doubtful hit near a microphone is settled" {
   expect shot.verdict == :needs_judge and not shot.was_cut_short
   expect shot.lowest_score == 0 and shot.highest_score == 1
 }
+
+// Each is a sound midway between two microphones, whose times are a few nanoseconds too far out.
+test "timings that just fail to be an arrow's are rejected" {
+  setup = Setup { ..diamond_setup(), timing_uncertainty_ns: 2_000, x_ring_diameter_um: 61_000 }
+  arrivals =
+    each([1_363_999, 1_367_838, 3_270_309, 3_274_390], [1_390_577, 1_386_575, 3_307_753, 3_303_742])
+
+  expect Target.new(setup).score(arrivals) == rejection
+}
+
+// It's just inside the outer line, and the places beyond that only just fail to explain its times.
+test "a clear hit midway between two microphones goes through" {
+  setup = Setup {
+    ..rim_setup(ten_rings, [45.0, 135.0, 225.0, 315.0]),
+    face_diameter_um: 1_260_000,
+    timing_uncertainty_ns: 1_000,
+    speed_uncertainty_mm_per_s: 10_290,
+  }
+
+  shot = Target.new(setup).score([1_387_052, 3_351_309, 3_349_310, 1_389_083])
+  expect shot.verdict == :clear and shot.score == 1 and not shot.was_cut_short
+  expect shot.impact is some(impact) and impact.uncertainty_um < 15_000
+}
