@@ -426,9 +426,9 @@ spec fn Target.is_hard_to_settle(self, arrivals: Arrivals) -> Bool {
   fit = Search { face: @face, sound: heard, goal: :best_fit_on_face }
   low = Search { ..fit, goal: :lowest_score }
   high = Search { ..fit, goal: :highest_score }
-  fit.near_misses(Int.max_value()) > 49_000 or any hit: Point {
+  fit.near_misses(Int.max_value()) > 499_000 or any hit: Point {
     rank = @face.rank(hit)
-    @could_hit(hit, arrivals) and max(low.near_misses(rank), high.near_misses(-rank)) > 49_000
+    @could_hit(hit, arrivals) and max(low.near_misses(rank), high.near_misses(-rank)) > 499_000
   }
 }
 

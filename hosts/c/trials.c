@@ -538,6 +538,25 @@ static void try_edges_behind_microphones(void) {
     double speed = setup.sound_speed_mm_per_s - sign * setup.speed_uncertainty_mm_per_s;
     slide_to_edge(&setup, hear_off_by(&setup, source, speed, shares), other, sign * 512);
   }
+  printf("The slowest sound behind a microphone took %.0f ms\n", slowest_to_settle * 1e3);
+}
+
+// Midway between two microphones, moving outward looks just like a change of speed, so the places
+// that explain the timings make a strip. With the times early and late by turns, it's at its thinnest.
+static void try_edges_between_microphones(void) {
+  for (int i = 0; i < SOUNDS / 250; i++) {
+    archery_Ring rings[10];
+    double turn = any_turn(), sign = i % 2 ? 1 : -1;
+    archery_Setup setup = promised_target(rings, turn, true);
+    double radius = setup.face_diameter_um / 2e3 * (1 - between(0, 0.5) * between(0, 1));
+    Spot source = {radius * cos(turn), radius * sin(turn)};
+
+    double shares[4] = {sign, -sign, sign, -sign};
+    archery_IntArray4 times = hear_off_by(&setup, source, some_speed(&setup), shares);
+    times.data[0] += llround(sign * between(0, 12));
+    slide_to_edge(&setup, times, 2, sign * 64);
+  }
+  printf("The slowest sound between two microphones took %.0f ms\n", slowest_to_settle * 1e3);
 }
 
 // This is the exception to rule 3 that NOTES.md gives. It's a 3 on a face that's 20 m wide, midway
@@ -720,11 +739,6 @@ static void try_ranges(void) {
   try_best_fits();
   try_extremes(30, true);
   try_confidence(60, 90, 6000);
-}
-
-static void try_edges(void) {
-  try_edges_behind_microphones();
-  printf("The slowest sound at the edge between two answers took %.0f ms\n", slowest_to_settle * 1e3);
   try_running_out_of_work();
 }
 
@@ -779,7 +793,8 @@ int main(int count, char **arguments) {
   EXPECT(count == 2);
   if (strcmp(arguments[1], "basics") == 0) try_basics();
   else if (strcmp(arguments[1], "ranges") == 0) try_ranges();
-  else if (strcmp(arguments[1], "edges") == 0) try_edges();
+  else if (strcmp(arguments[1], "behind") == 0) try_edges_behind_microphones();
+  else if (strcmp(arguments[1], "between") == 0) try_edges_between_microphones();
   else if (strcmp(arguments[1], "warnings") == 0) try_warnings();
   else EXPECT(!"the argument names a part");
 }
