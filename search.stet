@@ -219,8 +219,9 @@ spec fn Search.is_tight(self, lead: Lead) -> Bool {
   }
 }
 
-// Returns none if no point in the patch can be allowed.
-fn Search.lead(self, patch: Patch, care: Care) -> Lead? {
+// Returns none if no point in the patch can be allowed. It's inline, since a call for each patch
+// costs an ordinary arrow 2%.
+inline fn Search.lead(self, patch: Patch, care: Care) -> Lead? {
   proved require every point: Point {
     if patch.has(point) { @face.surroundings().has(point) }
   }
