@@ -37,7 +37,7 @@ The owner has settled where they stop:
 - A setup's range of speeds is its speed, give or take its speed uncertainty. That's refused, with a reason of its own, if it's negative or takes either end outside 1 mm/s to 20 km/s. If the speed itself is outside those, that's the reason given.
 - A sound travels at one speed in the range, the same to all four microphones. It may be either end or any fraction between, and may differ from the last sound's. The verdict, the range of scores and the impact's uncertainty cover every place that explains the timings at one such speed.
 - If a place on the face explains the timings at the target's own speed, the impact is the one that a target with just that speed gives. Otherwise it's the best fit over the whole range, which is the place that needs the least timing error at any speed.
-- With a speed uncertainty of up to 3%, and microphones that are spread around the rim and timed to a microsecond or two, no arrow on a face of up to 122 cm is cut short.
+- With a speed uncertainty of up to 3%, and microphones that are spread around the rim and timed to a microsecond or two, nothing on a face of up to 122 cm is cut short. That goes for any arrow, and for timings that just fail to be an arrow's, which are rejected.
 - Calibrating gives a new target, whose range is those speeds of the old range at which the test sound's place explains its times, allowing for the error in each distance, the timing uncertainty and 3 µm for rounding. The ends are rounded outward to whole mm/s, but never past the old ends. Its own speed is their middle, rounded down, and all else is copied.
 - Calibrating refuses a place beyond the limits for a microphone, an error that's negative or over 20 m, and a sound that no speed in the old range explains. Each has its own reason, and they're checked in that order.
 - The microphones are taken to be in the plane of the face, and the arrow to be square to it.

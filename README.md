@@ -53,7 +53,7 @@ int main(void) {
 
 It needs a 64-bit processor and no heap. **Leave 77,824 bytes of stack** for a call, which is `archery_stet_stack` in the header. The library's own frames take about 6 KB of that, and the rest is a margin, which covers the C around them and which a release's checks assume. Too little stack isn't detected.
 
-At one exact speed, an arrow takes about 70 µs on a desktop, or 400 µs if it needs a judge. The slowest shot on an absurd setup took about 90 ms. With a range of speeds, an arrow takes 0.4 to 1.2 ms on average, the hardest on a 122 cm face took about 130 ms, and the slowest on an absurd setup about 0.5 s.
+At one exact speed, an arrow takes about 70 µs on a desktop, or 400 µs if it needs a judge. The slowest shot on an absurd setup took about 1.4 s. With a range of speeds, an arrow takes 0.4 to 2.3 ms on average, and the slowest shot on an absurd setup took about 3.6 s. On a 122 cm face with a range of 3%, the hardest sounds that a search found took about 0.25 s near a microphone, and **about 1 s** midway between two. Those are within nanoseconds of having another answer. No shot looks at more than 5.6 million patches of the search.
 
 **The answers are only as good as the two uncertainties.** `timing_uncertainty_ns` is the most that any one time can be out, and `speed_uncertainty_mm_per_s` is the most that the speed of sound can be. Leave that 0 only if you know the speed exactly.
 
@@ -149,7 +149,7 @@ The new target keeps just the speeds that explain that sound, and `archery_Targe
 | 5 m/s | Adding 46,000 ns | none | none | 73% |
 
 ## How it works
-A point *explains* the timings if an arrow there would give each gap between two arrivals, to within the uncertainty of both, at one speed in the range. The library searches all the points on a micrometre grid, by branch and bound in exact integers, with speeds as exact fractions. It finds the best fit on the face, at the target's own speed if there is one and otherwise over the range. Then it finds the lowest and highest scores that any explaining point earns, and the farthest such point. The search covers a square that's twice as wide as the face, so it sees when an arrow may have missed. A search that doesn't finish in 100,000 patches makes a second, careful pass, which follows each path's tangent to drop patches that only just fail. That's limited too, and if the work runs out (`was_cut_short`), what's unsettled goes to a judge. That flag is only about the score. If the work on the best fit or the farthest point runs out, the impact is a poorer fit or its uncertainty is too wide, with no flag. In one-off trials at one speed, that only made a difference when the microphones were in a bunch. With or without a range, the work on the best fit ran out for 0.1 to 0.2% of arrows that were beside a microphone.
+A point *explains* the timings if an arrow there would give each gap between two arrivals, to within the uncertainty of both, at one speed in the range. The library searches all the points on a micrometre grid, by branch and bound in exact integers, with speeds as exact fractions. It finds the best fit on the face, at the target's own speed if there is one and otherwise over the range. Then it finds the lowest and highest scores that any explaining point earns, and the farthest such point. The search covers a square that's twice as wide as the face, so it sees when an arrow may have missed. A search that doesn't finish in 100,000 patches makes a second, careful pass, which follows each path's tangent to drop patches that only just fail. That's limited to a million, and if the work runs out (`was_cut_short`), what's unsettled goes to a judge. That flag is only about the score. The search for the best fit only gets a second pass if it has found nothing. If the work on the best fit or the farthest point runs out, the impact is a poorer fit or its uncertainty is too wide, with no flag. In one-off trials at one speed, that only made a difference when the microphones were in a bunch. With or without a range, the work on the best fit ran out for 0.1 to 0.2% of arrows that were beside a microphone.
 
 For a doubtful shot, it samples the explaining points ever more finely until it has 200, and the confidence is the share of their likelihood that earns the score. Each point's likelihood is added up over the range of speeds.
 
@@ -170,7 +170,7 @@ These hold for every target and any four times. A point *explains* the timings i
 - Adding a speed uncertainty never moves an impact that the target would give without it.
 - Unless the shot is rejected, every explaining point in the square has a score in the reported range of scores, and is within the reported uncertainty of any impact that's given. A clear shot's range is one score.
 - Unless the work was cut short, a judge is only called when two explaining points really earn different scores.
-- A hit that could only have earned one score is clear, and timings that no impact on the face explains are rejected, unless the work is cut short. For those, that takes over 49,000 *near misses*, which are patches of the search that almost explain the timings and would have changed the answer. It isn't proved that a real arrow has fewer, and a rare one has more.
+- A hit that could only have earned one score is clear, and timings that no impact on the face explains are rejected, unless the work is cut short. For those, that takes over 499,000 *near misses*, which are patches of the search that almost explain the timings and would have changed the answer. It isn't proved that a real arrow has fewer, and on a far larger face than 122 cm, a rare one has more.
 - The score is always from `lowest_score` to `highest_score`. A rejected shot has no impact, and its score, range and confidence are all 0.
 - Confidence is 100 exactly when the shot is clear, is never more, and is 0 if there's no impact.
 - Every call ends and never panics, and scoring and calibrating never allocate.
@@ -192,8 +192,9 @@ These hold for every calibration.
 At run time, the only checks are those of the setup and the test sound, in `archery_Target_new` and `archery_Target_calibrate`.
 
 ## What's only tested
-- That the work isn't cut short when the microphones are spread around the rim or right on it, on faces from 2 to 122 cm. In a one-off trial of 2 million such arrows, with uncertainties of up to 1 ms, none was. Microphones in a bunch are tested too, down to 2° apart on the rim. In one-off trials, none of 30,000 arrows was cut short at 5° apart. At 2°, 2 of 4,932 clear hits went to a judge, and at 0.5°, timed to 10 ns or better, 4 of 715 did.
-- That the work is seldom cut short with a range of 3%, on faces from 4 to 122 cm with the microphones spread around the rim and timed to 1 or 2 µs. In one-off trials of 240,000 such arrows, most with every time as far out as it may be, none was. But a search for the hardest found some that are, about 4 cm from a microphone on a 122 cm face. NOTES.md rules that out, so it's a bug (REVIEWS.md). Far larger faces run out more often. Of arrows midway between two microphones, mostly with the worst times, 1 in 10,000 did on a 3.7 m face, 1 in 500 at 7.3 m and 2% at 19.5 m. With ordinary jitter, none of 20,000 did at 19.5 m.
+- That the work isn't cut short when the microphones are spread around the rim or right on it, on faces from 2 to 122 cm. In a one-off trial of 2 million such arrows, with uncertainties of up to 1 ms, none was. Microphones in a bunch are tested too, down to 2° apart on the rim. In one-off trials, none of 30,000 arrows was cut short at 5° apart, none of 10,000 at 2°, and none of 10,000 at 0.5°, timed to 10 ns or better.
+- That the work isn't cut short with a range of up to 3%, on faces from 4 to 122 cm with the microphones spread around the rim and timed to 1 or 2 µs. That goes for arrows, and for timings that just fail to be an arrow's. The hardest are behind a microphone or midway between two, so the trials slide such sounds to the nanosecond at which the answer changes. In a one-off trial of 3,600 slides, none was cut short even with a quarter of the work, and a search for the hardest found none that needs over 210,000 of the million patches.
+- That far larger faces are seldom cut short. Of over 20,000 arrows each on faces of 3.7, 7.3 and 19.5 m, midway between two microphones with every time as far out as it may be, none was in a one-off trial. The trials have one on a 20 m face that is.
 - That the work isn't cut short beside the line of an X ring of any size, on the same faces from 4 to 122 cm, with a range of 3% or none. In a one-off trial of 80,000 such arrows, with ordinary jitter, none was.
 - That an X ring changes neither the impact nor the points, and that a doubtful X or 10 is right about as often as its confidence says.
 - That the impact is the best fit, at one speed or over a range, and that its uncertainty isn't much too large.
