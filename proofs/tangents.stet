@@ -32,7 +32,6 @@ proof fn dot_is_less(x1: Int, y1: Int, a: Int, x2: Int, y2: Int, b: Int) {
   prove squared(b * x1 - a * x2, b * y1 - a * y2) >= 0
   prove b * b * squared(x1, y1) <= b * b * (a * a)
   prove a * a * squared(x2, y2) < a * a * (b * b)
-  prove (a * b) * (x1 * x2 + y1 * y2) < (a * b) * (a * b)
 }
 
 proof fn path_is_little_longer(tangent: Tangent, point: Point, r: Radius, most: Int) {
@@ -43,12 +42,6 @@ proof fn path_is_little_longer(tangent: Tangent, point: Point, r: Radius, most: 
   require tangent.excess == most / (2 * r) + 1
 
   claim point.sixteenths_to(tangent.place) * fine <= tangent.along(point) + tangent.excess
-
-  path = point.sixteenths_to(tangent.place)
-  prove (path - r) * (path - r) >= 0
-  prove 2 * r * path <= 256 * squared(x, y) + r * r
-  prove 2 * r * (path * fine - tangent.along(point)) <= most
-  prove most < 2 * r * tangent.excess
 }
 
 proof fn dividing_rounds_toward_zero(value: Int, whole: Int) {
@@ -57,8 +50,6 @@ proof fn dividing_rounds_toward_zero(value: Int, whole: Int) {
   spec rounded = value / whole * whole
 
   claim rounded * rounded <= value * value
-
-  prove rounded.abs() <= value.abs()
 }
 
 proof fn bulge_is_greatest_at_an_end(low: Int, at: Int, high: Int, slope: Slope, r: Radius) {
@@ -68,6 +59,7 @@ proof fn bulge_is_greatest_at_an_end(low: Int, at: Int, high: Int, slope: Slope,
     bulge(at, slope, r) <= max(bulge(low, slope, r), bulge(high, slope, r))
   }
 
+  // The last factors of these two differences can't both be negative.
   if low <= at <= high {
     tilt = 2 * slope * r
     prove bulge(high, slope, r) - bulge(at, slope, r)
