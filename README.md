@@ -53,7 +53,7 @@ int main(void) {
 
 It needs a 64-bit processor and no heap. **Leave 77,824 bytes of stack** for a call, which is `archery_stet_stack` in the header. The library's own frames take about 6 KB of that, and the rest is a margin, which covers the C around them and which a release's checks assume. Too little stack isn't detected.
 
-At one exact speed, an arrow takes about 70 µs on a desktop, or 400 µs if it needs a judge. The slowest shot on an absurd setup took about 1.4 s. With a range of speeds, an arrow takes 0.4 to 2.3 ms on average, and the slowest shot on an absurd setup took about 3.6 s. On a 122 cm face with a range of 3%, the hardest sounds that a search found took about 0.25 s near a microphone, and **about 1 s** midway between two. Those are within nanoseconds of having another answer. No shot looks at more than 5.6 million patches of the search.
+At one exact speed, an arrow takes about 70 µs on a desktop, or 400 µs if it needs a judge. The slowest shot on an absurd setup took about 1.4 s. With a range of speeds, an arrow takes 0.4 to 2.3 ms on average, and the slowest shot on an absurd setup took about 3.6 s. On a 122 cm face with a range of 3%, the hardest sounds that a search found took about 0.25 s near a microphone, and **about 1 s** midway between two. Those are within nanoseconds of having another answer. No shot looks at more than 5.1 million patches of the search.
 
 **The answers are only as good as the two uncertainties.** `timing_uncertainty_ns` is the most that any one time can be out, and `speed_uncertainty_mm_per_s` is the most that the speed of sound can be. Leave that 0 only if you know the speed exactly.
 
@@ -149,7 +149,7 @@ The new target keeps just the speeds that explain that sound, and `archery_Targe
 | 5 m/s | Adding 46,000 ns | none | none | 73% |
 
 ## How it works
-A point *explains* the timings if an arrow there would give each gap between two arrivals, to within the uncertainty of both, at one speed in the range. The library searches all the points on a micrometre grid, by branch and bound in exact integers, with speeds as exact fractions. It finds the best fit on the face, at the target's own speed if there is one and otherwise over the range. Then it finds the lowest and highest scores that any explaining point earns, and the farthest such point. The search covers a square that's twice as wide as the face, so it sees when an arrow may have missed. A search that doesn't finish in 100,000 patches makes a second, careful pass, which follows each path's tangent to drop patches that only just fail. That's limited to a million, and if the work runs out (`was_cut_short`), what's unsettled goes to a judge. That flag is only about the score. The search for the best fit only gets a second pass if it has found nothing. If the work on the best fit or the farthest point runs out, the impact is a poorer fit or its uncertainty is too wide, with no flag. In one-off trials at one speed, that only made a difference when the microphones were in a bunch. With or without a range, the work on the best fit ran out for 0.1 to 0.2% of arrows that were beside a microphone.
+A point *explains* the timings if an arrow there would give each gap between two arrivals, to within the uncertainty of both, at one speed in the range. The library searches all the points on a micrometre grid, by branch and bound in exact integers, with speeds as exact fractions. It finds the best fit on the face, at the target's own speed if there is one and otherwise over the range. Then it finds the lowest and highest scores that any explaining point earns, and the farthest such point. The search covers a square that's twice as wide as the face, so it sees when an arrow may have missed. After 100,000 patches a search turns careful, and follows each path's tangent to drop those that only just fail. It's limited to a million, and if the work runs out (`was_cut_short`), what's unsettled goes to a judge. That flag is only about the score. The search for the best fit only goes past 100,000 until it finds a first fit. If the work on the best fit or the farthest point runs out, the impact is a poorer fit or its uncertainty is too wide, with no flag. In one-off trials at one speed, that only made a difference when the microphones were in a bunch. With or without a range, the work on the best fit ran out for 0.1 to 0.2% of arrows that were beside a microphone.
 
 For a doubtful shot, it samples the explaining points ever more finely until it has 200, and the confidence is the share of their likelihood that earns the score. Each point's likelihood is added up over the range of speeds.
 
@@ -193,7 +193,7 @@ At run time, the only checks are those of the setup and the test sound, in `arch
 
 ## What's only tested
 - That the work isn't cut short when the microphones are spread around the rim or right on it, on faces from 2 to 122 cm. In a one-off trial of 2 million such arrows, with uncertainties of up to 1 ms, none was. Microphones in a bunch are tested too, down to 2° apart on the rim. In one-off trials, none of 30,000 arrows was cut short at 5° apart, none of 10,000 at 2°, and none of 10,000 at 0.5°, timed to 10 ns or better.
-- That the work isn't cut short with a range of up to 3%, on faces from 4 to 122 cm with the microphones spread around the rim and timed to 1 or 2 µs. That goes for arrows, and for timings that just fail to be an arrow's. The hardest are behind a microphone or midway between two, so the trials slide such sounds to the nanosecond at which the answer changes. In a one-off trial of 3,600 slides, none was cut short even with a quarter of the work, and a search for the hardest found none that needs over 210,000 of the million patches.
+- That the work isn't cut short with a range of up to 3%, on faces from 4 to 122 cm with the microphones spread around the rim and timed to 1 or 2 µs. That goes for arrows, and for timings that just fail to be an arrow's. The hardest are behind a microphone or midway between two, so the trials slide such sounds to the nanosecond at which the answer changes. In a one-off trial of 3,600 slides, none was cut short even with 250,000 careful patches, and a search for the hardest found none that needs over 310,000 of the million patches.
 - That far larger faces are seldom cut short. Of over 20,000 arrows each on faces of 3.7, 7.3 and 19.5 m, midway between two microphones with every time as far out as it may be, none was in a one-off trial. The trials have one on a 20 m face that is.
 - That the work isn't cut short beside the line of an X ring of any size, on the same faces from 4 to 122 cm, with a range of 3% or none. In a one-off trial of 80,000 such arrows, with ordinary jitter, none was.
 - That an X ring changes neither the impact nor the points, and that a doubtful X or 10 is right about as often as its confidence says.

@@ -300,9 +300,9 @@ pub data Shot {
   highest_is_x: Bool,
 }
 
-// How many patches a search's careful pass may look at, so that no shot holds up the firmware. The
-// longest passes follow a thin strip of places that just fail to fit, at two or three steps to the
-// micrometre. On a 122 cm face with a range of 3%, that takes up to about 200,000.
+// How many patches each search may look at, so that no shot holds up the firmware. The longest
+// searches follow a thin strip of places that just fail to fit, at two or three steps to the
+// micrometre. On a 122 cm face with a range of 3%, those take up to about 300,000.
 const max_steps = 1_000_000
 
 // Scores one sound, from when each microphone heard it. The times are in nanoseconds from any

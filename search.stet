@@ -8,6 +8,7 @@ part proofs/steps
 
 must not panic
 
+import hint
 import ./face { Face, max_rank }
 import ./plane { Patch, Point, centre, max_cuts }
 import ./sound { Sound }
@@ -91,61 +92,37 @@ spec fn Search.looks_promising(self, patch: Patch, bar: Int) -> Bool {
   }
 }
 
-// How many patches a quick pass may look at. A usual one takes a few hundred.
-const quick_steps = 100_000
-
-// Looks for a point that's better than the one that's `known`. If a quick pass doesn't finish, a
-// careful one looks at up to `max_steps` patches.
-pub fn Search.run(self, known: Point?, max_steps: Size) -> Answer {
-  proved require if known is some(point) { @allows(point) }
-
-  claim @is_answered_by(result, known, max_steps)
-
-  quick = @pass(known, min(max_steps, quick_steps), :quick)
-
-  // Any point that fits will settle the score, so a better fit isn't worth a long wait.
-  has_fit = @goal is :best_fit_on_face and quick.best != known
-  if quick.is_complete or has_fit { return quick }
-  @pass(quick.best, max_steps, :careful)
-}
-
-pub spec fn Search.is_answered_by(self, answer: Answer, known: Point?, max_steps: Int) -> Bool {
-  is_floor = every point: Point {
-    if @allows(point) { answer.floor <= @cost(point) }
-  }
-
-  is_allowed = if answer.best is some(best) { @allows(best) } else { known is none }
-  is_floor_reportable = answer.floor >= @least_conceivable()
-    and (answer.floor == @bar(answer.best) or @is_conceivable(answer.floor))
-
-  // It only gives up with nothing better to show if it met a near miss at about every other step.
-  has_tried = if answer.is_complete {
-    answer.floor == @bar(answer.best)
-  } else {
-    @bar(answer.best) < @bar(known) or max_steps <= 2 * (@near_misses(@bar(known)) + max_cuts)
-  }
-
-  is_floor and is_allowed and is_floor_reportable and has_tried
-}
-
-// A careful pass takes longer over each patch, and drops more of those in which nothing fits.
+// Care takes longer over each patch, and drops more of those in which nothing fits.
 type Care = quick | careful
 
-fn Search.pass(self, known: Point?, max_steps: Size, care: Care) -> Answer {
+// Looks at up to `max_steps` patches, for a point that's better than the one that's `known`. A
+// usual search takes a few hundred, so it only turns careful after `quick_steps`.
+pub fn Search.run(self, known: Point?, max_steps: Size, quick_steps: Size = 100_000) -> Answer {
   proved require if known is some(point) { @allows(point) }
 
-  claim @is_answered_by(result, known, max_steps)
-  claim result.best == known or @bar(result.best) < @bar(known)
+  claim every point: Point {
+    if @allows(point) { result.floor <= @cost(point) }
+  }
 
-  spec first_bar = @bar(known)
+  claim if result.best is some(best) { @allows(best) } else { known is none }
+  claim if result.is_complete { result.floor == @bar(result.best) }
+  claim result.floor >= @least_conceivable()
+  claim result.floor == @bar(result.best) or @is_conceivable(result.floor)
+
+  // It only gives up with nothing better to show if it met a near miss at about every other step.
+  claim if not result.is_complete and @bar(result.best) == @bar(known) {
+    max_steps <= 2 * (@near_misses(@bar(known)) + max_cuts)
+  }
+
+  first_bar = @bar(known)
   spec enough = @steps_for(@face.surroundings(), first_bar)
 
-  var best = known, bar = @bar(known), pending = Pending {}
-  if @lead(@face.surroundings(), care) is some(lead) { pending.push(lead) }
+  var best = known, bar = first_bar, pending = Pending {}
+  if @lead(@face.surroundings(), :quick) is some(lead) { pending.push(lead) }
 
   proof steps_at_start(self, pending.list(), first_bar)
   for step in 0..max_steps {
-    invariant bar == @bar(best), best == known or bar < first_bar
+    invariant bar == @bar(best), bar <= first_bar
     invariant if bar == first_bar { step + @steps_left(pending.list(), first_bar) <= enough }
     invariant every i in 0..pending.size { @is_tight(pending.leads[i]) }
     invariant if best is some(point) { @allows(point) } else { known is none }
@@ -153,6 +130,10 @@ fn Search.pass(self, known: Point?, max_steps: Size, care: Care) -> Answer {
     invariant every point: Point {
       if @allows(point) and @cost(point) < bar { pending.has(point) }
     }
+
+    // Any point that fits will settle the score, so a better fit isn't worth a long wait.
+    care: Care = if step < quick_steps { :quick } else { :careful }
+    if care is :careful and @goal is :best_fit_on_face and bar < first_bar { break }
 
     spec before = pending.list()
     lead = pending.pop() else break
@@ -219,9 +200,8 @@ spec fn Search.is_tight(self, lead: Lead) -> Bool {
   }
 }
 
-// Returns none if no point in the patch can be allowed. It's inline, since a call for each patch
-// costs an ordinary arrow 2%.
-inline fn Search.lead(self, patch: Patch, care: Care) -> Lead? {
+// Returns none if no point in the patch can be allowed.
+fn Search.lead(self, patch: Patch, care: Care) -> Lead? {
   proved require every point: Point {
     if patch.has(point) { @face.surroundings().has(point) }
   }
@@ -237,7 +217,10 @@ inline fn Search.lead(self, patch: Patch, care: Care) -> Lead? {
   misfit = @sound.least_misfit(patch)
   if misfit > @sound.tolerance { return none }
   if @goal is :best_fit_on_face and not @face.is_hit(patch.nearest_to(centre)) { return none }
-  if care is :careful and @sound.rules_out(patch) { return none }
+  if care is :careful {
+    hint.cold_path()  // This saves an ordinary arrow 2%.
+    if @sound.rules_out(patch) { return none }
+  }
 
   Lead { patch, floor: @least_cost(patch, misfit), misfit }
 }

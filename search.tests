@@ -60,9 +60,9 @@ fn Search.least_cost_of_all(self) -> Int? {
   costs.min()
 }
 
-test "a search agrees with trying every point" (scene: Scene, goal: Goal, care: Care) {
+test "a search agrees with trying every point" (scene: Scene, goal: Goal) {
   search = scene.search(goal)
-  answer = search.pass(none, 100_000, care)
+  answer = search.run(none, 100_000)
   least = search.least_cost_of_all()
   expect answer.is_complete
   expect (answer.best is none) == (least is none)
@@ -85,7 +85,18 @@ test "a search that runs out of steps has a true floor" (
   }
 }
 
-test "a careful pass finds just what a quick one does" (scene: Scene, goal: Goal) {
+test "a careful search finds what a quick one does, but settles for the first fit" (
+  scene: Scene,
+  goal: Goal,
+  quick_steps: FewSteps,
+) {
   search = scene.search(goal)
-  expect search.pass(none, 100_000, :careful) == search.pass(none, 100_000, :quick)
+  (quick, careful) = (search.run(none, 100_000), search.run(none, 100_000, quick_steps))
+  if goal is :best_fit_on_face and quick.best is not none {
+    expect careful.best is some(best)
+      and search.is_allowed(best)
+      and careful.floor <= search.cost(best)
+  } else {
+    expect careful == quick
+  }
 }

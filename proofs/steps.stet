@@ -1,4 +1,4 @@
-// Lemmas for Search.pass, which count its steps up to the first point that beats a bar.
+// Lemmas for Search.run, which count its steps up to the first point that beats a bar.
 
 part of search
 
