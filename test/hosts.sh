@@ -13,7 +13,7 @@ dist/scoreboard > dist/scoreboard.txt
 diff hosts/c/scoreboard.txt dist/scoreboard.txt
 
 compile hosts/c/trials.c
-parts="basics ranges behind between warnings"
+parts="basics targets ranges behind between warnings"
 pids=""
 for part in $parts; do
   dist/trials "$part" > "dist/$part.txt" &

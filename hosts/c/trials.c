@@ -778,6 +778,9 @@ static void try_basics(void) {
   try_layout(DIAMOND, "diamond", diamond);
   try_layout(LOPSIDED, "lopsided",
              (archery_PositionArray4){{{700000, 300000}, {-500000, -600000}, {-650000, 350000}, {450000, -600000}}});
+}
+
+static void try_other_targets(void) {
   try_rims();
   try_extremes(300, false);
   try_bunches();
@@ -792,6 +795,7 @@ static void try_basics(void) {
 int main(int count, char **arguments) {
   EXPECT(count == 2);
   if (strcmp(arguments[1], "basics") == 0) try_basics();
+  else if (strcmp(arguments[1], "targets") == 0) try_other_targets();
   else if (strcmp(arguments[1], "ranges") == 0) try_ranges();
   else if (strcmp(arguments[1], "behind") == 0) try_edges_behind_microphones();
   else if (strcmp(arguments[1], "between") == 0) try_edges_between_microphones();
