@@ -53,7 +53,7 @@ int main(void) {
 
 It needs a 64-bit processor and no heap. **Leave 77,824 bytes of stack** for a call, which is `archery_stet_stack` in the header. The library's own frames take about 6 KB of that, and the rest is a margin, which covers the C around them and which a release's checks assume. Too little stack isn't detected.
 
-At one exact speed, an arrow takes about 70 µs on a desktop, or 400 µs if it needs a judge. The slowest shot on an absurd setup took about 1.4 s. With a range of speeds, an arrow takes 0.4 to 2.3 ms on average, and the slowest shot on an absurd setup took about 3.6 s. On a 122 cm face with a range of 3%, the hardest sounds that a search found took about 0.25 s near a microphone, and **about 1 s** midway between two. Those are within nanoseconds of having another answer. No shot looks at more than 5.1 million patches of the search.
+At one exact speed, an arrow takes about 70 µs on a desktop, or 400 µs if it needs a judge. The slowest shot on an absurd setup took about 1.5 s. With a range of speeds, an arrow takes 0.4 to 2.3 ms on average, and the slowest shot on an absurd setup took about 3.1 s. On a 122 cm face with a range of 3%, the hardest sounds that a search found took about 0.25 s near a microphone, and **about 0.6 s** midway between two. Those are within nanoseconds of having another answer. No shot looks at more than 5.1 million patches of the search.
 
 **The answers are only as good as the two uncertainties.** `timing_uncertainty_ns` is the most that any one time can be out, and `speed_uncertainty_mm_per_s` is the most that the speed of sound can be. Leave that 0 only if you know the speed exactly.
 
@@ -193,7 +193,7 @@ At run time, the only checks are those of the setup and the test sound, in `arch
 
 ## What's only tested
 - That the work isn't cut short when the microphones are spread around the rim or right on it, on faces from 2 to 122 cm. In a one-off trial of 2 million such arrows, with uncertainties of up to 1 ms, none was. Microphones in a bunch are tested too, down to 2° apart on the rim. In one-off trials, none of 30,000 arrows was cut short at 5° apart, none of 10,000 at 2°, and none of 10,000 at 0.5°, timed to 10 ns or better.
-- That the work isn't cut short with a range of up to 3%, on faces from 4 to 122 cm with the microphones spread around the rim and timed to 1 or 2 µs. That goes for arrows, and for timings that just fail to be an arrow's. The hardest are behind a microphone or midway between two, so the trials slide such sounds to the nanosecond at which the answer changes. In a one-off trial of 3,600 slides, none was cut short even with 250,000 careful patches, and a search for the hardest found none that needs over 310,000 of the million patches.
+- That the work isn't cut short with a range of up to 3%, on faces from 4 to 122 cm with the microphones spread around the rim and timed to 1 or 2 µs. That goes for arrows, and for timings that just fail to be an arrow's. The hardest are behind a microphone or midway between two, so the trials slide such sounds to the nanosecond at which the answer changes. In a one-off trial of 3,600 slides, none was cut short, and a search for the hardest found none that needs over 310,000 of the million patches.
 - That far larger faces are seldom cut short. Of over 20,000 arrows each on faces of 3.7, 7.3 and 19.5 m, midway between two microphones with every time as far out as it may be, none was in a one-off trial. The trials have one on a 20 m face that is.
 - That the work isn't cut short beside the line of an X ring of any size, on the same faces from 4 to 122 cm, with a range of 3% or none. In a one-off trial of 80,000 such arrows, with ordinary jitter, none was.
 - That an X ring changes neither the impact nor the points, and that a doubtful X or 10 is right about as often as its confidence says.
