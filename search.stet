@@ -8,7 +8,6 @@ part proofs/steps
 
 must not panic
 
-import hint
 import ./face { Face, max_rank }
 import ./plane { Patch, Point, centre, max_cuts }
 import ./sound { Sound }
@@ -200,8 +199,9 @@ spec fn Search.is_tight(self, lead: Lead) -> Bool {
   }
 }
 
-// Returns none if no point in the patch can be allowed.
-fn Search.lead(self, patch: Patch, care: Care) -> Lead? {
+// Returns none if no point in the patch can be allowed. It's inline, since a call for each patch
+// costs an ordinary arrow 2%.
+inline fn Search.lead(self, patch: Patch, care: Care) -> Lead? {
   proved require every point: Point {
     if patch.has(point) { @face.surroundings().has(point) }
   }
@@ -217,10 +217,7 @@ fn Search.lead(self, patch: Patch, care: Care) -> Lead? {
   misfit = @sound.least_misfit(patch)
   if misfit > @sound.tolerance { return none }
   if @goal is :best_fit_on_face and not @face.is_hit(patch.nearest_to(centre)) { return none }
-  if care is :careful {
-    hint.cold_path()  // This saves an ordinary arrow 2%.
-    if @sound.rules_out(patch) { return none }
-  }
+  if care is :careful and @sound.rules_out(patch) { return none }
 
   Lead { patch, floor: @least_cost(patch, misfit), misfit }
 }

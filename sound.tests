@@ -1,4 +1,3 @@
-import arrays
 import ./plane { Span, centre }
 
 // Sound covers a millimetre in 4 us here, and the microphones are 500 mm from the centre.
@@ -90,8 +89,11 @@ test "times that only the slowest speed could explain aren't too far apart" {
 // No place is more than 1,000 mm further from 2 than from 0.
 fn from_behind(heard_by: Microphones, late_ns: Int) -> Sound {
   source = Point { x: 318_000, y: 424_000 }
-  var arrivals =
-    arrays.map(heard_by.places, place => source.distance(place) * 1_000_000 / heard_by.slowest)
+  var arrivals = [0; 4]
+  for i, place in heard_by.places {
+    arrivals[i] = source.distance(place) * 1_000_000 / heard_by.slowest
+  }
+
   arrivals[0] -= 1_000
   arrivals[2] = arrivals[0] + 1_000_000_000_000 / heard_by.slowest + late_ns
   heard_by.hear(arrivals) else panic("the gaps are short")
