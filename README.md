@@ -6,7 +6,7 @@ A library for an electronic target's C firmware. It takes the times at which fou
 |-|-|
 | `clear` | Every place on or near the face where the arrow could be earns this score. |
 | `needs_judge` | The timings allow scores from `lowest_score` to `highest_score`, which is an X if `highest_is_x`. `score` and `is_x` are the best fit's. |
-| `rejected` | No single impact on the face could explain the timings. The score is 0. |
+| `rejected` | No single impact on the face could explain the timings. The score is 0, and no judge is called, even if an echo spoiled a real arrow's timings. |
 
 ## Using it
 This builds the library, and runs a caller that scores a simulated round, and then one in warm air, before and after calibrating:
@@ -50,6 +50,8 @@ int main(void) {
   }
 }
 ```
+
+A ring's diameter is measured to the outside of its line. The times may count from any moment, but the firmware has to undo any wrap of its clock between them.
 
 It needs a 64-bit processor and no heap. **Leave 77,824 bytes of stack** for a call, which is `archery_stet_stack` in the header. The library's own frames take about 6 KB of that, and the rest is a margin, which covers the C around them and which a release's checks assume. Too little stack isn't detected.
 
@@ -118,6 +120,8 @@ An echo at one microphone whose path is under 2 cm longer can pass for jitter. I
 | Echoes at one microphone, under 2 cm longer, that go through with the wrong score | 0.2% | 0.1% | 0.4% | 1.3% | 3% |
 | The farthest that one of those echoes moved an impact | 5 mm | 8 mm | 20 mm | 33 mm | 50 mm |
 
+With a range, a doubtful shot may show the less likely score, since the target's own speed places the impact. Its confidence says so.
+
 A range lets an echo pass for a change of speed. At 10,290, which is 3%, even 0.01% of the longer echoes weren't rejected. The other false sounds in the first table passed about as often as they do at one speed, except that knocks through the wood passed twice as often on the lopsided layout. At 3%, the diamond sent 42% of arrows to a judge, and the lopsided layout 34%.
 
 **Calibrating narrows the range.** Make a test sound at a known place in the face's plane, such as a clicker on the frame. Give its times, its place, and the most that its distance to any one microphone may be out:
@@ -131,6 +135,8 @@ if (narrow.kind == archery_TargetOrBadCalibration_ok) { /* Score with &narrow.ok
 The new target keeps just the speeds that explain that sound, and `archery_Target_slowest_speed_mm_per_s` and `archery_Target_fastest_speed_mm_per_s` read any target's range. Put the clicker near one microphone and far from another, since a sound that's equally far from all four tells nothing. The click above narrows a range of 12,000 mm/s to under 700, and about 4% of arrows then go to a judge.
 
 **A calibration lasts only while the air stays the same.** Half a degree can take the speed out of a range that narrow. Arrows can then be thrown out or get the wrong score, and the library can't tell. So calibrate often, and start each time from the first target, which is unchanged. A calibrated target can be calibrated again, but its range can only get narrower. If the first target refuses with `no_speed_explains`, the air is outside its range, or the click was badly timed or measured.
+
+**An echo in a test sound can be accepted, and lose the true speed,** since that sound isn't honestly timed. In air at 343,000 mm/s, the click above gives a range of 343,998 to 344,049 mm/s if its first path is 5 mm longer.
 
 ## Wind
 **A light wind throws arrows out and passes wrong scores,** and the library can't tell. In 3 m/s across the face, a 9 at (-67, 0) mm has just the times of a 10 in still air, and is a clear 10. **A range of speeds is no cure.** A wind speeds a sound to one microphone and slows it to another, and a range only allows one speed to all four.
