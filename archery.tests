@@ -1,37 +1,13 @@
 import math { tau }
 import random
-
-fn ten_rings_in(face_um: Int) -> List<Ring> {
-  List.filled_by(10, i => Ring { diameter_um: face_um / 10 * (i + 1), points: u16(10 - i) })
+import ./tests/model {
+  arrivals_from, error_um, flight_ns, is_true_x, jittered_arrivals, polar, some_speed, true_percent,
+  true_percent_over_range, true_score,
 }
-
-const ten_rings = ten_rings_in(1_220_000)
-
-fn at(x_um: Int, y_um: Int) -> Position { Position { x_um, y_um } }
-
-const corners = [
-  at(650_000, 650_000),
-  at(-650_000, 650_000),
-  at(-650_000, -650_000),
-  at(650_000, -650_000),
-]
-
-fn club_setup() -> Setup {
-  Setup {
-    microphones: corners,
-    sound_speed_mm_per_s: 343_000,
-    timing_uncertainty_ns: 2_000,
-    rings: ten_rings,
-    face_diameter_um: 1_260_000,
-    shaft_diameter_um: 6_000,
-    speed_uncertainty_mm_per_s: 0,
-    x_ring_diameter_um: 0,
-  }
-}
-
-fn with_rings(rings: [(Int, u16)]) -> Target {
-  listed = rings.map(((diameter_um, points)) => Ring { diameter_um, points })
-  Target.new(Setup { ..club_setup(), rings: listed })
+import ./tests/setups {
+  all_layouts, all_weather_setup, at, borderless_setup, club_setup, club_with_xs, corners,
+  diamond_setup, inside_the_rings, layouts_around_the_rim, range_of, rectangle, rim_setup,
+  ten_rings, ten_rings_in, with_rings, with_x_ring,
 }
 
 test "a face and a shaft need a size" {
@@ -72,35 +48,6 @@ test "the speed and the uncertainty are positive, and within range" {
     ..club_setup(),
     timing_uncertainty_ns: jitter,
   }) fails :timing_uncertainty
-}
-
-// What follows is a model in floats, which shares no code with the library.
-
-fn whole(number: F64) -> Int { number.round().to_int() else panic("it's finite") }
-
-fn flight_ns(setup: Setup, microphone: Position, x_um: F64, y_um: F64) -> F64 {
-  um = (x_um - F64(microphone.x_um)).hypot(y_um - F64(microphone.y_um))
-  um * 1e6 / F64(setup.sound_speed_mm_per_s)
-}
-
-// The times at which the microphones would hear a sound from a place, if they were perfect.
-fn arrivals_from(setup: Setup, x_um: F64, y_um: F64) -> [Int; 4] {
-  var arrivals = [0; 4]
-  for i, microphone in setup.microphones {
-    ns = flight_ns(setup, microphone, x_um, y_um)
-    arrivals[i] = 7_000_000_000 + whole(ns)
-  }
-
-  arrivals
-}
-
-fn true_score(setup: Setup, x_um: F64, y_um: F64) -> u16 {
-  inner_edge = x_um.hypot(y_um) - F64(setup.shaft_diameter_um) / 2.0
-  setup.rings.first_where(ring => inner_edge <= F64(ring.diameter_um) / 2.0)?.points else 0
-}
-
-fn error_um(impact: Impact, x_um: F64, y_um: F64) -> F64 {
-  (F64(impact.position.x_um) - x_um).hypot(F64(impact.position.y_um) - y_um)
 }
 
 fn shoot(x_mm: F64, y_mm: F64) -> Shot {
@@ -150,13 +97,7 @@ test "a line between rings of the same value needs no judge" {
 // The arrow is between grid points, and each time is within 1 ns of as far out as it may be. The
 // grid points that touch the line are over 1 um away, and once failed to explain the timings.
 test "an arrow that touches a line by a few nanometres isn't passed with the lower score" {
-  microphones = [
-    at(931_000, 382_000),
-    at(-931_000, 382_000),
-    at(-931_000, -382_000),
-    at(931_000, -382_000),
-  ]
-
+  microphones = rectangle(931_000, 382_000)
   setup = Setup { ..club_setup(), microphones }
   (x, y) = (63_999.97, 33.5)
   arrivals = [2_760_131, 3_109_280, 3_109_350, 2_760_210]
@@ -231,25 +172,9 @@ test "a shot that's cut short is neither thrown out nor passed by mistake" {
   expect target.score_within(arrivals, 0).impact is none
 }
 
-// Here an arrow can land behind a microphone, where the timings say little and the work is longest.
-const inside_the_rings = [
-  at(400_000, 400_000),
-  at(-400_000, 400_000),
-  at(-400_000, -400_000),
-  at(400_000, -400_000),
-]
-
-// The others are a diamond that's just outside the face, and a lopsided frame.
-const layouts = [
-  corners,
-  [at(640_000, 0), at(0, 640_000), at(-640_000, 0), at(0, -640_000)],
-  [at(700_000, 300_000), at(-500_000, -600_000), at(-650_000, 350_000), at(450_000, -600_000)],
-  inside_the_rings,
-]
-
 test "a real arrow is found, and only goes through with its true score" (seed: u64) {
   var rng = random.new(seed)
-  for microphones in layouts {
+  for microphones in all_layouts {
     limit = [20, 2_000, 50_000][rng.below(3)]
     setup = Setup { ..club_setup(), microphones, timing_uncertainty_ns: limit }
 
@@ -268,22 +193,6 @@ test "a real arrow is found, and only goes through with its true score" (seed: u
     expect shot.verdict == :needs_judge or shot.score == true_score(setup, x, y)
     if shot.impact is some(impact) { expect error_um(impact, x, y) <= F64(impact.uncertainty_um) }
   }
-}
-
-// A face with no border, and a microphone right on its rim at each of these angles.
-fn rim_setup(rings: [Ring], degrees: [F64; 4]) -> Setup {
-  diameter_um = rings[rings.size - 1].diameter_um
-  var microphones = corners
-  for i, angle in degrees {
-    (x, y) = polar(F64(diameter_um) / 2.0, angle)
-    microphones[i] = at(whole(x), whole(y))
-  }
-
-  Setup { ..club_setup(), microphones, rings, face_diameter_um: diameter_um }
-}
-
-fn polar(radius: F64, degrees: F64) -> (F64, F64) {
-  (radius * degrees.to_radians().cos(), radius * degrees.to_radians().sin())
 }
 
 // The rings of the 20 cm face are 10 mm wide. Each arrow's inner edge is in the middle of a ring.
@@ -336,7 +245,7 @@ test "a clear hit goes through when the microphones are in a bunch" {
     at(192_863, -336_412),
   ]
   rings = ten_rings_in(775_550)
-  setup = Setup { ..rim_setup(rings, [0.0; 4]), microphones, timing_uncertainty_ns: 15 }
+  setup = Setup { ..borderless_setup(rings, microphones), timing_uncertainty_ns: 15 }
   shot = Target.new(setup).score([0, -85_363, -174_256, -266_409])
   expect shot.verdict == :clear and shot.score == 1 and not shot.was_cut_short
 }
@@ -350,7 +259,7 @@ test "a clear hit goes through when the microphones almost touch" {
     at(32_873, -275_153),
   ]
   rings = ten_rings_in(554_220)
-  setup = Setup { ..rim_setup(rings, [0.0; 4]), microphones, timing_uncertainty_ns: 3 }
+  setup = Setup { ..borderless_setup(rings, microphones), timing_uncertainty_ns: 3 }
   shot = Target.new(setup).score([0, 7_586, 15_833, 20_738])
   expect shot.verdict == :clear and shot.score == 1 and not shot.was_cut_short
 }
@@ -382,29 +291,6 @@ test "doubtful scores are right about as often as their confidence says" {
   expect (promised - right).abs() <= 3 * shots
 }
 
-// The chance of a score, by trying every 2 mm of the searched square. Each place counts in
-// proportion to the range of moments at which an arrow there could have struck.
-fn true_percent(setup: Setup, arrivals: [Int; 4], score: u16) -> F64 {
-  reach = setup.face_diameter_um + setup.shaft_diameter_um
-  var agreeing = 0.0, total = 0.0
-  for x in -reach..=reach by 2_000 {
-    for y in -reach..=reach by 2_000 {
-      var earliest = F64.infinity(), latest = -F64.infinity()
-      for i, microphone in setup.microphones {
-        struck = F64(arrivals[i]) - flight_ns(setup, microphone, F64(x), F64(y))
-        (earliest, latest) = (min(earliest, struck), max(latest, struck))
-      }
-
-      moments = 2.0 * F64(setup.timing_uncertainty_ns) - (latest - earliest)
-      if moments <= 0.0 { continue }
-      total += moments
-      if true_score(setup, F64(x), F64(y)) == score { agreeing += moments }
-    }
-  }
-
-  100.0 * agreeing / total
-}
-
 // The arrow could be anywhere on a sliver that's nearly 40 cm long, and is mostly off the face.
 test "a shot that probably missed the face isn't called nearly certain" {
   setup = Setup {
@@ -418,9 +304,6 @@ test "a shot that probably missed the face isn't called nearly certain" {
   expect (F64(shot.confidence_percent) - true_percent(setup, arrivals, 1)).abs() <= 5.0
 }
 
-// The air may be 10 degrees warmer or cooler than the setup expects.
-fn all_weather_setup() -> Setup { Setup { ..club_setup(), speed_uncertainty_mm_per_s: 6_000 } }
-
 fn with_speeds(speed: Int, uncertainty: Int) -> (Int, Int) {
   target = Target.new(Setup {
     ..club_setup(),
@@ -428,7 +311,7 @@ fn with_speeds(speed: Int, uncertainty: Int) -> (Int, Int) {
     speed_uncertainty_mm_per_s: uncertainty,
   })
 
-  (target.slowest_speed_mm_per_s(), target.fastest_speed_mm_per_s())
+  range_of(target)
 }
 
 test "both ends of a range of speeds keep the limits on speed" {
@@ -484,34 +367,11 @@ test "an arrow that the setup's own speed would throw out gets the best fit over
   expect error_um(impact, x, y) <= 100.0
 }
 
-// The times of a sound at any speed, each as early or as late as it may be, or else exact.
-fn jittered_arrivals(
-  setup: Setup,
-  x_um: F64,
-  y_um: F64,
-  speed: F64,
-  edit rng: random.Rng,
-) -> [Int; 4] {
-  var arrivals = [0; 4]
-  for i, microphone in setup.microphones {
-    ns = flight_ns(setup, microphone, x_um, y_um) * F64(setup.sound_speed_mm_per_s) / speed
-    arrivals[i] = whole(ns) + (setup.timing_uncertainty_ns - 1) * rng.between(-1, 1)
-  }
-
-  arrivals
-}
-
-// Either end of the range, or a fraction between them.
-fn some_speed(setup: Setup, edit rng: random.Rng) -> F64 {
-  share = [-1.0, 1.0, 2.0 * rng.float() - 1.0][rng.below(3)]
-  F64(setup.sound_speed_mm_per_s) + share * F64(setup.speed_uncertainty_mm_per_s)
-}
-
 test "an arrow at any speed in the range only goes through with its true score" (seed: u64) {
   var rng = random.new(seed)
   setup = Setup {
     ..club_setup(),
-    microphones: layouts[rng.below(3)],
+    microphones: layouts_around_the_rim[rng.below(3)],
     timing_uncertainty_ns: [1_000, 2_000][rng.below(2)],
     speed_uncertainty_mm_per_s: [1, 600, 6_000, 10_290][rng.below(4)],
   }
@@ -526,32 +386,6 @@ test "an arrow at any speed in the range only goes through with its true score" 
   expect shot.lowest_score <= true_score(setup, x, y) <= shot.highest_score
   expect shot.verdict == :needs_judge or shot.score == true_score(setup, x, y)
   expect shot.impact is some(impact) and error_um(impact, x, y) <= F64(impact.uncertainty_um)
-}
-
-// The chance of a score, by trying every 0.2 mm within 16 mm of a place, at 101 speeds.
-fn true_percent_over_range(setup: Setup, arrivals: [Int; 4], near: Position, score: u16) -> F64 {
-  var agreeing = 0.0, total = 0.0
-  for x in near.x_um - 16_000..=near.x_um + 16_000 by 200 {
-    for y in near.y_um - 16_000..=near.y_um + 16_000 by 200 {
-      flights = setup.microphones.map(microphone => flight_ns(setup, microphone, F64(x), F64(y)))
-      for step in -50..=50 {
-        own = F64(setup.sound_speed_mm_per_s)
-        speed = own + F64(step * setup.speed_uncertainty_mm_per_s) / 50.5
-        var earliest = F64.infinity(), latest = -F64.infinity()
-        for i in 0..4 {
-          struck = F64(arrivals[i] - arrivals[0]) - flights[i] * own / speed
-          (earliest, latest) = (min(earliest, struck), max(latest, struck))
-        }
-
-        moments = 2.0 * F64(setup.timing_uncertainty_ns) - (latest - earliest)
-        if moments <= 0.0 { continue }
-        total += moments
-        if true_score(setup, F64(x), F64(y)) == score { agreeing += moments }
-      }
-    }
-  }
-
-  100.0 * agreeing / total
 }
 
 // On the centre line, every speed has a place that fits. Away from it, only some do.
@@ -572,8 +406,6 @@ test "confidence takes every speed in the range to be equally likely" {
   expect (F64(shot.confidence_percent) - truth).abs() <= 5.0
 }
 
-fn Target.range(self) -> (Int, Int) { (@slowest_speed_mm_per_s(), @fastest_speed_mm_per_s()) }
-
 // A clicker that's near microphone 0, and whose distances are known to 0.1 mm.
 fn click(target: Target, arrivals: [Int; 4]) -> Target {
   target.calibrate(arrivals, at(600_000, 600_000), 100)
@@ -584,18 +416,18 @@ const click_at_348 = [0, 3_391_634, 4_876_598, 3_391_634]
 test "calibrating narrows the range, and settles a shot that needed a judge" {
   wide = Target.new(all_weather_setup())
   narrow = click(wide, click_at_348)
-  (slowest, fastest) = narrow.range()
+  (slowest, fastest) = range_of(narrow)
   expect 347_671 <= slowest <= 347_673 and 348_327 <= fastest <= 348_329
 
   shot = narrow.score([0, 0, 995_103, 995_103])
   expect shot.verdict == :clear and shot.score == 6
   expect wide.score([0, 0, 995_103, 995_103]).verdict == :needs_judge
-  expect wide.range() == (337_000, 349_000)
+  expect range_of(wide) == (337_000, 349_000)
 }
 
 test "a calibrated range stops at the old one's end, and a sound beyond that is refused" {
   wide = Target.new(all_weather_setup())
-  (slowest, fastest) = click(wide, [0, 3_381_917, 4_862_626, 3_381_917]).range()
+  (slowest, fastest) = range_of(click(wide, [0, 3_381_917, 4_862_626, 3_381_917]))
   expect 348_670 <= slowest <= 348_672 and fastest == 349_000
   expect click(wide, [0, 3_324_758, 4_780_440, 3_324_758]) fails :no_speed_explains
   expect click(wide, [Int.max_value(), Int.min_value(), 0, 0]) fails :no_speed_explains
@@ -606,7 +438,7 @@ test "a calibrated target can be calibrated again, but only within its own range
   expect click(narrow, click_at_348) == narrow
 
   warmer = arrivals_from(Setup { ..club_setup(), sound_speed_mm_per_s: 348_400 }, 600e3, 600e3)
-  expect click(narrow, warmer).range() == (348_072, narrow.range().1)
+  expect range_of(click(narrow, warmer)) == (348_072, range_of(narrow).1)
   expect click(narrow, [0, 3_381_917, 4_862_626, 3_381_917]) fails :no_speed_explains
 }
 
@@ -638,7 +470,7 @@ test "a test sound is refused unless one speed explains all of its gaps" {
 // The sound is really up to the error away from its place, which may be off the face.
 test "calibrating keeps the true speed, and arrows at that speed keep their scores" (seed: u64) {
   var rng = random.new(seed)
-  setup = Setup { ..all_weather_setup(), microphones: layouts[rng.below(3)] }
+  setup = Setup { ..all_weather_setup(), microphones: layouts_around_the_rim[rng.below(3)] }
   speed = some_speed(setup, edit rng)
   var target = Target.new(setup)
   for _ in 0..3 {
@@ -646,9 +478,9 @@ test "calibrating keeps the true speed, and arrows at that speed keep their scor
     error = [0, 100, 5_000][rng.below(3)]
     (dx, dy) = polar(F64(error), rng.float() * 360.0)
     arrivals = jittered_arrivals(setup, F64(place.x_um) + dx, F64(place.y_um) + dy, speed, edit rng)
-    (old_slowest, old_fastest) = target.range()
+    (old_slowest, old_fastest) = range_of(target)
     target = target.calibrate(arrivals, place, error)
-    (slowest, fastest) = target.range()
+    (slowest, fastest) = range_of(target)
     expect old_slowest <= slowest
       and F64(slowest) <= speed <= F64(fastest)
       and fastest <= old_fastest
@@ -658,10 +490,6 @@ test "calibrating keeps the true speed, and arrows at that speed keep their scor
   shot = target.score(jittered_arrivals(setup, x, y, speed, edit rng))
   expect shot.verdict != :rejected and not shot.was_cut_short
   expect shot.lowest_score <= true_score(setup, x, y) <= shot.highest_score
-}
-
-fn with_x_ring(setup: Setup, x_ring_diameter_um: Int) -> Target {
-  Target.new(Setup { ..setup, x_ring_diameter_um })
 }
 
 test "an X ring is smaller than the innermost ring" {
@@ -682,12 +510,9 @@ test "an X ring doesn't count toward max_rings" {
   expect with_x_ring(Setup { ..club_setup(), rings }, 500) succeeds
 }
 
-// The X ring ends at 30.5 mm, so a shaft touches it from up to 33.5 mm out.
-fn x_setup() -> Setup { Setup { ..club_setup(), x_ring_diameter_um: 61_000 } }
-
 // The verdict, the score and its mark, and the range of scores and its mark.
 fn call_with_xs(arrivals: [Int; 4]) -> (Verdict, u16, Bool, u16, u16, Bool) {
-  shot = Target.new(x_setup()).score(arrivals)
+  shot = Target.new(club_with_xs()).score(arrivals)
   (shot.verdict, shot.score, shot.is_x, shot.lowest_score, shot.highest_score, shot.highest_is_x)
 }
 
@@ -702,7 +527,7 @@ test call_with_xs {
 
 test "an arrow that may or may not touch the X ring goes to a judge" {
   (y, is_x) = each((33_300.0, true), (33_700.0, false))
-  arrivals = arrivals_from(x_setup(), 0.0, y)
+  arrivals = arrivals_from(club_with_xs(), 0.0, y)
   expect call_with_xs(arrivals) == (:needs_judge, 10, is_x, 10, 10, true)
 }
 
@@ -714,7 +539,7 @@ test "a face with no X ring gives a clear 10 and no X" {
 test "an X is worth the innermost ring's points, whatever those are" {
   points: u16 = each(0, 5, 65_535)
   rings = [Ring { diameter_um: 122_000, points }]
-  shot = Target.new(Setup { ..x_setup(), rings }).score([0; 4])
+  shot = Target.new(Setup { ..club_with_xs(), rings }).score([0; 4])
   expect shot.verdict == :clear and shot.is_x
   expect shot.score == points and shot.lowest_score == points and shot.highest_score == points
 }
@@ -731,8 +556,8 @@ test "a calibrated target keeps its X ring" {
 }
 
 test "a shot that's cut short beside the X ring isn't passed, and may still be an X" {
-  arrivals = arrivals_from(x_setup(), 33_600.0, 0.0)
-  (target, plain) = (Target.new(x_setup()), Target.new(club_setup()))
+  arrivals = arrivals_from(club_with_xs(), 33_600.0, 0.0)
+  (target, plain) = (Target.new(club_with_xs()), Target.new(club_setup()))
   for steps in 0..300 {
     shot = target.score_within(arrivals, steps)
     expect shot.verdict == :needs_judge and shot.highest_score == 10 and shot.highest_is_x
@@ -741,16 +566,11 @@ test "a shot that's cut short beside the X ring isn't passed, and may still be a
   }
 }
 
-fn is_true_x(setup: Setup, x_um: F64, y_um: F64) -> Bool {
-  inner_edge = x_um.hypot(y_um) - F64(setup.shaft_diameter_um) / 2.0
-  setup.x_ring_diameter_um > 0 and inner_edge <= F64(setup.x_ring_diameter_um) / 2.0
-}
-
 test "an arrow near the X ring only goes through with its true mark" (seed: u64) {
   var rng = random.new(seed)
   setup = Setup {
     ..club_setup(),
-    microphones: layouts[rng.below(4)],
+    microphones: all_layouts[rng.below(4)],
     timing_uncertainty_ns: [20, 2_000, 50_000][rng.below(3)],
     speed_uncertainty_mm_per_s: [0, 6_000][rng.below(2)],
     x_ring_diameter_um: [1, 61_000, 121_999][rng.below(3)],
@@ -775,7 +595,7 @@ test "an arrow near the X ring only goes through with its true mark" (seed: u64)
 // The arrow could be anywhere in a square whose corners are 0.97 mm from it along the axes.
 test "confidence is even on the X ring's line, and rises to each side" {
   percents = [32.4, 33.0, 33.49, 34.0, 34.6].map(y => {
-    Target.new(x_setup()).score(arrivals_from(x_setup(), 0.0, y * 1e3)).confidence_percent
+    Target.new(club_with_xs()).score(arrivals_from(club_with_xs(), 0.0, y * 1e3)).confidence_percent
   })
 
   expect percents[0] == 100 and percents[4] == 100 and 47 <= percents[2] <= 55
@@ -784,24 +604,24 @@ test "confidence is even on the X ring's line, and rises to each side" {
 
 test "doubtful Xs and 10s are right about as often as their confidence says" {
   var rng = random.new(1), promised = 0, right = 0, shots = 0
-  target = Target.new(x_setup())
+  target = Target.new(club_with_xs())
   while shots < 1_000 {
     (x, y) = polar(F64(33_500 + rng.between(-3_000, 3_000)), rng.float() * 360.0)
-    var arrivals = arrivals_from(x_setup(), x, y)
+    var arrivals = arrivals_from(club_with_xs(), x, y)
     for edit time in arrivals { time += rng.between(-1_999, 1_999) }
 
     shot = target.score(arrivals)
     if shot.verdict != :needs_judge { continue }
     shots += 1
     promised += Int(shot.confidence_percent)
-    if shot.is_x == is_true_x(x_setup(), x, y) { right += 100 }
+    if shot.is_x == is_true_x(club_with_xs(), x, y) { right += 100 }
   }
 
   expect (promised - right).abs() <= 3 * shots
 }
 
 fn call_timed_to(timing_uncertainty_ns: Int, arrivals: [Int; 4]) -> (Verdict, u16, u16) {
-  shot = Target.new(Setup { ..x_setup(), timing_uncertainty_ns }).score(arrivals)
+  shot = Target.new(Setup { ..club_with_xs(), timing_uncertainty_ns }).score(arrivals)
   (shot.verdict, shot.lowest_score, shot.highest_score)
 }
 
@@ -829,17 +649,6 @@ test "microphones in front of the face can pass a wrong score, unless the uncert
   expect call_timed_to(each(23_000, 29_200), arrivals) == (:needs_judge, 1, 2)
 }
 
-// The microphones are just outside a face with no border, and the speed is known to 3%.
-fn diamond_setup() -> Setup {
-  Setup {
-    ..club_setup(),
-    microphones: layouts[1],
-    face_diameter_um: 1_220_000,
-    timing_uncertainty_ns: 1_000,
-    speed_uncertainty_mm_per_s: 10_290,
-  }
-}
-
 fn expect_sharp_one(setup: Setup, arrivals: [Int; 4], x_um: F64, y_um: F64) {
   shot = Target.new(setup).score(arrivals)
   expect shot.verdict == :clear and shot.score == 1 and not shot.was_cut_short
@@ -856,14 +665,7 @@ test "a clear hit near a microphone goes through" {
 }
 
 test "a clear hit near a microphone on a diagonal goes through" {
-  microphones = [
-    at(450_000, 450_000),
-    at(-450_000, 450_000),
-    at(-450_000, -450_000),
-    at(450_000, -450_000),
-  ]
-
-  setup = Setup { ..diamond_setup(), microphones }
+  setup = Setup { ..diamond_setup(), microphones: rectangle(450_000, 450_000) }
   expect_sharp_one(setup, [112_651, 2_627_479, 3_713_313, 2_627_757], 423_493.0, 423_958.0)
 }
 
