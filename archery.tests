@@ -1,8 +1,7 @@
-import math { tau }
 import random
 import ./tests/model {
-  arrivals_from, error_um, flight_ns, is_true_x, jittered_arrivals, polar, some_speed, true_percent,
-  true_percent_over_range, true_score,
+  Grid, arrivals_at_speed, arrivals_from, error_um, flight_ns, is_true_x, jittered, polar,
+  some_degrees, some_speed, true_percent, true_score,
 }
 import ./tests/setups {
   all_layouts, all_weather_setup, at, borderless_setup, club_setup, club_with_xs, corners,
@@ -103,7 +102,7 @@ test "an arrow that touches a line by a few nanometres isn't passed with the low
   arrivals = [2_760_131, 3_109_280, 3_109_350, 2_760_210]
   expect true_score(setup, x, y) == 10
   for i, microphone in microphones {
-    expect (F64(arrivals[i]) - flight_ns(setup, microphone, x, y)).abs() <= 2_000.0
+    expect (F64(arrivals[i]) - flight_ns(microphone, x, y, 343_000.0)).abs() <= 2_000.0
   }
 
   shot = Target.new(setup).score(arrivals)
@@ -181,10 +180,9 @@ test "a real arrow is found, and only goes through with its true score" (seed: u
     // It's near a line or the face's edge, and its times are often as far out as they may be.
     line = [64_000, 186_000, 430_000, 552_000, 613_000, 632_999][rng.below(6)]
     radius = F64(min(line + rng.between(-limit, limit), 632_999))
-    angle = if rng.chance(0.5) { F64(rng.below(8)) * tau / 8.0 } else { rng.float() * tau }
-    (x, y) = (radius * angle.cos() + 0.01, radius * angle.sin())
-    var arrivals = arrivals_from(setup, x, y)
-    for edit time in arrivals { time += (limit - 1) * rng.between(-1, 1) }
+    (across, y) = polar(radius, some_degrees(edit rng))
+    x = across + 0.01
+    arrivals = jittered(setup, arrivals_from(setup, x, y), :extreme, edit rng)
 
     shot = Target.new(setup).score(arrivals)
     expect shot.verdict != :rejected
@@ -270,22 +268,20 @@ test "confidence falls from certain to even as an arrow nears a line" {
   expect percents.reversed().is_sorted()
 }
 
-test "doubtful scores are right about as often as their confidence says" {
+// The lines are those of the 10, the 2 and the X ring.
+test "doubtful scores and Xs are right about as often as their confidence says" {
+  (setup, line) = each((club_setup(), 64_000), (club_setup(), 552_000), (club_with_xs(), 33_500))
+  target = Target.new(setup)
   var rng = random.new(1), promised = 0, right = 0, shots = 0
-  target = Target.new(club_setup())
-  line = each(64_000, 552_000)
   while shots < 1_000 {
-    radius = F64(line + rng.between(-3_000, 3_000))
-    angle = rng.float() * tau
-    (x, y) = (radius * angle.cos(), radius * angle.sin())
-    var arrivals = arrivals_from(club_setup(), x, y)
-    for edit time in arrivals { time += rng.between(-1_999, 1_999) }
-
-    shot = target.score(arrivals)
+    (x, y) = polar(F64(line + rng.between(-3_000, 3_000)), rng.float() * 360.0)
+    shot = target.score(jittered(setup, arrivals_from(setup, x, y), :even, edit rng))
     if shot.verdict != :needs_judge { continue }
     shots += 1
     promised += Int(shot.confidence_percent)
-    if shot.score == true_score(club_setup(), x, y) { right += 100 }
+    if shot.score == true_score(setup, x, y) and shot.is_x == is_true_x(setup, x, y) {
+      right += 100
+    }
   }
 
   expect (promised - right).abs() <= 3 * shots
@@ -301,7 +297,10 @@ test "a shot that probably missed the face isn't called nearly certain" {
   arrivals = [0, 2_272_628, 3_331_114, 3_227_433]
   shot = Target.new(setup).score(arrivals)
   expect shot.verdict == :needs_judge and shot.score == 1
-  expect (F64(shot.confidence_percent) - true_percent(setup, arrivals, 1)).abs() <= 5.0
+
+  reach_um = setup.face_diameter_um + setup.shaft_diameter_um
+  truth = true_percent(setup, arrivals, 1, Grid { middle: at(0, 0), reach_um, step_um: 2_000 })
+  expect (F64(shot.confidence_percent) - truth).abs() <= 5.0
 }
 
 fn with_speeds(speed: Int, uncertainty: Int) -> (Int, Int) {
@@ -355,12 +354,8 @@ test "the impact is at the setup's own speed if it can be, and its uncertainty c
 
 test "an arrow that the setup's own speed would throw out gets the best fit over the range" {
   (x, y) = each((330e3, 320e3), (-400e3, 440e3), (-300e3, -520e3))
-  true_air = Setup {
-    ..club_setup(),
-    sound_speed_mm_per_s: each(337_000, 338_123, 348_000, 349_000),
-  }
-
-  arrivals = arrivals_from(true_air, x, y)
+  speed = each(337_000, 338_123, 348_000, 349_000)
+  arrivals = arrivals_at_speed(club_setup(), x, y, F64(speed))
   expect Target.new(club_setup()).score(arrivals) == rejection
 
   impact = Target.new(all_weather_setup()).score(arrivals).impact else panic("it's on the face")
@@ -378,10 +373,10 @@ test "an arrow at any speed in the range only goes through with its true score" 
 
   line = [64_000, 186_000, 430_000, 552_000, 613_000, 632_999][rng.below(6)]
   radius = F64(min(line + rng.between(-2_000, 2_000), 632_999))
-  (x, y) =
-    polar(radius, if rng.chance(0.5) { F64(rng.below(8)) * 45.0 } else { rng.float() * 360.0 })
+  (x, y) = polar(radius, some_degrees(edit rng))
   speed = some_speed(setup, edit rng)
-  shot = Target.new(setup).score(jittered_arrivals(setup, x, y, speed, edit rng))
+  arrivals = jittered(setup, arrivals_at_speed(setup, x, y, speed), :extreme, edit rng)
+  shot = Target.new(setup).score(arrivals)
   expect shot.verdict != :rejected and not shot.was_cut_short
   expect shot.lowest_score <= true_score(setup, x, y) <= shot.highest_score
   expect shot.verdict == :needs_judge or shot.score == true_score(setup, x, y)
@@ -396,13 +391,14 @@ test "confidence takes every speed in the range to be equally likely" {
     (30e3, 428e3, 347_000),
     (304e3, 303e3, 348_500),
   )
-  arrivals = arrivals_from(Setup { ..club_setup(), sound_speed_mm_per_s: speed }, x, y)
+  arrivals = arrivals_at_speed(club_setup(), x, y, F64(speed))
   shot = Target.new(all_weather_setup()).score(arrivals)
   expect shot.verdict == :needs_judge
 
   impact = shot.impact else panic("it's on the face")
-  truth = true_percent_over_range(all_weather_setup(), arrivals, impact.position, shot.score)
-  expect impact.uncertainty_um < 16_000
+  grid = Grid { middle: impact.position, reach_um: 16_000, step_um: 200 }
+  truth = true_percent(all_weather_setup(), arrivals, shot.score, grid)
+  expect impact.uncertainty_um < grid.reach_um
   expect (F64(shot.confidence_percent) - truth).abs() <= 5.0
 }
 
@@ -437,7 +433,7 @@ test "a calibrated target can be calibrated again, but only within its own range
   narrow = click(Target.new(all_weather_setup()), click_at_348)
   expect click(narrow, click_at_348) == narrow
 
-  warmer = arrivals_from(Setup { ..club_setup(), sound_speed_mm_per_s: 348_400 }, 600e3, 600e3)
+  warmer = arrivals_at_speed(club_setup(), 600e3, 600e3, 348_400.0)
   expect range_of(click(narrow, warmer)) == (348_072, range_of(narrow).1)
   expect click(narrow, [0, 3_381_917, 4_862_626, 3_381_917]) fails :no_speed_explains
 }
@@ -477,7 +473,8 @@ test "calibrating keeps the true speed, and arrows at that speed keep their scor
     place = at(rng.between(-900_000, 900_000), rng.between(-900_000, 900_000))
     error = [0, 100, 5_000][rng.below(3)]
     (dx, dy) = polar(F64(error), rng.float() * 360.0)
-    arrivals = jittered_arrivals(setup, F64(place.x_um) + dx, F64(place.y_um) + dy, speed, edit rng)
+    perfect = arrivals_at_speed(setup, F64(place.x_um) + dx, F64(place.y_um) + dy, speed)
+    arrivals = jittered(setup, perfect, :extreme, edit rng)
     (old_slowest, old_fastest) = range_of(target)
     target = target.calibrate(arrivals, place, error)
     (slowest, fastest) = range_of(target)
@@ -487,7 +484,7 @@ test "calibrating keeps the true speed, and arrows at that speed keep their scor
   }
 
   (x, y) = polar(F64(430_000 + rng.between(-3_000, 3_000)), rng.float() * 360.0)
-  shot = target.score(jittered_arrivals(setup, x, y, speed, edit rng))
+  shot = target.score(jittered(setup, arrivals_at_speed(setup, x, y, speed), :extreme, edit rng))
   expect shot.verdict != :rejected and not shot.was_cut_short
   expect shot.lowest_score <= true_score(setup, x, y) <= shot.highest_score
 }
@@ -580,7 +577,7 @@ test "an arrow near the X ring only goes through with its true mark" (seed: u64)
   limit = setup.timing_uncertainty_ns
   (x, y) = polar(F64(line + rng.between(-limit, limit)) + 0.25, rng.float() * 360.0)
   speed = some_speed(setup, edit rng)
-  arrivals = jittered_arrivals(setup, x, y, speed, edit rng)
+  arrivals = jittered(setup, arrivals_at_speed(setup, x, y, speed), :extreme, edit rng)
   shot = Target.new(setup).score(arrivals)
   expect shot.verdict != :rejected and not shot.was_cut_short
   expect shot.verdict == :needs_judge or shot.is_x == is_true_x(setup, x, y)
@@ -600,24 +597,6 @@ test "confidence is even on the X ring's line, and rises to each side" {
 
   expect percents[0] == 100 and percents[4] == 100 and 47 <= percents[2] <= 55
   expect 85 <= percents[1] <= 99 and 85 <= percents[3] <= 99
-}
-
-test "doubtful Xs and 10s are right about as often as their confidence says" {
-  var rng = random.new(1), promised = 0, right = 0, shots = 0
-  target = Target.new(club_with_xs())
-  while shots < 1_000 {
-    (x, y) = polar(F64(33_500 + rng.between(-3_000, 3_000)), rng.float() * 360.0)
-    var arrivals = arrivals_from(club_with_xs(), x, y)
-    for edit time in arrivals { time += rng.between(-1_999, 1_999) }
-
-    shot = target.score(arrivals)
-    if shot.verdict != :needs_judge { continue }
-    shots += 1
-    promised += Int(shot.confidence_percent)
-    if shot.is_x == is_true_x(club_with_xs(), x, y) { right += 100 }
-  }
-
-  expect (promised - right).abs() <= 3 * shots
 }
 
 fn call_timed_to(timing_uncertainty_ns: Int, arrivals: [Int; 4]) -> (Verdict, u16, u16) {

@@ -10,37 +10,48 @@ pub fn polar(radius: F64, degrees: F64) -> (F64, F64) {
   (radius * degrees.to_radians().cos(), radius * degrees.to_radians().sin())
 }
 
-pub fn flight_ns(setup: Setup, microphone: Position, x_um: F64, y_um: F64) -> F64 {
-  um = (x_um - F64(microphone.x_um)).hypot(y_um - F64(microphone.y_um))
-  um * 1e6 / F64(setup.sound_speed_mm_per_s)
+pub fn flight_ns(microphone: Position, x_um: F64, y_um: F64, mm_per_s: F64) -> F64 {
+  (x_um - F64(microphone.x_um)).hypot(y_um - F64(microphone.y_um)) * 1e6 / mm_per_s
 }
 
 // The times at which the microphones would hear a sound from a place, if they were perfect.
-pub fn arrivals_from(setup: Setup, x_um: F64, y_um: F64) -> [Int; 4] {
+pub fn arrivals_at_speed(setup: Setup, x_um: F64, y_um: F64, mm_per_s: F64) -> [Int; 4] {
   var arrivals = [0; 4]
   for i, microphone in setup.microphones {
-    ns = flight_ns(setup, microphone, x_um, y_um)
-    arrivals[i] = 7_000_000_000 + whole(ns)
+    arrivals[i] = 7_000_000_000 + whole(flight_ns(microphone, x_um, y_um, mm_per_s))
   }
 
   arrivals
 }
 
-// The times of a sound at any speed, each as early or as late as it may be, or else exact.
-pub fn jittered_arrivals(
-  setup: Setup,
-  x_um: F64,
-  y_um: F64,
-  speed: F64,
-  edit rng: random.Rng,
-) -> [Int; 4] {
-  var arrivals = [0; 4]
-  for i, microphone in setup.microphones {
-    ns = flight_ns(setup, microphone, x_um, y_um) * F64(setup.sound_speed_mm_per_s) / speed
-    arrivals[i] = whole(ns) + (setup.timing_uncertainty_ns - 1) * rng.between(-1, 1)
+// The same, at the setup's own speed.
+pub fn arrivals_from(setup: Setup, x_um: F64, y_um: F64) -> [Int; 4] {
+  arrivals_at_speed(setup, x_um, y_um, F64(setup.sound_speed_mm_per_s))
+}
+
+pub type Jitter =
+  // Each time is as early or as late as it may be, or else exact.
+  | extreme
+  // Each error within the uncertainty is as likely as any other.
+  | even
+
+pub fn jittered(setup: Setup, perfect: [Int; 4], jitter: Jitter, edit rng: random.Rng) -> [Int; 4] {
+  // The last nanosecond is left for the rounding of the perfect times.
+  most = setup.timing_uncertainty_ns - 1
+  var arrivals = perfect
+  for edit time in arrivals {
+    time += match jitter {
+      :extreme => most * rng.between(-1, 1)
+      :even => rng.between(-most, most)
+    }
   }
 
   arrivals
+}
+
+// Half of these are along an axis or a diagonal, which the search's grid makes special.
+pub fn some_degrees(edit rng: random.Rng) -> F64 {
+  if rng.chance(0.5) { F64(rng.below(8)) * 45.0 } else { rng.float() * 360.0 }
 }
 
 // Either end of the range, or a fraction between them.
@@ -63,56 +74,37 @@ pub fn error_um(impact: Impact, x_um: F64, y_um: F64) -> F64 {
   (F64(impact.position.x_um) - x_um).hypot(F64(impact.position.y_um) - y_um)
 }
 
-// The chance of a score, by trying every 2 mm of the searched square. Each place counts in
-// proportion to the range of moments at which an arrow there could have struck.
-pub fn true_percent(setup: Setup, arrivals: [Int; 4], score: u16) -> F64 {
-  reach = setup.face_diameter_um + setup.shaft_diameter_um
-  var agreeing = 0.0, total = 0.0
-  for x in -reach..=reach by 2_000 {
-    for y in -reach..=reach by 2_000 {
-      var earliest = F64.infinity(), latest = -F64.infinity()
-      for i, microphone in setup.microphones {
-        struck = F64(arrivals[i]) - flight_ns(setup, microphone, F64(x), F64(y))
-        (earliest, latest) = (min(earliest, struck), max(latest, struck))
-      }
+// The places in a square, which reaches this far each way from its middle.
+pub data Grid { middle: Position, reach_um: Int, step_um: Int }
 
-      moments = 2.0 * F64(setup.timing_uncertainty_ns) - (latest - earliest)
-      if moments <= 0.0 { continue }
-      total += moments
-      if true_score(setup, F64(x), F64(y)) == score { agreeing += moments }
+// The chance of a score, by trying every place on a grid, at 101 speeds if the setup has a range.
+pub fn true_percent(setup: Setup, arrivals: [Int; 4], score: u16, grid: Grid) -> F64 {
+  (own, spread) = (setup.sound_speed_mm_per_s, setup.speed_uncertainty_mm_per_s)
+  steps = if spread == 0 { 0 } else { 50 }
+  var agreeing = 0.0, total = 0.0
+  for across in -grid.reach_um..=grid.reach_um by grid.step_um {
+    for up in -grid.reach_um..=grid.reach_um by grid.step_um {
+      (x, y) = (F64(grid.middle.x_um + across), F64(grid.middle.y_um + up))
+      for step in -steps..=steps {
+        moments = striking_moments(setup, arrivals, x, y, F64(own) + F64(step * spread) / 50.5)
+        if moments <= 0.0 { continue }
+        total += moments
+        if true_score(setup, x, y) == score { agreeing += moments }
+      }
     }
   }
 
   100.0 * agreeing / total
 }
 
-// The chance of a score, by trying every 0.2 mm within 16 mm of a place, at 101 speeds.
-pub fn true_percent_over_range(
-  setup: Setup,
-  arrivals: [Int; 4],
-  near: Position,
-  score: u16,
-) -> F64 {
-  var agreeing = 0.0, total = 0.0
-  for x in near.x_um - 16_000..=near.x_um + 16_000 by 200 {
-    for y in near.y_um - 16_000..=near.y_um + 16_000 by 200 {
-      flights = setup.microphones.map(microphone => flight_ns(setup, microphone, F64(x), F64(y)))
-      for step in -50..=50 {
-        own = F64(setup.sound_speed_mm_per_s)
-        speed = own + F64(step * setup.speed_uncertainty_mm_per_s) / 50.5
-        var earliest = F64.infinity(), latest = -F64.infinity()
-        for i in 0..4 {
-          struck = F64(arrivals[i] - arrivals[0]) - flights[i] * own / speed
-          (earliest, latest) = (min(earliest, struck), max(latest, struck))
-        }
-
-        moments = 2.0 * F64(setup.timing_uncertainty_ns) - (latest - earliest)
-        if moments <= 0.0 { continue }
-        total += moments
-        if true_score(setup, F64(x), F64(y)) == score { agreeing += moments }
-      }
-    }
+// A place and a speed count in proportion to the range of moments at which an arrow could have
+// struck there. It's negative if there are none.
+fn striking_moments(setup: Setup, arrivals: [Int; 4], x_um: F64, y_um: F64, mm_per_s: F64) -> F64 {
+  var earliest = F64.infinity(), latest = -F64.infinity()
+  for i, microphone in setup.microphones {
+    struck = F64(arrivals[i] - arrivals[0]) - flight_ns(microphone, x_um, y_um, mm_per_s)
+    (earliest, latest) = (min(earliest, struck), max(latest, struck))
   }
 
-  100.0 * agreeing / total
+  2.0 * F64(setup.timing_uncertainty_ns) - (latest - earliest)
 }
