@@ -1,4 +1,5 @@
 import random
+import ./tests/calls { call, hear, shoot }
 import ./tests/model {
   Grid, arrivals_at_speed, arrivals_from, error_um, flight_ns, is_true_x, jittered, polar,
   some_degrees, some_speed, true_percent, true_score,
@@ -49,40 +50,35 @@ test "the speed and the uncertainty are positive, and within range" {
   }) fails :timing_uncertainty
 }
 
-fn shoot(x_mm: F64, y_mm: F64) -> Shot {
-  Target.new(club_setup()).score(arrivals_from(club_setup(), x_mm * 1e3, y_mm * 1e3))
-}
-
-fn call(x_mm: F64, y_mm: F64) -> (Verdict, u16, u16, u16) {
-  shot = shoot(x_mm, y_mm)
-  (shot.verdict, shot.score, shot.lowest_score, shot.highest_score)
-}
-
 // The 10 ring ends at 61 mm, and the shaft's radius is 3 mm. The position is known to about 1 mm.
-test call {
-  0.0, 0.0      => (:clear, 10, 10, 10)
-  62.5, 0.0     => (:clear, 10, 10, 10)
-  63.8, 0.0     => (:needs_judge, 10, 9, 10)
-  0.0, -64.2    => (:needs_judge, 9, 9, 10)
-  65.5, 0.0     => (:clear, 9, 9, 9)
-  -300.0, 400.0 => (:clear, 2, 2, 2)
-  612.8, 0.0    => (:needs_judge, 1, 0, 1)
-  0.0, 625.0    => (:clear, 0, 0, 0)
-  0.0, 640.0    => (:rejected, 0, 0, 0)
+test "an arrow is clear unless it's within about a millimetre of a line" {
+  (x, y, expected) = each(
+    (0.0, 0.0, "clear 10"),
+    (62.5, 0.0, "clear 10"),
+    (63.8, 0.0, "needs_judge 10, from 9 to 10"),
+    (0.0, -64.2, "needs_judge 9, from 9 to 10"),
+    (65.5, 0.0, "clear 9"),
+    (-300.0, 400.0, "clear 2"),
+    (612.8, 0.0, "needs_judge 1, from 0 to 1"),
+    (0.0, 625.0, "clear 0"),
+    (0.0, 640.0, "rejected 0"),
+  )
+
+  expect call(shoot(club_setup(), x, y)) == expected
 }
 
 test "perfect timings give the impact to a twentieth of a millimetre" {
   x = each(-440, -100, 0, 7, 300)
   y = each(-440, 0, 61, 440)
-  impact = shoot(F64(x), F64(y)).impact else panic("it's on the face")
+  impact = shoot(club_setup(), F64(x), F64(y)).impact else panic("it's on the face")
   expect error_um(impact, F64(x) * 1e3, F64(y) * 1e3) <= 50.0
 }
 
 // At the centre, opposite microphones fix the position along each diagonal to within the 686 um
 // that sound covers in the timing uncertainty. That leaves a square, whose corners are 970 um away.
 test "the uncertainty is what the geometry gives, and grows toward the edge" {
-  middle = shoot(0.0, 0.0).impact else panic("it's on the face")
-  edge = shoot(0.0, 600.0).impact else panic("it's on the face")
+  middle = shoot(club_setup(), 0.0, 0.0).impact else panic("it's on the face")
+  edge = shoot(club_setup(), 0.0, 600.0).impact else panic("it's on the face")
   expect 970 <= middle.uncertainty_um <= 1_050
   expect edge.uncertainty_um > 1_200
 }
@@ -90,7 +86,7 @@ test "the uncertainty is what the geometry gives, and grows toward the edge" {
 test "a line between rings of the same value needs no judge" {
   target = with_rings([(61_000, 10), (122_000, 10), (244_000, 9)])
   shot = target.score(arrivals_from(club_setup(), 33_500.0, 0.0))
-  expect shot.verdict == :clear and shot.score == 10
+  expect call(shot) == "clear 10"
 }
 
 // The arrow is between grid points, and each time is within 1 ns of as far out as it may be. The
@@ -105,24 +101,25 @@ test "an arrow that touches a line by a few nanometres isn't passed with the low
     expect (F64(arrivals[i]) - flight_ns(microphone, x, y, 343_000.0)).abs() <= 2_000.0
   }
 
-  shot = Target.new(setup).score(arrivals)
+  shot = hear(setup, arrivals)
   expect shot.verdict == :needs_judge and shot.lowest_score == 9 and shot.highest_score == 10
 }
 
 test "an arrow that may have missed a face with no border goes to a judge" {
   setup = Setup { ..club_setup(), face_diameter_um: 1_220_000 }
-  shot = Target.new(setup).score(arrivals_from(setup, 0.0, each(612_700.0, 613_300.0)))
+  shot = shoot(setup, 0.0, each(612.7, 613.3))
   expect shot.verdict == :needs_judge and shot.lowest_score == 0 and shot.highest_score == 1
 }
 
 test "an echo in place of one microphone's sound earns nothing" {
   var arrivals = arrivals_from(club_setup(), each(0.0, -250e3, 430e3), each(0.0, 430e3))
   arrivals[each(0..4)] += each(30_000, 500_000, 20_000_000)
-  expect Target.new(club_setup()).score(arrivals) == rejection
+  expect hear(club_setup(), arrivals) == rejection
 }
 
 test "a knock on the stand that's heard through the air earns nothing" {
-  expect shoot(each(-500.0, 0.0, 650.0), each(-700.0, -1_200.0, -30_000.0)) == rejection
+  expect shoot(club_setup(), each(-500.0, 0.0, 650.0), each(-700.0, -1_200.0, -30_000.0))
+    == rejection
 }
 
 // The knock is 1 m or so below the centre, and the wood carries it ten times as fast as air would.
@@ -133,8 +130,7 @@ test "a knock on the centre line has just an arrow's timings, and so is scored a
     expect ((knock[i] - knock[0]) - (arrow[i] - arrow[0])).abs() <= 100
   }
 
-  shot = Target.new(club_setup()).score(knock)
-  expect shot.verdict == :clear and shot.score == 9
+  expect call(hear(club_setup(), knock)) == "clear 9"
 }
 
 // A row of microphones can't tell a place from its mirror image. This is the exception to rule 2
@@ -147,16 +143,15 @@ test "a miss with a hit's timings calls a judge, unless it's outside the searche
     at(-600_000, -650_000),
   ]
   setup = Setup { ..club_setup(), microphones: row }
-  near = Target.new(setup).score(arrivals_from(setup, 0.0, -1_200e3))
+  near = shoot(setup, 0.0, -1_200.0)
   expect near.verdict == :needs_judge and near.lowest_score == 0 and near.highest_score == 9
-  far = Target.new(setup).score(arrivals_from(setup, 0.0, -1_400e3))
-  expect far.verdict == :clear and far.score == 9
+  expect call(shoot(setup, 0.0, -1_400.0)) == "clear 9"
 }
 
 test "times that are absurdly far apart earn nothing" {
   var arrivals = [each(0, 1_000_000); 4]
   arrivals[each(0..4)] = each(Int.min_value(), -1 << 32, 1 << 32, Int.max_value())
-  expect Target.new(club_setup()).score(arrivals) == rejection
+  expect hear(club_setup(), arrivals) == rejection
 }
 
 test "a shot that's cut short is neither thrown out nor passed by mistake" {
@@ -184,7 +179,7 @@ test "a real arrow is found, and only goes through with its true score" (seed: u
     x = across + 0.01
     arrivals = jittered(setup, arrivals_from(setup, x, y), :extreme, edit rng)
 
-    shot = Target.new(setup).score(arrivals)
+    shot = hear(setup, arrivals)
     expect shot.verdict != :rejected
     if microphones != inside_the_rings { expect not shot.was_cut_short }
     expect shot.lowest_score <= true_score(setup, x, y) <= shot.highest_score
@@ -203,8 +198,8 @@ test "clear hits go through on a small face, with microphones right on its rim" 
   for ring in 0..9 {
     for angle in [degrees[0], degrees[0] + 45.0, degrees[2] + 1.0] {
       (x, y) = polar(F64(diameter) / 20.0 * (F64(ring) + 0.5) + 3_000.0, angle)
-      shot = Target.new(setup).score(arrivals_from(setup, x, y))
-      expect shot.verdict == :clear and shot.score == u16(10 - ring) and not shot.was_cut_short
+      shot = hear(setup, arrivals_from(setup, x, y))
+      expect call(shot) == "clear {10 - ring}"
     }
   }
 }
@@ -214,7 +209,7 @@ test "an arrow beside a microphone on the rim is settled in time" {
   rings = ten_rings_in(each(40_000, 400_000, 1_220_000))
   setup = rim_setup(rings, [45.0, 135.0, 225.0, 315.0])
   (x, y) = polar(F64(setup.face_diameter_um) / 2.0 + each(-2_000.0, 0.0, 2_900.0), 45.0)
-  shot = Target.new(setup).score(arrivals_from(setup, x, y))
+  shot = hear(setup, arrivals_from(setup, x, y))
   expect shot.impact is not none and not shot.was_cut_short
   expect shot.lowest_score <= true_score(setup, x, y) <= shot.highest_score
 }
@@ -229,7 +224,7 @@ test "a very vague shot beside a microphone on the rim is settled" {
   }
 
   arrivals = [0, -624_703, -2_386_590, -663_323]
-  shot = Target.new(setup).score(arrivals)
+  shot = hear(setup, arrivals)
   settled = Target.new(setup).score_within(arrivals, 10 * max_steps)
   expect not shot.was_cut_short and shot.verdict == :needs_judge
   expect shot.lowest_score == settled.lowest_score and shot.highest_score == settled.highest_score
@@ -244,8 +239,7 @@ test "a clear hit goes through when the microphones are in a bunch" {
   ]
   rings = ten_rings_in(775_550)
   setup = Setup { ..borderless_setup(rings, microphones), timing_uncertainty_ns: 15 }
-  shot = Target.new(setup).score([0, -85_363, -174_256, -266_409])
-  expect shot.verdict == :clear and shot.score == 1 and not shot.was_cut_short
+  expect call(hear(setup, [0, -85_363, -174_256, -266_409])) == "clear 1"
 }
 
 // The microphones are 3 mm apart.
@@ -258,12 +252,12 @@ test "a clear hit goes through when the microphones almost touch" {
   ]
   rings = ten_rings_in(554_220)
   setup = Setup { ..borderless_setup(rings, microphones), timing_uncertainty_ns: 3 }
-  shot = Target.new(setup).score([0, 7_586, 15_833, 20_738])
-  expect shot.verdict == :clear and shot.score == 1 and not shot.was_cut_short
+  expect call(hear(setup, [0, 7_586, 15_833, 20_738])) == "clear 1"
 }
 
 test "confidence falls from certain to even as an arrow nears a line" {
-  percents = [62.9, 63.1, 63.5, 63.8, 63.99].map(x => shoot(x, 0.0).confidence_percent)
+  percents =
+    [62.9, 63.1, 63.5, 63.8, 63.99].map(x => shoot(club_setup(), x, 0.0).confidence_percent)
   expect percents[0] == 100 and percents[1] == 99 and 48 <= percents[4] <= 55
   expect percents.reversed().is_sorted()
 }
@@ -295,7 +289,7 @@ test "a shot that probably missed the face isn't called nearly certain" {
   }
 
   arrivals = [0, 2_272_628, 3_331_114, 3_227_433]
-  shot = Target.new(setup).score(arrivals)
+  shot = hear(setup, arrivals)
   expect shot.verdict == :needs_judge and shot.score == 1
 
   reach_um = setup.face_diameter_um + setup.shaft_diameter_um
@@ -325,28 +319,27 @@ test "both ends of a range of speeds keep the limits on speed" {
   expect with_speeds(each(0, 20_000_001), 1) fails :sound_speed
 }
 
-fn call_in_any_weather(arrivals: [Int; 4]) -> (Verdict, u16, u16, u16) {
-  shot = Target.new(all_weather_setup()).score(arrivals)
-  (shot.verdict, shot.score, shot.lowest_score, shot.highest_score)
-}
-
 // The first three are at 348,000 mm/s, from (0, 249.5), (330, 320) and (0, 60) mm. Some places
 // would explain the last, if each gap could have its own speed.
-test call_in_any_weather {
-  [0, 0, 995_103, 995_103]             => (:needs_judge, 7, 6, 7)
-  [0, 1_650_562, 2_641_386, 1_614_215] => (:clear, 3, 3, 3)
-  [0, 0, 243_570, 243_570]             => (:clear, 10, 10, 10)
-  [0, 1_365_489, 1_841_535, 766_428]   => (:rejected, 0, 0, 0)
+test "a shot allows for every speed in the range, but for only one at a time" {
+  (arrivals, expected) = each(
+    ([0, 0, 995_103, 995_103], "needs_judge 7, from 6 to 7"),
+    ([0, 1_650_562, 2_641_386, 1_614_215], "clear 3"),
+    ([0, 0, 243_570, 243_570], "clear 10"),
+    ([0, 1_365_489, 1_841_535, 766_428], "rejected 0"),
+  )
+
+  expect call(hear(all_weather_setup(), arrivals)) == expected
 }
 
 // At the fastest speed and with both times 2 us out, the gap is 7.4 mm longer. That moves the arrow
 // 5.5 mm up the centre line.
 test "the impact is at the setup's own speed if it can be, and its uncertainty covers the range" {
   arrivals = [0, 0, 995_103, 995_103]
-  at_one_speed = Target.new(club_setup()).score(arrivals)
-  expect at_one_speed.verdict == :clear and at_one_speed.score == 7
+  at_one_speed = hear(club_setup(), arrivals)
+  expect call(at_one_speed) == "clear 7"
 
-  impact = Target.new(all_weather_setup()).score(arrivals).impact else panic("it's on the face")
+  impact = hear(all_weather_setup(), arrivals).impact else panic("it's on the face")
   expect impact.position == at_one_speed.impact?.position
   expect error_um(impact, 0.0, 245_800.0) <= 100.0
   expect error_um(impact, 0.0, 249_500.0) <= F64(impact.uncertainty_um) <= 5_600.0
@@ -356,9 +349,9 @@ test "an arrow that the setup's own speed would throw out gets the best fit over
   (x, y) = each((330e3, 320e3), (-400e3, 440e3), (-300e3, -520e3))
   speed = each(337_000, 338_123, 348_000, 349_000)
   arrivals = arrivals_at_speed(club_setup(), x, y, F64(speed))
-  expect Target.new(club_setup()).score(arrivals) == rejection
+  expect hear(club_setup(), arrivals) == rejection
 
-  impact = Target.new(all_weather_setup()).score(arrivals).impact else panic("it's on the face")
+  impact = hear(all_weather_setup(), arrivals).impact else panic("it's on the face")
   expect error_um(impact, x, y) <= 100.0
 }
 
@@ -376,7 +369,7 @@ test "an arrow at any speed in the range only goes through with its true score" 
   (x, y) = polar(radius, some_degrees(edit rng))
   speed = some_speed(setup, edit rng)
   arrivals = jittered(setup, arrivals_at_speed(setup, x, y, speed), :extreme, edit rng)
-  shot = Target.new(setup).score(arrivals)
+  shot = hear(setup, arrivals)
   expect shot.verdict != :rejected and not shot.was_cut_short
   expect shot.lowest_score <= true_score(setup, x, y) <= shot.highest_score
   expect shot.verdict == :needs_judge or shot.score == true_score(setup, x, y)
@@ -392,7 +385,7 @@ test "confidence takes every speed in the range to be equally likely" {
     (304e3, 303e3, 348_500),
   )
   arrivals = arrivals_at_speed(club_setup(), x, y, F64(speed))
-  shot = Target.new(all_weather_setup()).score(arrivals)
+  shot = hear(all_weather_setup(), arrivals)
   expect shot.verdict == :needs_judge
 
   impact = shot.impact else panic("it's on the face")
@@ -416,7 +409,7 @@ test "calibrating narrows the range, and settles a shot that needed a judge" {
   expect 347_671 <= slowest <= 347_673 and 348_327 <= fastest <= 348_329
 
   shot = narrow.score([0, 0, 995_103, 995_103])
-  expect shot.verdict == :clear and shot.score == 6
+  expect call(shot) == "clear 6"
   expect wide.score([0, 0, 995_103, 995_103]).verdict == :needs_judge
   expect range_of(wide) == (337_000, 349_000)
 }
@@ -507,49 +500,42 @@ test "an X ring doesn't count toward max_rings" {
   expect with_x_ring(Setup { ..club_setup(), rings }, 500) succeeds
 }
 
-// The verdict, the score and its mark, and the range of scores and its mark.
-fn call_with_xs(arrivals: [Int; 4]) -> (Verdict, u16, Bool, u16, u16, Bool) {
-  shot = Target.new(club_with_xs()).score(arrivals)
-  (shot.verdict, shot.score, shot.is_x, shot.lowest_score, shot.highest_score, shot.highest_is_x)
-}
-
 // The arrows are at (0, 0), (0, 32), (30, 40) and (0, 63.9) mm.
-test call_with_xs {
-  [0, 0, 0, 0]                   => (:clear, 10, true, 10, 10, true)
-  [0, 0, 131_898, 131_898]       => (:clear, 10, true, 10, 10, true)
-  [0, 127_521, 288_606, 168_692] => (:clear, 10, false, 10, 10, false)
-  [0, 0, 263_146, 263_146]       => (:needs_judge, 10, false, 9, 10, false)
-  [0, 0, 0, 1_000_000]           => (:rejected, 0, false, 0, 0, false)
+test "only a shaft that touches the X ring is an X" {
+  (arrivals, expected) = each(
+    ([0, 0, 0, 0], "clear 10X"),
+    ([0, 0, 131_898, 131_898], "clear 10X"),
+    ([0, 127_521, 288_606, 168_692], "clear 10"),
+    ([0, 0, 263_146, 263_146], "needs_judge 10, from 9 to 10"),
+    ([0, 0, 0, 1_000_000], "rejected 0"),
+  )
+
+  expect call(hear(club_with_xs(), arrivals)) == expected
 }
 
 test "an arrow that may or may not touch the X ring goes to a judge" {
-  (y, is_x) = each((33_300.0, true), (33_700.0, false))
-  arrivals = arrivals_from(club_with_xs(), 0.0, y)
-  expect call_with_xs(arrivals) == (:needs_judge, 10, is_x, 10, 10, true)
+  expect call(shoot(club_with_xs(), 0.0, 33.3)) == "needs_judge 10X, from 10 to 10X"
+  expect call(shoot(club_with_xs(), 0.0, 33.7)) == "needs_judge 10, from 10 to 10X"
 }
 
 test "a face with no X ring gives a clear 10 and no X" {
-  shot = shoot(0.0, each(0.0, 3.0, 33.5))
-  expect shot.verdict == :clear and shot.score == 10 and not shot.is_x and not shot.highest_is_x
+  expect call(shoot(club_setup(), 0.0, each(0.0, 3.0, 33.5))) == "clear 10"
 }
 
 test "an X is worth the innermost ring's points, whatever those are" {
   points: u16 = each(0, 5, 65_535)
   rings = [Ring { diameter_um: 122_000, points }]
-  shot = Target.new(Setup { ..club_with_xs(), rings }).score([0; 4])
-  expect shot.verdict == :clear and shot.is_x
-  expect shot.score == points and shot.lowest_score == points and shot.highest_score == points
+  expect call(hear(Setup { ..club_with_xs(), rings }, [0; 4])) == "clear {points}X"
 }
 
 test "a range of scores can run from a 9 to an X" {
   shot = with_x_ring(club_setup(), 121_999).score([0, 0, 263_146, 263_146])
-  expect shot.verdict == :needs_judge and shot.is_x
-  expect shot.lowest_score == 9 and shot.highest_score == 10 and shot.highest_is_x
+  expect call(shot) == "needs_judge 10X, from 9 to 10X"
 }
 
 test "a calibrated target keeps its X ring" {
   shot = click(with_x_ring(all_weather_setup(), 61_000), click_at_348).score([0; 4])
-  expect shot.verdict == :clear and shot.score == 10 and shot.is_x
+  expect call(shot) == "clear 10X"
 }
 
 test "a shot that's cut short beside the X ring isn't passed, and may still be an X" {
@@ -578,7 +564,7 @@ test "an arrow near the X ring only goes through with its true mark" (seed: u64)
   (x, y) = polar(F64(line + rng.between(-limit, limit)) + 0.25, rng.float() * 360.0)
   speed = some_speed(setup, edit rng)
   arrivals = jittered(setup, arrivals_at_speed(setup, x, y, speed), :extreme, edit rng)
-  shot = Target.new(setup).score(arrivals)
+  shot = hear(setup, arrivals)
   expect shot.verdict != :rejected and not shot.was_cut_short
   expect shot.verdict == :needs_judge or shot.is_x == is_true_x(setup, x, y)
   expect shot.highest_is_x or not is_true_x(setup, x, y)
@@ -591,25 +577,19 @@ test "an arrow near the X ring only goes through with its true mark" (seed: u64)
 
 // The arrow could be anywhere in a square whose corners are 0.97 mm from it along the axes.
 test "confidence is even on the X ring's line, and rises to each side" {
-  percents = [32.4, 33.0, 33.49, 34.0, 34.6].map(y => {
-    Target.new(club_with_xs()).score(arrivals_from(club_with_xs(), 0.0, y * 1e3)).confidence_percent
-  })
-
+  percents =
+    [32.4, 33.0, 33.49, 34.0, 34.6].map(y => shoot(club_with_xs(), 0.0, y).confidence_percent)
   expect percents[0] == 100 and percents[4] == 100 and 47 <= percents[2] <= 55
   expect 85 <= percents[1] <= 99 and 85 <= percents[3] <= 99
-}
-
-fn call_timed_to(timing_uncertainty_ns: Int, arrivals: [Int; 4]) -> (Verdict, u16, u16) {
-  shot = Target.new(Setup { ..club_with_xs(), timing_uncertainty_ns }).score(arrivals)
-  (shot.verdict, shot.lowest_score, shot.highest_score)
 }
 
 // It's a 9 at (-67, 0) mm, in 3 m/s toward +x. An arrow at (-58.9, 0) mm gives these times in still
 // air. README.md's rule for that wind makes the uncertainty 29,600 ns.
 test "a wind can pass a wrong score, unless the timing uncertainty allows for it" {
   arrivals = [242_753, 0, 0, 242_753]
-  expect call_timed_to(2_000, arrivals) == (:clear, 10, 10)
-  expect call_timed_to(each(26_000, 29_600), arrivals) == (:needs_judge, 9, 10)
+  expect call(hear(club_with_xs(), arrivals)) == "clear 10"
+  allowing = Setup { ..club_with_xs(), timing_uncertainty_ns: each(26_000, 29_600) }
+  expect call(hear(allowing, arrivals)) == "needs_judge 10, from 9 to 10"
 }
 
 // The first is a 9 at (0, -100) mm, whose paths to both bottom microphones are 10 cm longer. The
@@ -617,20 +597,21 @@ test "a wind can pass a wrong score, unless the timing uncertainty allows for it
 // in front, and 0.5 m off the axis.
 test "an echo or a false sound that has just an X's timings is a clear X" {
   arrivals = each([119_540, 119_540, 0, 0], [0, 94_949, 192_076, 94_949], [0, 0, 105_103, 105_103])
-  expect call_with_xs(arrivals) == (:clear, 10, true, 10, 10, true)
+  expect call(hear(club_with_xs(), arrivals)) == "clear 10X"
 }
 
 // It's a 1 at (0, 553) mm, heard from 10 cm in front. README.md's rule for that makes the
 // uncertainty 29,200 ns.
 test "microphones in front of the face can pass a wrong score, unless the uncertainty allows for it" {
   arrivals = [0, 0, 2_059_074, 2_059_074]
-  expect call_timed_to(2_000, arrivals) == (:clear, 2, 2)
-  expect call_timed_to(each(23_000, 29_200), arrivals) == (:needs_judge, 1, 2)
+  expect call(hear(club_with_xs(), arrivals)) == "clear 2"
+  allowing = Setup { ..club_with_xs(), timing_uncertainty_ns: each(23_000, 29_200) }
+  expect call(hear(allowing, arrivals)) == "needs_judge 2, from 1 to 2"
 }
 
 fn expect_sharp_one(setup: Setup, arrivals: [Int; 4], x_um: F64, y_um: F64) {
-  shot = Target.new(setup).score(arrivals)
-  expect shot.verdict == :clear and shot.score == 1 and not shot.was_cut_short
+  shot = hear(setup, arrivals)
+  expect call(shot) == "clear 1"
   expect shot.impact is some(impact)
     and error_um(impact, x_um, y_um) <= F64(impact.uncertainty_um) < 5_000.0
 }
@@ -650,7 +631,7 @@ test "a clear hit near a microphone on a diagonal goes through" {
 
 test "a doubtful hit near a microphone is settled" {
   setup = Setup { ..diamond_setup(), timing_uncertainty_ns: 2_000 }
-  shot = Target.new(setup).score([113_631, 2_639_051, 3_732_696, 2_639_462])
+  shot = hear(setup, [113_631, 2_639_051, 3_732_696, 2_639_462])
   expect shot.verdict == :needs_judge and not shot.was_cut_short
   expect shot.lowest_score == 0 and shot.highest_score == 1
 }
@@ -661,7 +642,7 @@ test "timings that just fail to be an arrow's are rejected" {
   arrivals =
     each([1_363_999, 1_367_838, 3_270_309, 3_274_390], [1_390_577, 1_386_575, 3_307_753, 3_303_742])
 
-  expect Target.new(setup).score(arrivals) == rejection
+  expect hear(setup, arrivals) == rejection
 }
 
 // It's just inside the outer line, and the places beyond that only just fail to explain its times.
@@ -673,7 +654,7 @@ test "a clear hit midway between two microphones goes through" {
     speed_uncertainty_mm_per_s: 10_290,
   }
 
-  shot = Target.new(setup).score([1_387_052, 3_351_309, 3_349_310, 1_389_083])
-  expect shot.verdict == :clear and shot.score == 1 and not shot.was_cut_short
+  shot = hear(setup, [1_387_052, 3_351_309, 3_349_310, 1_389_083])
+  expect call(shot) == "clear 1"
   expect shot.impact is some(impact) and impact.uncertainty_um < 15_000
 }

@@ -1,0 +1,28 @@
+// One way to sum up a shot, so that a test reads as the scoreboard would.
+
+import /archery { Setup, Shot, Target }
+import ./model { arrivals_from }
+
+// The verdict and the score, as in "clear 9", "clear 10X" or "needs_judge 10, from 9 to 10". The
+// range of scores is left out only if it's just that score, and ", cut short" only if it wasn't.
+pub fn call(shot: Shot) -> Text {
+  (score, highest) = (mark(shot.score, shot.is_x), mark(shot.highest_score, shot.highest_is_x))
+  var words = "{shot.verdict.name} {score}"
+  if shot.verdict is :needs_judge or shot.lowest_score != shot.score or highest != score {
+    words += ", from {shot.lowest_score} to {highest}"
+  }
+
+  if shot.was_cut_short { words += ", cut short" }
+  words
+}
+
+fn mark(points: u16, is_x: Bool) -> Text {
+  if is_x { "{points}X" } else { "{points}" }
+}
+
+pub fn hear(setup: Setup, arrivals: [Int; 4]) -> Shot { Target.new(setup).score(arrivals) }
+
+// An arrow at this place, which is timed perfectly.
+pub fn shoot(setup: Setup, x_mm: F64, y_mm: F64) -> Shot {
+  hear(setup, arrivals_from(setup, x_mm * 1e3, y_mm * 1e3))
+}
