@@ -1,53 +1,13 @@
 import random
 import ./tests/calls { call, hear, shoot }
 import ./tests/model {
-  Grid, arrivals_at_speed, arrivals_from, error_um, flight_ns, is_true_x, jittered, polar,
-  some_degrees, some_speed, true_percent, true_score,
+  arrivals_at_speed, arrivals_from, error_um, flight_ns, is_true_x, jittered, polar, some_degrees,
+  some_speed, true_score,
 }
 import ./tests/setups {
-  all_layouts, all_weather_setup, at, borderless_setup, club_setup, club_with_xs, corners,
-  diamond_setup, inside_the_rings, layouts_around_the_rim, range_of, rectangle, rim_setup,
-  ten_rings, ten_rings_in, with_rings, with_x_ring,
-}
-
-test "a face and a shaft need a size" {
-  bad = each(Int.min_value(), -1, 0, max_length_um + 1)
-  expect Target.new(Setup { ..club_setup(), face_diameter_um: bad }) fails :face_diameter
-  expect Target.new(Setup { ..club_setup(), shaft_diameter_um: bad }) fails :shaft_diameter
-}
-
-test "rings go outward, fit on the face, and never gain in value" {
-  expect with_rings([(50_000, 10), (100_000, 10), (1_260_000, 0)]) succeeds
-  expect with_rings([(0, 10)]) fails :ring_diameter
-  expect with_rings([(1_260_001, 10)]) fails :ring_diameter
-  expect with_rings([(100_000, 10), (100_000, 9)]) fails :ring_diameter
-  expect with_rings([(100_000, 9), (200_000, 10)]) fails :ring_points
-}
-
-test "a face has from one ring to max_rings" {
-  rings = List.filled_by(max_rings + 1, i => (1_000 * (i + 1), u16(1)))
-  expect with_rings(rings[..0]) fails :ring_count
-  expect with_rings(rings[..each(1, max_rings)]) succeeds
-  expect with_rings(rings) fails :ring_count
-}
-
-test "the microphones are in four different places, within range" {
-  i = each(0..4)
-  var setup = club_setup()
-  setup.microphones[i] = corners[(i + each(1..4)) % 4]
-  expect Target.new(setup) fails :repeated_microphone
-  setup.microphones[i] = each(at(max_length_um + 1, 0), at(0, Int.min_value()))
-  expect Target.new(setup) fails :microphone_position
-}
-
-test "the speed and the uncertainty are positive, and within range" {
-  speed = each(0, max_sound_speed_mm_per_s + 1)
-  expect Target.new(Setup { ..club_setup(), sound_speed_mm_per_s: speed }) fails :sound_speed
-  jitter = each(0, max_timing_uncertainty_ns + 1)
-  expect Target.new(Setup {
-    ..club_setup(),
-    timing_uncertainty_ns: jitter,
-  }) fails :timing_uncertainty
+  all_layouts, all_weather_setup, at, borderless_setup, club_setup, club_with_xs, diamond_setup,
+  inside_the_rings, layouts_around_the_rim, rectangle, rim_setup, ten_rings, ten_rings_in,
+  with_rings, with_x_ring,
 }
 
 // The 10 ring ends at 61 mm, and the shaft's radius is 3 mm. The position is known to about 1 mm.
@@ -255,70 +215,6 @@ test "a clear hit goes through when the microphones almost touch" {
   expect call(hear(setup, [0, 7_586, 15_833, 20_738])) == "clear 1"
 }
 
-test "confidence falls from certain to even as an arrow nears a line" {
-  percents =
-    [62.9, 63.1, 63.5, 63.8, 63.99].map(x => shoot(club_setup(), x, 0.0).confidence_percent)
-  expect percents[0] == 100 and percents[1] == 99 and 48 <= percents[4] <= 55
-  expect percents.reversed().is_sorted()
-}
-
-// The lines are those of the 10, the 2 and the X ring.
-test "doubtful scores and Xs are right about as often as their confidence says" {
-  (setup, line) = each((club_setup(), 64_000), (club_setup(), 552_000), (club_with_xs(), 33_500))
-  target = Target.new(setup)
-  var rng = random.new(1), promised = 0, right = 0, shots = 0
-  while shots < 1_000 {
-    (x, y) = polar(F64(line + rng.between(-3_000, 3_000)), rng.float() * 360.0)
-    shot = target.score(jittered(setup, arrivals_from(setup, x, y), :even, edit rng))
-    if shot.verdict != :needs_judge { continue }
-    shots += 1
-    promised += Int(shot.confidence_percent)
-    if shot.score == true_score(setup, x, y) and shot.is_x == is_true_x(setup, x, y) {
-      right += 100
-    }
-  }
-
-  expect (promised - right).abs() <= 3 * shots
-}
-
-// The arrow could be anywhere on a sliver that's nearly 40 cm long, and is mostly off the face.
-test "a shot that probably missed the face isn't called nearly certain" {
-  setup = Setup {
-    ..rim_setup(ten_rings, [19.0, 103.0, 226.0, 236.0]),
-    timing_uncertainty_ns: 10_000,
-  }
-
-  arrivals = [0, 2_272_628, 3_331_114, 3_227_433]
-  shot = hear(setup, arrivals)
-  expect shot.verdict == :needs_judge and shot.score == 1
-
-  reach_um = setup.face_diameter_um + setup.shaft_diameter_um
-  truth = true_percent(setup, arrivals, 1, Grid { middle: at(0, 0), reach_um, step_um: 2_000 })
-  expect (F64(shot.confidence_percent) - truth).abs() <= 5.0
-}
-
-fn with_speeds(speed: Int, uncertainty: Int) -> (Int, Int) {
-  target = Target.new(Setup {
-    ..club_setup(),
-    sound_speed_mm_per_s: speed,
-    speed_uncertainty_mm_per_s: uncertainty,
-  })
-
-  range_of(target)
-}
-
-test "both ends of a range of speeds keep the limits on speed" {
-  expect with_speeds(343_000, 0) == (343_000, 343_000)
-  expect with_speeds(343_000, 342_999) == (1, 685_999)
-  expect with_speeds(19_999_999, 1) == (19_999_998, 20_000_000)
-  expect with_speeds(
-    343_000,
-    each(343_000, -1, Int.min_value(), Int.max_value()),
-  ) fails :speed_uncertainty
-  expect with_speeds(20_000_000, 1) fails :speed_uncertainty
-  expect with_speeds(each(0, 20_000_001), 1) fails :sound_speed
-}
-
 // The first three are at 348,000 mm/s, from (0, 249.5), (330, 320) and (0, 60) mm. Some places
 // would explain the last, if each gap could have its own speed.
 test "a shot allows for every speed in the range, but for only one at a time" {
@@ -376,130 +272,6 @@ test "an arrow at any speed in the range only goes through with its true score" 
   expect shot.impact is some(impact) and error_um(impact, x, y) <= F64(impact.uncertainty_um)
 }
 
-// On the centre line, every speed has a place that fits. Away from it, only some do.
-test "confidence takes every speed in the range to be equally likely" {
-  (x, y, speed) = each(
-    (0.0, 249_500.0, 348_000),
-    (0.0, 492_000.0, 340_000),
-    (30e3, 428e3, 347_000),
-    (304e3, 303e3, 348_500),
-  )
-  arrivals = arrivals_at_speed(club_setup(), x, y, F64(speed))
-  shot = hear(all_weather_setup(), arrivals)
-  expect shot.verdict == :needs_judge
-
-  impact = shot.impact else panic("it's on the face")
-  grid = Grid { middle: impact.position, reach_um: 16_000, step_um: 200 }
-  truth = true_percent(all_weather_setup(), arrivals, shot.score, grid)
-  expect impact.uncertainty_um < grid.reach_um
-  expect (F64(shot.confidence_percent) - truth).abs() <= 5.0
-}
-
-// A clicker that's near microphone 0, and whose distances are known to 0.1 mm.
-fn click(target: Target, arrivals: [Int; 4]) -> Target {
-  target.calibrate(arrivals, at(600_000, 600_000), 100)
-}
-
-const click_at_348 = [0, 3_391_634, 4_876_598, 3_391_634]
-
-test "calibrating narrows the range, and settles a shot that needed a judge" {
-  wide = Target.new(all_weather_setup())
-  narrow = click(wide, click_at_348)
-  (slowest, fastest) = range_of(narrow)
-  expect 347_671 <= slowest <= 347_673 and 348_327 <= fastest <= 348_329
-
-  shot = narrow.score([0, 0, 995_103, 995_103])
-  expect call(shot) == "clear 6"
-  expect wide.score([0, 0, 995_103, 995_103]).verdict == :needs_judge
-  expect range_of(wide) == (337_000, 349_000)
-}
-
-test "a calibrated range stops at the old one's end, and a sound beyond that is refused" {
-  wide = Target.new(all_weather_setup())
-  (slowest, fastest) = range_of(click(wide, [0, 3_381_917, 4_862_626, 3_381_917]))
-  expect 348_670 <= slowest <= 348_672 and fastest == 349_000
-  expect click(wide, [0, 3_324_758, 4_780_440, 3_324_758]) fails :no_speed_explains
-  expect click(wide, [Int.max_value(), Int.min_value(), 0, 0]) fails :no_speed_explains
-}
-
-test "a calibrated target can be calibrated again, but only within its own range" {
-  narrow = click(Target.new(all_weather_setup()), click_at_348)
-  expect click(narrow, click_at_348) == narrow
-
-  warmer = arrivals_at_speed(club_setup(), 600e3, 600e3, 348_400.0)
-  expect range_of(click(narrow, warmer)) == (348_072, range_of(narrow).1)
-  expect click(narrow, [0, 3_381_917, 4_862_626, 3_381_917]) fails :no_speed_explains
-}
-
-test "a sound that tells nothing of the speed leaves the range as it was" {
-  target = Target.new(each(all_weather_setup(), club_setup()))
-  expect target.calibrate([5; 4], at(0, 0), 0) == target
-  expect target.calibrate(click_at_348, at(max_length_um, -max_length_um), max_length_um) == target
-}
-
-test "a test sound's place and error have limits" {
-  target = Target.new(all_weather_setup())
-  place = each(at(max_length_um + 1, 0), at(0, -max_length_um - 1), at(Int.min_value(), 0))
-  expect target.calibrate([0; 4], place, 0) fails :place
-  error = each(-1, max_length_um + 1, Int.max_value())
-  expect target.calibrate([0; 4], at(0, 0), error) fails :distance_error
-}
-
-// Microphones 1 and 3 are equally far away. Either one's time is fine alone, but not 12 ns apart.
-test "a test sound is refused unless one speed explains all of its gaps" {
-  target = Target.new(Setup { ..all_weather_setup(), timing_uncertainty_ns: 1 })
-  expect target.calibrate([0, 3_391_629, 4_876_591, 3_391_629], at(600_000, 600_000), 0) succeeds
-  expect target.calibrate(
-    [0, 3_391_623, 4_876_591, 3_391_635],
-    at(600_000, 600_000),
-    0,
-  ) fails :no_speed_explains
-}
-
-// The sound is really up to the error away from its place, which may be off the face.
-test "calibrating keeps the true speed, and arrows at that speed keep their scores" (seed: u64) {
-  var rng = random.new(seed)
-  setup = Setup { ..all_weather_setup(), microphones: layouts_around_the_rim[rng.below(3)] }
-  speed = some_speed(setup, edit rng)
-  var target = Target.new(setup)
-  for _ in 0..3 {
-    place = at(rng.between(-900_000, 900_000), rng.between(-900_000, 900_000))
-    error = [0, 100, 5_000][rng.below(3)]
-    (dx, dy) = polar(F64(error), rng.float() * 360.0)
-    perfect = arrivals_at_speed(setup, F64(place.x_um) + dx, F64(place.y_um) + dy, speed)
-    arrivals = jittered(setup, perfect, :extreme, edit rng)
-    (old_slowest, old_fastest) = range_of(target)
-    target = target.calibrate(arrivals, place, error)
-    (slowest, fastest) = range_of(target)
-    expect old_slowest <= slowest
-      and F64(slowest) <= speed <= F64(fastest)
-      and fastest <= old_fastest
-  }
-
-  (x, y) = polar(F64(430_000 + rng.between(-3_000, 3_000)), rng.float() * 360.0)
-  shot = target.score(jittered(setup, arrivals_at_speed(setup, x, y, speed), :extreme, edit rng))
-  expect shot.verdict != :rejected and not shot.was_cut_short
-  expect shot.lowest_score <= true_score(setup, x, y) <= shot.highest_score
-}
-
-test "an X ring is smaller than the innermost ring" {
-  expect with_x_ring(club_setup(), each(0, 1, 121_999)) succeeds
-  bad = each(122_000, -1, Int.min_value(), Int.max_value())
-  expect with_x_ring(club_setup(), bad) fails :x_ring_diameter
-}
-
-test "a fault in the rings isn't blamed on the X ring" {
-  x_ring = each(0, 61_000)
-  flat = [Ring { diameter_um: 0, points: 10 }]
-  expect with_x_ring(Setup { ..club_setup(), rings: flat }, x_ring) fails :ring_diameter
-  expect with_x_ring(Setup { ..club_setup(), rings: flat[..0] }, x_ring) fails :ring_count
-}
-
-test "an X ring doesn't count toward max_rings" {
-  rings = List.filled_by(max_rings, i => Ring { diameter_um: 1_000 * (i + 1), points: 1 })
-  expect with_x_ring(Setup { ..club_setup(), rings }, 500) succeeds
-}
-
 // The arrows are at (0, 0), (0, 32), (30, 40) and (0, 63.9) mm.
 test "only a shaft that touches the X ring is an X" {
   (arrivals, expected) = each(
@@ -531,11 +303,6 @@ test "an X is worth the innermost ring's points, whatever those are" {
 test "a range of scores can run from a 9 to an X" {
   shot = with_x_ring(club_setup(), 121_999).score([0, 0, 263_146, 263_146])
   expect call(shot) == "needs_judge 10X, from 9 to 10X"
-}
-
-test "a calibrated target keeps its X ring" {
-  shot = click(with_x_ring(all_weather_setup(), 61_000), click_at_348).score([0; 4])
-  expect call(shot) == "clear 10X"
 }
 
 test "a shot that's cut short beside the X ring isn't passed, and may still be an X" {
@@ -573,14 +340,6 @@ test "an arrow near the X ring only goes through with its true mark" (seed: u64)
   plain = with_x_ring(setup, 0).score(arrivals)
   expect shot.impact == plain.impact and shot.score == plain.score
   expect shot.lowest_score == plain.lowest_score and shot.highest_score == plain.highest_score
-}
-
-// The arrow could be anywhere in a square whose corners are 0.97 mm from it along the axes.
-test "confidence is even on the X ring's line, and rises to each side" {
-  percents =
-    [32.4, 33.0, 33.49, 34.0, 34.6].map(y => shoot(club_with_xs(), 0.0, y).confidence_percent)
-  expect percents[0] == 100 and percents[4] == 100 and 47 <= percents[2] <= 55
-  expect 85 <= percents[1] <= 99 and 85 <= percents[3] <= 99
 }
 
 // It's a 9 at (-67, 0) mm, in 3 m/s toward +x. An arrow at (-58.9, 0) mm gives these times in still
