@@ -1,74 +1,8 @@
-import random
 import ./tests/calls { call, hear, shoot }
-import ./tests/model {
-  arrivals_at_speed, arrivals_from, error_um, flight_ns, is_true_x, jittered, polar, some_degrees,
-  some_speed, true_score,
-}
+import ./tests/model { arrivals_from, error_um, polar, true_score }
 import ./tests/setups {
-  all_layouts, all_weather_setup, at, borderless_setup, club_setup, club_with_xs, diamond_setup,
-  inside_the_rings, layouts_around_the_rim, rectangle, rim_setup, ten_rings, ten_rings_in,
-  with_rings, with_x_ring,
-}
-
-// The 10 ring ends at 61 mm, and the shaft's radius is 3 mm. The position is known to about 1 mm.
-test "an arrow is clear unless it's within about a millimetre of a line" {
-  (x, y, expected) = each(
-    (0.0, 0.0, "clear 10"),
-    (62.5, 0.0, "clear 10"),
-    (63.8, 0.0, "needs_judge 10, from 9 to 10"),
-    (0.0, -64.2, "needs_judge 9, from 9 to 10"),
-    (65.5, 0.0, "clear 9"),
-    (-300.0, 400.0, "clear 2"),
-    (612.8, 0.0, "needs_judge 1, from 0 to 1"),
-    (0.0, 625.0, "clear 0"),
-    (0.0, 640.0, "rejected 0"),
-  )
-
-  expect call(shoot(club_setup(), x, y)) == expected
-}
-
-test "perfect timings give the impact to a twentieth of a millimetre" {
-  x = each(-440, -100, 0, 7, 300)
-  y = each(-440, 0, 61, 440)
-  impact = shoot(club_setup(), F64(x), F64(y)).impact else panic("it's on the face")
-  expect error_um(impact, F64(x) * 1e3, F64(y) * 1e3) <= 50.0
-}
-
-// At the centre, opposite microphones fix the position along each diagonal to within the 686 um
-// that sound covers in the timing uncertainty. That leaves a square, whose corners are 970 um away.
-test "the uncertainty is what the geometry gives, and grows toward the edge" {
-  middle = shoot(club_setup(), 0.0, 0.0).impact else panic("it's on the face")
-  edge = shoot(club_setup(), 0.0, 600.0).impact else panic("it's on the face")
-  expect 970 <= middle.uncertainty_um <= 1_050
-  expect edge.uncertainty_um > 1_200
-}
-
-test "a line between rings of the same value needs no judge" {
-  target = with_rings([(61_000, 10), (122_000, 10), (244_000, 9)])
-  shot = target.score(arrivals_from(club_setup(), 33_500.0, 0.0))
-  expect call(shot) == "clear 10"
-}
-
-// The arrow is between grid points, and each time is within 1 ns of as far out as it may be. The
-// grid points that touch the line are over 1 um away, and once failed to explain the timings.
-test "an arrow that touches a line by a few nanometres isn't passed with the lower score" {
-  microphones = rectangle(931_000, 382_000)
-  setup = Setup { ..club_setup(), microphones }
-  (x, y) = (63_999.97, 33.5)
-  arrivals = [2_760_131, 3_109_280, 3_109_350, 2_760_210]
-  expect true_score(setup, x, y) == 10
-  for i, microphone in microphones {
-    expect (F64(arrivals[i]) - flight_ns(microphone, x, y, 343_000.0)).abs() <= 2_000.0
-  }
-
-  shot = hear(setup, arrivals)
-  expect shot.verdict == :needs_judge and shot.lowest_score == 9 and shot.highest_score == 10
-}
-
-test "an arrow that may have missed a face with no border goes to a judge" {
-  setup = Setup { ..club_setup(), face_diameter_um: 1_220_000 }
-  shot = shoot(setup, 0.0, each(612.7, 613.3))
-  expect shot.verdict == :needs_judge and shot.lowest_score == 0 and shot.highest_score == 1
+  at, borderless_setup, club_setup, club_with_xs, diamond_setup, rectangle, rim_setup, ten_rings,
+  ten_rings_in,
 }
 
 test "an echo in place of one microphone's sound earns nothing" {
@@ -124,28 +58,6 @@ test "a shot that's cut short is neither thrown out nor passed by mistake" {
   }
 
   expect target.score_within(arrivals, 0).impact is none
-}
-
-test "a real arrow is found, and only goes through with its true score" (seed: u64) {
-  var rng = random.new(seed)
-  for microphones in all_layouts {
-    limit = [20, 2_000, 50_000][rng.below(3)]
-    setup = Setup { ..club_setup(), microphones, timing_uncertainty_ns: limit }
-
-    // It's near a line or the face's edge, and its times are often as far out as they may be.
-    line = [64_000, 186_000, 430_000, 552_000, 613_000, 632_999][rng.below(6)]
-    radius = F64(min(line + rng.between(-limit, limit), 632_999))
-    (across, y) = polar(radius, some_degrees(edit rng))
-    x = across + 0.01
-    arrivals = jittered(setup, arrivals_from(setup, x, y), :extreme, edit rng)
-
-    shot = hear(setup, arrivals)
-    expect shot.verdict != :rejected
-    if microphones != inside_the_rings { expect not shot.was_cut_short }
-    expect shot.lowest_score <= true_score(setup, x, y) <= shot.highest_score
-    expect shot.verdict == :needs_judge or shot.score == true_score(setup, x, y)
-    if shot.impact is some(impact) { expect error_um(impact, x, y) <= F64(impact.uncertainty_um) }
-  }
 }
 
 // The rings of the 20 cm face are 10 mm wide. Each arrow's inner edge is in the middle of a ring.
@@ -215,96 +127,6 @@ test "a clear hit goes through when the microphones almost touch" {
   expect call(hear(setup, [0, 7_586, 15_833, 20_738])) == "clear 1"
 }
 
-// The first three are at 348,000 mm/s, from (0, 249.5), (330, 320) and (0, 60) mm. Some places
-// would explain the last, if each gap could have its own speed.
-test "a shot allows for every speed in the range, but for only one at a time" {
-  (arrivals, expected) = each(
-    ([0, 0, 995_103, 995_103], "needs_judge 7, from 6 to 7"),
-    ([0, 1_650_562, 2_641_386, 1_614_215], "clear 3"),
-    ([0, 0, 243_570, 243_570], "clear 10"),
-    ([0, 1_365_489, 1_841_535, 766_428], "rejected 0"),
-  )
-
-  expect call(hear(all_weather_setup(), arrivals)) == expected
-}
-
-// At the fastest speed and with both times 2 us out, the gap is 7.4 mm longer. That moves the arrow
-// 5.5 mm up the centre line.
-test "the impact is at the setup's own speed if it can be, and its uncertainty covers the range" {
-  arrivals = [0, 0, 995_103, 995_103]
-  at_one_speed = hear(club_setup(), arrivals)
-  expect call(at_one_speed) == "clear 7"
-
-  impact = hear(all_weather_setup(), arrivals).impact else panic("it's on the face")
-  expect impact.position == at_one_speed.impact?.position
-  expect error_um(impact, 0.0, 245_800.0) <= 100.0
-  expect error_um(impact, 0.0, 249_500.0) <= F64(impact.uncertainty_um) <= 5_600.0
-}
-
-test "an arrow that the setup's own speed would throw out gets the best fit over the range" {
-  (x, y) = each((330e3, 320e3), (-400e3, 440e3), (-300e3, -520e3))
-  speed = each(337_000, 338_123, 348_000, 349_000)
-  arrivals = arrivals_at_speed(club_setup(), x, y, F64(speed))
-  expect hear(club_setup(), arrivals) == rejection
-
-  impact = hear(all_weather_setup(), arrivals).impact else panic("it's on the face")
-  expect error_um(impact, x, y) <= 100.0
-}
-
-test "an arrow at any speed in the range only goes through with its true score" (seed: u64) {
-  var rng = random.new(seed)
-  setup = Setup {
-    ..club_setup(),
-    microphones: layouts_around_the_rim[rng.below(3)],
-    timing_uncertainty_ns: [1_000, 2_000][rng.below(2)],
-    speed_uncertainty_mm_per_s: [1, 600, 6_000, 10_290][rng.below(4)],
-  }
-
-  line = [64_000, 186_000, 430_000, 552_000, 613_000, 632_999][rng.below(6)]
-  radius = F64(min(line + rng.between(-2_000, 2_000), 632_999))
-  (x, y) = polar(radius, some_degrees(edit rng))
-  speed = some_speed(setup, edit rng)
-  arrivals = jittered(setup, arrivals_at_speed(setup, x, y, speed), :extreme, edit rng)
-  shot = hear(setup, arrivals)
-  expect shot.verdict != :rejected and not shot.was_cut_short
-  expect shot.lowest_score <= true_score(setup, x, y) <= shot.highest_score
-  expect shot.verdict == :needs_judge or shot.score == true_score(setup, x, y)
-  expect shot.impact is some(impact) and error_um(impact, x, y) <= F64(impact.uncertainty_um)
-}
-
-// The arrows are at (0, 0), (0, 32), (30, 40) and (0, 63.9) mm.
-test "only a shaft that touches the X ring is an X" {
-  (arrivals, expected) = each(
-    ([0, 0, 0, 0], "clear 10X"),
-    ([0, 0, 131_898, 131_898], "clear 10X"),
-    ([0, 127_521, 288_606, 168_692], "clear 10"),
-    ([0, 0, 263_146, 263_146], "needs_judge 10, from 9 to 10"),
-    ([0, 0, 0, 1_000_000], "rejected 0"),
-  )
-
-  expect call(hear(club_with_xs(), arrivals)) == expected
-}
-
-test "an arrow that may or may not touch the X ring goes to a judge" {
-  expect call(shoot(club_with_xs(), 0.0, 33.3)) == "needs_judge 10X, from 10 to 10X"
-  expect call(shoot(club_with_xs(), 0.0, 33.7)) == "needs_judge 10, from 10 to 10X"
-}
-
-test "a face with no X ring gives a clear 10 and no X" {
-  expect call(shoot(club_setup(), 0.0, each(0.0, 3.0, 33.5))) == "clear 10"
-}
-
-test "an X is worth the innermost ring's points, whatever those are" {
-  points: u16 = each(0, 5, 65_535)
-  rings = [Ring { diameter_um: 122_000, points }]
-  expect call(hear(Setup { ..club_with_xs(), rings }, [0; 4])) == "clear {points}X"
-}
-
-test "a range of scores can run from a 9 to an X" {
-  shot = with_x_ring(club_setup(), 121_999).score([0, 0, 263_146, 263_146])
-  expect call(shot) == "needs_judge 10X, from 9 to 10X"
-}
-
 test "a shot that's cut short beside the X ring isn't passed, and may still be an X" {
   arrivals = arrivals_from(club_with_xs(), 33_600.0, 0.0)
   (target, plain) = (Target.new(club_with_xs()), Target.new(club_setup()))
@@ -314,32 +136,6 @@ test "a shot that's cut short beside the X ring isn't passed, and may still be a
     expect shot.impact is not none or not shot.is_x
     expect not plain.score_within(arrivals, steps).highest_is_x
   }
-}
-
-test "an arrow near the X ring only goes through with its true mark" (seed: u64) {
-  var rng = random.new(seed)
-  setup = Setup {
-    ..club_setup(),
-    microphones: all_layouts[rng.below(4)],
-    timing_uncertainty_ns: [20, 2_000, 50_000][rng.below(3)],
-    speed_uncertainty_mm_per_s: [0, 6_000][rng.below(2)],
-    x_ring_diameter_um: [1, 61_000, 121_999][rng.below(3)],
-  }
-
-  line = (setup.x_ring_diameter_um + setup.shaft_diameter_um) / 2
-  limit = setup.timing_uncertainty_ns
-  (x, y) = polar(F64(line + rng.between(-limit, limit)) + 0.25, rng.float() * 360.0)
-  speed = some_speed(setup, edit rng)
-  arrivals = jittered(setup, arrivals_at_speed(setup, x, y, speed), :extreme, edit rng)
-  shot = hear(setup, arrivals)
-  expect shot.verdict != :rejected and not shot.was_cut_short
-  expect shot.verdict == :needs_judge or shot.is_x == is_true_x(setup, x, y)
-  expect shot.highest_is_x or not is_true_x(setup, x, y)
-
-  // The X ring changes neither the impact nor the points.
-  plain = with_x_ring(setup, 0).score(arrivals)
-  expect shot.impact == plain.impact and shot.score == plain.score
-  expect shot.lowest_score == plain.lowest_score and shot.highest_score == plain.highest_score
 }
 
 // It's a 9 at (-67, 0) mm, in 3 m/s toward +x. An arrow at (-58.9, 0) mm gives these times in still

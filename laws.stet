@@ -138,7 +138,7 @@ pub proof fn calibrating_keeps_the_true_speed(
 }
 
 // The laws would say nothing if no arrow could be timed well. This one is at (63,999.97, 33.5) um,
-// and archery.tests checks its times in floats.
+// and tests/arrows.tests checks its times in floats.
 pub proof fn an_arrow_can_be_timed_well(setup: Setup) {
   require setup.timing_uncertainty_ns == 2_000
   require setup.microphones[0] == Position { x_um: 931_000, y_um: 382_000 }

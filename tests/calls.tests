@@ -20,6 +20,19 @@ fn mark(points: u16, is_x: Bool) -> Text {
   if is_x { "{points}X" } else { "{points}" }
 }
 
+// All that a rejected shot shows.
+pub const rejection = Shot {
+  verdict: :rejected,
+  score: 0,
+  lowest_score: 0,
+  highest_score: 0,
+  confidence_percent: 0,
+  impact: none,
+  was_cut_short: false,
+  is_x: false,
+  highest_is_x: false,
+}
+
 pub fn hear(setup: Setup, arrivals: [Int; 4]) -> Shot { Target.new(setup).score(arrivals) }
 
 // An arrow at this place, which is timed perfectly.
