@@ -1,10 +1,12 @@
 // Finding and scoring an arrow, at one exact speed.
 
 import random
-import /archery { Setup }
-import ./calls { call, hear, shoot }
+import /archery { Ring, Setup }
+import ./calls { call, hear, is_found_at, rejection, shoot }
 import ./model { arrivals_from, error_um, flight_ns, jittered, polar, some_degrees, true_score }
-import ./setups { all_layouts, club_setup, inside_the_rings, rectangle, with_rings }
+import ./setups {
+  all_layouts, club_setup, club_with_xs, corners, inside_the_rings, rectangle, with_rings,
+}
 
 // The 10 ring ends at 61 mm, and the shaft's radius is 3 mm. The position is known to about 1 mm.
 test "an arrow is clear unless it's within about a millimetre of a line" {
@@ -26,8 +28,24 @@ test "an arrow is clear unless it's within about a millimetre of a line" {
 test "perfect timings give the impact to a twentieth of a millimetre" {
   x = each(-440, -100, 0, 7, 300)
   y = each(-440, 0, 61, 440)
-  impact = shoot(club_setup(), F64(x), F64(y)).impact else panic("it's on the face")
-  expect error_um(impact, F64(x) * 1e3, F64(y) * 1e3) <= 50.0
+  expect is_found_at(shoot(club_setup(), F64(x), F64(y)), F64(x), F64(y))
+}
+
+test "the times may count from any moment, up to either end of the clock" {
+  arrivals = [714_859, 1_441_925, 913_915, 0]
+  shot = hear(club_with_xs(), arrivals)
+  expect call(shot) == "clear 6" and is_found_at(shot, 200.0, -150.0)
+
+  start = each(Int.min_value(), Int.max_value() - 1_441_925)
+  var moved = copy arrivals
+  for edit time in moved { time += start }
+  expect hear(club_with_xs(), moved) == shot
+}
+
+test "the microphones may be listed in any order" {
+  microphones = [corners[2], corners[0], corners[3], corners[1]]
+  shot = hear(Setup { ..club_with_xs(), microphones }, [913_915, 714_859, 0, 1_441_925])
+  expect call(shot) == "clear 6" and is_found_at(shot, 200.0, -150.0)
 }
 
 // At the centre, opposite microphones fix the position along each diagonal to within the 686 um
@@ -65,6 +83,18 @@ test "an arrow that may have missed a face with no border goes to a judge" {
   setup = Setup { ..club_setup(), face_diameter_um: 1_220_000 }
   shot = shoot(setup, 0.0, each(612.7, 613.3))
   expect shot.verdict == :needs_judge and shot.lowest_score == 0 and shot.highest_score == 1
+}
+
+// The arrows are at (0, 203), (0, 253) and (0, 260) mm. The rings end at 200 mm, and the face
+// at 250.
+test "an arrow that may have missed the face only needs a judge if it may have scored" {
+  rings = List.filled_by(5, i => Ring { diameter_um: 80_000 * (i + 1), points: u16(10 - i) })
+  setup = Setup { ..club_setup(), rings, face_diameter_um: 500_000, x_ring_diameter_um: 40_000 }
+  on_the_line = hear(setup, [0, 0, 826_722, 826_722])
+  expect on_the_line.verdict == :needs_judge
+  expect on_the_line.lowest_score == 0 and on_the_line.highest_score == 6
+  expect call(hear(setup, [0, 0, 1_023_220, 1_023_220])) == "clear 0"
+  expect hear(setup, [0, 0, 1_050_375, 1_050_375]) == rejection
 }
 
 test "a real arrow is found, and only goes through with its true score" (seed: u64) {

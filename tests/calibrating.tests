@@ -2,7 +2,7 @@
 
 import random
 import /archery { Setup, Target, max_length_um }
-import ./calls { call }
+import ./calls { call, is_found_at }
 import ./model { arrivals_at_speed, jittered, polar, some_speed, true_score }
 import ./setups { all_weather_setup, at, club_setup, layouts_around_the_rim, range_of, with_x_ring }
 
@@ -14,13 +14,14 @@ fn click(target: Target, arrivals: [Int; 4]) -> Target {
 const click_at_348 = [0, 3_391_634, 4_876_598, 3_391_634]
 
 test "calibrating narrows the range, and settles a shot that needed a judge" {
-  wide = Target.new(all_weather_setup())
+  wide = with_x_ring(all_weather_setup(), each(0, 61_000))
   narrow = click(wide, click_at_348)
   (slowest, fastest) = range_of(narrow)
   expect 347_671 <= slowest <= 347_673 and 348_327 <= fastest <= 348_329
 
   shot = narrow.score([0, 0, 995_103, 995_103])
-  expect call(shot) == "clear 6"
+  expect call(shot) == "clear 6" and is_found_at(shot, 0.0, 249.5)
+  expect shot.impact is some(impact) and impact.uncertainty_um < 1_500
   expect wide.score([0, 0, 995_103, 995_103]).verdict == :needs_judge
   expect range_of(wide) == (337_000, 349_000)
 }
@@ -59,6 +60,20 @@ test "a test sound's place and error have limits" {
   expect target.calibrate([0; 4], place, 0) fails :place
   error = each(-1, max_length_um + 1, Int.max_value())
   expect target.calibrate([0; 4], at(0, 0), error) fails :distance_error
+}
+
+test "a test sound's place is checked first, then its error, and then its times" {
+  target = with_x_ring(all_weather_setup(), 61_000)
+  arrivals = [0, 0, 0, 9_000_000]
+  expect target.calibrate(arrivals, at(20_000_001, 0), -1) fails :place
+  expect target.calibrate(arrivals, at(0, 0), -1) fails :distance_error
+  expect target.calibrate(arrivals, at(0, 0), 0) fails :no_speed_explains
+}
+
+// The click is at 343,000 mm/s, and its first path is 5 mm longer. README.md warns of this.
+test "an echo in a test sound can be accepted, and lose the true speed" {
+  narrow = click(with_x_ring(all_weather_setup(), 61_000), [0, 3_426_498, 4_933_109, 3_426_498])
+  expect range_of(narrow) == (343_998, 344_049)
 }
 
 // Microphones 1 and 3 are equally far away. Either one's time is fine alone, but not 12 ns apart.

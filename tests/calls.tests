@@ -1,7 +1,7 @@
 // One way to sum up a shot, so that a test reads as the scoreboard would.
 
 import /archery { Setup, Shot, Target }
-import ./model { arrivals_from }
+import ./model { arrivals_from, error_um }
 
 // The verdict and the score, as in "clear 9", "clear 10X" or "needs_judge 10, from 9 to 10". The
 // range of scores is left out only if it's just that score, and ", cut short" only if it wasn't.
@@ -34,6 +34,11 @@ pub const rejection = Shot {
 }
 
 pub fn hear(setup: Setup, arrivals: [Int; 4]) -> Shot { Target.new(setup).score(arrivals) }
+
+// Whether the impact is within a twentieth of a millimetre of this place.
+pub fn is_found_at(shot: Shot, x_mm: F64, y_mm: F64) -> Bool {
+  shot.impact is some(impact) and error_um(impact, x_mm * 1e3, y_mm * 1e3) <= 50.0
+}
 
 // An arrow at this place, which is timed perfectly.
 pub fn shoot(setup: Setup, x_mm: F64, y_mm: F64) -> Shot {

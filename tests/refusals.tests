@@ -4,7 +4,7 @@ import /archery {
   Ring, Setup, Target, max_length_um, max_rings, max_sound_speed_mm_per_s,
   max_timing_uncertainty_ns,
 }
-import ./setups { at, club_setup, corners, range_of, with_rings, with_x_ring }
+import ./setups { at, club_setup, corners, range_of, ten_rings, with_rings, with_x_ring }
 
 fn with_speeds(speed: Int, uncertainty: Int) -> (Int, Int) {
   target = Target.new(Setup {
@@ -84,4 +84,13 @@ test "a fault in the rings isn't blamed on the X ring" {
 test "an X ring doesn't count toward max_rings" {
   rings = List.filled_by(max_rings, i => Ring { diameter_um: 1_000 * (i + 1), points: 1 })
   expect with_x_ring(Setup { ..club_setup(), rings }, 500) succeeds
+}
+
+test "the X ring is checked after everything else" {
+  bad = Setup { ..club_setup(), x_ring_diameter_um: -1 }
+  expect Target.new(Setup { ..bad, shaft_diameter_um: 0 }) fails :shaft_diameter
+
+  var rings = ten_rings
+  rings[9].points = 3
+  expect Target.new(Setup { ..bad, rings }) fails :ring_points
 }

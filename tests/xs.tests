@@ -34,6 +34,14 @@ test "an X is worth the innermost ring's points, whatever those are" {
   expect call(hear(Setup { ..club_with_xs(), rings }, [0; 4])) == "clear {points}X"
 }
 
+// The arrows are at (0, 33.3) mm, and on the ring's line at (0, 64) mm.
+test "an X that's worth nothing is still a score of its own" {
+  rings = [Ring { diameter_um: 122_000, points: 0 }]
+  setup = Setup { ..club_with_xs(), rings }
+  expect call(hear(setup, [0, 0, 137_253, 137_253])) == "needs_judge 0X, from 0 to 0X"
+  expect call(hear(setup, [0, 0, 263_556, 263_556])) == "clear 0"
+}
+
 test "a range of scores can run from a 9 to an X" {
   shot = with_x_ring(club_setup(), 121_999).score([0, 0, 263_146, 263_146])
   expect call(shot) == "needs_judge 10X, from 9 to 10X"
