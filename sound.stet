@@ -8,7 +8,7 @@ part proofs/ranges
 must not panic
 
 import ./plane { Length, Patch, Point }
-import ./speeds { AnySpeed, Blur, Delay, Delays, Gaps, Speed, Speeds, max_delay }
+import ./speeds { AnySpeed, Delay, Gaps, Speed, Speeds, Times, max_delay }
 
 // In nanoseconds.
 pub const max_uncertainty = 1_000_000_000
@@ -94,9 +94,6 @@ pub type Timing = at_one_speed(Lags) | over_range(Times)
 // How much further the sound seems to have gone to each microphone than it did to microphone 0.
 pub type Lags = [Path; 4]
 
-// The blur is the uncertainty of two arrivals together.
-pub data Times { delays: Delays, blur: Blur, speeds: Speeds } where blur >= 1
-
 // Returns none if the arrivals are too far apart for any point to explain them.
 pub fn Microphones.hear(self, arrivals: Arrivals) -> Sound? {
   claim every point: Point {
@@ -156,15 +153,13 @@ pub fn Microphones.calibrated(
 
   prove every speed: AnySpeed {
     (@allows(speed) and @explains_at(speed, point, arrivals, margin))
-      == (@times(arrivals) is some(heard)
-        and heard.speeds.has(speed)
-        and speed.suits(heard.delays, heard.blur, gaps_at(@places, point, error)))
+      == (@times(arrivals) is some(heard) and @suits_at(speed, heard, point, error, 0))
   } by {
     times_explain_at(self, arrivals, speed, point, error, 0)
   }
 
   times = try @times(arrivals)
-  kept = try times.speeds.suiting(times.delays, times.blur, gaps_at(@places, point, error))
+  kept = try times.speeds_for(times.blur, gaps_at(@places, point, error))
   (slowest, fastest) = kept.whole_ends()
   prove kept.has(kept.slowest.exactly()) and kept.has(kept.fastest.exactly())
   Microphones { ..self, speed: (slowest + fastest) / 2, slowest, fastest }
@@ -217,9 +212,9 @@ fn Sound.misfit_at_one_speed(self, lags: Lags, point: Point) -> Int {
 // It's the disagreement at the speed where that's least. That's a time, so it's scaled to make the
 // most that's allowed equal the tolerance. All that's over the tolerance is alike.
 fn Sound.misfit_over_range(self, times: Times, gaps: Gaps) -> Int {
-  claim (result <= @tolerance) == times.speeds.can_suit(times.delays, times.blur, gaps)
+  claim (result <= @tolerance) == times.can_suit(times.blur, gaps)
 
-  least = times.speeds.least_blur(times.delays, times.blur, gaps) else return @tolerance + 1
+  least = times.least_blur(gaps) else return @tolerance + 1
   Int(i128(@tolerance) * least / times.blur)
 }
 
@@ -290,8 +285,7 @@ pub spec fn Sound.fits_within(self, point: Point, margin: Int) -> Bool {
   match @timing {
     :at_one_speed(lags) => @misfit_at_one_speed(lags, point) <= @tolerance + margin
     :over_range(times) => any speed: AnySpeed {
-      times.speeds.has(speed)
-        and speed.suits_within(times.delays, times.blur, gaps_at(@places, point, 0), margin)
+      speed.suits(times, times.blur, gaps_at(@places, point, 0), margin)
     }
   }
 }
@@ -305,8 +299,7 @@ pub fn Sound.likelihood(self, point: Point) -> i128 {
 
   match @timing {
     :at_one_speed(_) => if @fits(point) { (@tolerance - @misfit(point)) / pm_per_um + 1 } else { 0 }
-    :over_range(times) =>
-      times.speeds.likelihood(times.delays, times.blur, gaps_at(@places, point, 0))
+    :over_range(times) => times.likelihood(gaps_at(@places, point, 0))
   }
 }
 
@@ -378,7 +371,7 @@ pub fn Sound.rules_out(self, patch: Patch) -> Bool {
 
       false
     }
-    :over_range(times) => not times.speeds.is_enough(times.delays, times.blur, gaps)
+    :over_range(times) => not times.is_enough(times.blur, gaps)
   }
 }
 

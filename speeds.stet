@@ -72,81 +72,75 @@ pub fn Speeds.whole_ends(self) -> (Speed, Speed) {
 // In this time, sound goes no further than this.
 pub spec fn AnySpeed.stays_within(self, ns: Int, pm: Int) -> Bool { ns * @pm <= pm * @ns }
 
-// Each time between two arrivals, less the blur, is no more than sound takes to cover its gap.
-pub spec fn AnySpeed.suits(self, delays: Delays, blur: Int, gaps: Gaps) -> Bool {
-  @suits_within(delays, blur, gaps, 0)
-}
+// What the microphones heard, and the speeds that could have carried it. The blur is the
+// uncertainty of two arrivals together.
+pub data Times { delays: Delays, blur: Blur, speeds: Speeds } where blur >= 1
 
-// The margin is in picometres of path.
-pub spec fn AnySpeed.suits_within(
-  self,
-  delays: Delays,
-  blur: Int,
-  gaps: Gaps,
-  margin: Int,
-) -> Bool {
-  every i in 0..4 {
+// The speed is in the range, and each time between two arrivals, less the blur, is no more than
+// sound takes to cover its gap and the margin, which is in picometres.
+pub spec fn AnySpeed.suits(self, times: Times, blur: Int, gaps: Gaps, margin: Int) -> Bool {
+  times.speeds.has(self) and every i in 0..4 {
     every j in 0..4 {
-      @stays_within(delays[i] - delays[j] - blur, gaps[i][j] + margin)
+      @stays_within(times.delays[i] - times.delays[j] - blur, gaps[i][j] + margin)
     }
   }
 }
 
 // Keeps the speeds that suit all of the gaps at once. Returns none if there are none.
-pub fn Speeds.suiting(self, delays: Delays, blur: Blur, gaps: Gaps) -> Speeds? {
+pub fn Times.speeds_for(self, blur: Blur, gaps: Gaps) -> Speeds? {
   claim every speed: AnySpeed {
-    (result is some(kept) and kept.has(speed)) == (@has(speed) and speed.suits(delays, blur, gaps))
+    (result is some(kept) and kept.has(speed)) == speed.suits(self, blur, gaps, 0)
   }
 
-  var kept = self
+  var kept = @speeds
   for i in 0..4 {
     for j in 0..4 {
-      kept = try kept.staying_within(delays[i] - delays[j] - blur, gaps[i][j])
+      kept = try kept.staying_within(@delays[i] - @delays[j] - blur, gaps[i][j])
     }
   }
 
   kept
 }
 
-// The least blur with which some speed suits the gaps. Returns none if that's more than `most`.
-pub fn Speeds.least_blur(self, delays: Delays, most: Blur, gaps: Gaps) -> Blur? {
-  claim if result is some(least) { least <= most }
+// The least blur with which some speed suits the gaps. Returns none if that's more than there is.
+pub fn Times.least_blur(self, gaps: Gaps) -> Blur? {
+  claim if result is some(least) { least <= @blur }
   claim every blur: Blur {
-    if blur <= most {
-      (result is some(least) and least <= blur) == @can_suit(delays, blur, gaps)
+    if blur <= @blur {
+      (result is some(least) and least <= blur) == @can_suit(blur, gaps)
     }
   }
 
-  proof more_blur_still_suits(self, delays, gaps)
-  if not @is_enough(delays, most, gaps) { return none }
-  if @is_enough(delays, 0, gaps) { return 0 }
+  proof more_blur_still_suits(self, gaps)
+  if not @is_enough(@blur, gaps) { return none }
+  if @is_enough(0, gaps) { return 0 }
 
-  var too_little: Blur = 0, enough = most
+  var too_little: Blur = 0, enough = @blur
   while enough - too_little > 1 {
     decreases enough - too_little
 
     // More blur never rules a speed out, so the least that's enough stays between these two.
-    invariant @can_suit(delays, enough, gaps), not @can_suit(delays, too_little, gaps)
+    invariant @can_suit(enough, gaps), not @can_suit(too_little, gaps)
 
     middle = (too_little + enough) / 2
-    if @is_enough(delays, middle, gaps) { enough = middle } else { too_little = middle }
+    if @is_enough(middle, gaps) { enough = middle } else { too_little = middle }
   }
 
   enough
 }
 
 // Whether some speed suits the gaps with this much blur.
-pub fn Speeds.is_enough(self, delays: Delays, blur: Blur, gaps: Gaps) -> Bool {
-  claim result == @can_suit(delays, blur, gaps)
+pub fn Times.is_enough(self, blur: Blur, gaps: Gaps) -> Bool {
+  claim result == @can_suit(blur, gaps)
 
-  kept = @suiting(delays, blur, gaps) else return false
+  kept = @speeds_for(blur, gaps) else return false
   prove kept.has(kept.slowest.exactly())
   true
 }
 
-pub spec fn Speeds.can_suit(self, delays: Delays, blur: Int, gaps: Gaps) -> Bool {
+pub spec fn Times.can_suit(self, blur: Int, gaps: Gaps) -> Bool {
   opaque
-  any speed: AnySpeed { @has(speed) and speed.suits(delays, blur, gaps) }
+  any speed: AnySpeed { speed.suits(self, blur, gaps, 0) }
 }
 
 fn Speeds.staying_within(self, ns: Term, pm: Term) -> Speeds? {
@@ -183,15 +177,15 @@ pub const max_likelihood: i128 = 1 << 103
 
 // How likely the delays are, compared with other gaps, if each speed is as likely as any other.
 // It's the range of moments at which the sound could have started, added up over all the speeds.
-pub fn Speeds.likelihood(self, delays: Delays, blur: Blur, gaps: Gaps) -> i128 {
+pub fn Times.likelihood(self, gaps: Gaps) -> i128 {
   claim 0 <= result <= max_likelihood
 
-  kept = @suiting(delays, blur, gaps) else return 0
+  kept = @speeds_for(@blur, gaps) else return 0
   (low, high) = kept.fine_ends()
   var total = 0
   for i in 0..speeds_to_sample {
     speed = low + (high - low) * (2 * i + 1) / (2 * speeds_to_sample)
-    total += starting_moments(speed, delays, blur, gaps) / speeds_to_sample
+    total += @starting_moments(speed, gaps) / speeds_to_sample
   }
 
   i128(high - low + 1) * (total + 1)
@@ -207,12 +201,12 @@ fn Speeds.fine_ends(self) -> (FineSpeed, FineSpeed) {
 }
 
 // The blur that's left over, after the pair of microphones that needs the most of it.
-fn starting_moments(speed: FineSpeed, delays: Delays, blur: Blur, gaps: Gaps) -> Moments {
-  var least = i128(gaps[0][0]) * speed_parts + i128(blur) * speed
+fn Times.starting_moments(self, speed: FineSpeed, gaps: Gaps) -> Moments {
+  var least = i128(gaps[0][0]) * speed_parts + i128(@blur) * speed
   for i in 0..4 {
     for j in 0..4 {
       least =
-        min(least, i128(gaps[i][j]) * speed_parts - i128(delays[i] - delays[j] - blur) * speed)
+        min(least, i128(gaps[i][j]) * speed_parts - i128(@delays[i] - @delays[j] - @blur) * speed)
     }
   }
 

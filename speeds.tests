@@ -1,5 +1,9 @@
-// Microphone 1 hears the sound 1,000 ns after the others, and its path is longer than theirs by
-// these amounts.
+// Microphone 1 hears the sound 1,000 ns after the others.
+fn times_at(slowest: Speed, fastest: Speed) -> Times {
+  Times { delays: [0, 1_000, 0, 0], blur: 10, speeds: Speeds.between(slowest, fastest) }
+}
+
+// Its path is longer than theirs by these amounts.
 fn suiting(longer_by: [Term; 4], blur: Blur) -> (F64, F64)? {
   var gaps: Gaps = [[max_delay; 4]; 4]
   for j in [0, 2, 3] {
@@ -7,7 +11,7 @@ fn suiting(longer_by: [Term; 4], blur: Blur) -> (F64, F64)? {
     gaps[j][1] = -longer_by[j]
   }
 
-  kept = try Speeds.between(300, 400).suiting([0, 1_000, 0, 0], blur, gaps)
+  kept = try times_at(300, 400).speeds_for(blur, gaps)
   (F64(kept.slowest.pm) / F64(kept.slowest.ns), F64(kept.fastest.pm) / F64(kept.fastest.ns))
 }
 
@@ -36,6 +40,6 @@ test "a likelihood adds up the starting moments of every speed in the range" {
 
   (slowest, fastest, area) =
     each((300, 400, 35.0), (350, 400, 17.5), (300, 350, 17.5), (360, 400, 0.0))
-  likelihood = Speeds.between(slowest, fastest).likelihood([0, 1_000, 0, 0], 10, gaps)
+  likelihood = times_at(slowest, fastest).likelihood(gaps)
   expect (F64(Int(likelihood)) / F64(speed_parts * time_parts) - area).abs() <= area / 50.0
 }

@@ -2,49 +2,31 @@
 
 part of speeds
 
-pub proof fn still_suits(
-  speeds: Speeds,
-  speed: AnySpeed,
-  delays: Delays,
-  blur: Int,
-  more_blur: Int,
-  gaps: Gaps,
-  other: Gaps,
-  margin: Int,
-) {
-  require speeds.has(speed), speed.suits(delays, blur, gaps), blur <= more_blur
+pub proof fn still_suits(speed: AnySpeed, times: Times, gaps: Gaps, other: Gaps, margin: Int) {
+  require speed.suits(times, times.blur, gaps, 0)
   require every i in 0..4 {
     every j in 0..4 { gaps[i][j] <= other[i][j] + margin }
   }
 
-  claim speed.suits_within(delays, more_blur, other, margin)
+  claim speed.suits(times, times.blur, other, margin)
 }
 
-pub proof fn can_still_suit(
-  speeds: Speeds,
-  delays: Delays,
-  blur: Int,
-  more_blur: Int,
-  gaps: Gaps,
-  wider: Gaps,
-) {
-  require speeds.can_suit(delays, blur, gaps), blur <= more_blur
+pub proof fn can_still_suit(times: Times, blur: Int, more_blur: Int, gaps: Gaps, wider: Gaps) {
+  require times.can_suit(blur, gaps), blur <= more_blur
   require every i in 0..4 {
     every j in 0..4 { gaps[i][j] <= wider[i][j] }
   }
 
-  claim speeds.can_suit(delays, more_blur, wider)
+  claim times.can_suit(more_blur, wider)
 
   prove every speed: AnySpeed {
-    if speeds.has(speed) and speed.suits(delays, blur, gaps) {
-      speed.suits(delays, more_blur, wider)
-    }
+    if speed.suits(times, blur, gaps, 0) { speed.suits(times, more_blur, wider, 0) }
   }
 }
 
-proof fn more_blur_still_suits(speeds: Speeds, delays: Delays, gaps: Gaps) {
+proof fn more_blur_still_suits(times: Times, gaps: Gaps) {
   claim every blur: Blur, more: Blur {
-    if blur <= more and speeds.can_suit(delays, blur, gaps) { speeds.can_suit(delays, more, gaps) }
+    if blur <= more and times.can_suit(blur, gaps) { times.can_suit(more, gaps) }
   }
 }
 

@@ -14,30 +14,29 @@ proof fn one_speed_explains(microphones: Microphones, arrivals: Arrivals) {
 
 spec fn Microphones.own_speed(self) -> AnySpeed { AnySpeed { pm: @speed, ns: 1 } }
 
+// What explains_at says, in the terms of speeds.stet.
+spec fn Microphones.suits_at(
+  self,
+  speed: AnySpeed,
+  times: Times,
+  point: Point,
+  error: Length,
+  margin: Int,
+) -> Bool {
+  speed.suits(times, times.blur, gaps_at(@places, point, error), margin)
+}
+
 proof fn times_explain(microphones: Microphones, arrivals: Arrivals) {
   claim every point: Point, margin: Size {
     if microphones.times(arrivals) is some(times) {
-      microphones.explains_within(point, arrivals, margin) == any speed: AnySpeed {
-        times.speeds.has(speed)
-          and speed.suits_within(
-            times.delays,
-            times.blur,
-            gaps_at(microphones.places, point, 0),
-            margin,
-          )
-      }
+      microphones.explains_within(point, arrivals, margin)
+        == any speed: AnySpeed { microphones.suits_at(speed, times, point, 0, margin) }
     }
   } by {
     prove every speed: AnySpeed {
       if microphones.times(arrivals) is some(times) {
         (microphones.allows(speed) and microphones.explains_at(speed, point, arrivals, margin))
-          == (times.speeds.has(speed)
-            and speed.suits_within(
-              times.delays,
-              times.blur,
-              gaps_at(microphones.places, point, 0),
-              margin,
-            ))
+          == microphones.suits_at(speed, times, point, 0, margin)
       }
     } by {
       times_explain_at(microphones, arrivals, speed, point, 0, margin)
@@ -68,14 +67,7 @@ proof fn times_explain_at(
     and microphones.explains_at(speed, point, arrivals, 2_000_000 * error + margin)
 
   claim if microphones.times(arrivals) is some(times) {
-    explains
-      == (times.speeds.has(speed)
-        and speed.suits_within(
-          times.delays,
-          times.blur,
-          gaps_at(microphones.places, point, error),
-          margin,
-        ))
+    explains == microphones.suits_at(speed, times, point, error, margin)
   }
 
   claim if explains and margin == 0 { microphones.times(arrivals) is not none }
@@ -112,13 +104,9 @@ proof fn bounds_give_least_misfit(sound: Sound, times: Times, patch: Patch) {
     gaps = gaps_at(sound.places, point, 0)
     margin = (2 * patch.extent() + 1) * 1_000_000
     prove every speed: AnySpeed {
-      if times.speeds.has(speed) and speed.suits(times.delays, times.blur, bounds) {
-        speed.suits_within(times.delays, times.blur, gaps, margin)
-      }
+      if speed.suits(times, times.blur, bounds, 0) { speed.suits(times, times.blur, gaps, margin) }
     } by {
-      speeds.still_suits(
-        times.speeds, speed, times.delays, times.blur, times.blur, bounds, gaps, margin,
-      )
+      speeds.still_suits(speed, times, bounds, gaps, margin)
     }
   }
 }
@@ -130,8 +118,8 @@ proof fn wider_gaps_fit_no_worse(sound: Sound, times: Times, gaps: Gaps, wider: 
 
   claim sound.misfit_over_range(times, wider) <= sound.misfit_over_range(times, gaps)
 
-  if times.speeds.least_blur(times.delays, times.blur, gaps) is some(least) {
-    speeds.can_still_suit(times.speeds, times.delays, least, least, gaps, wider)
+  if times.least_blur(gaps) is some(least) {
+    speeds.can_still_suit(times, least, least, gaps, wider)
   }
 }
 
