@@ -7,6 +7,7 @@ part proofs/ranges
 
 must not panic
 
+import ./gaps { pm_per_sixteenth, pm_per_um }
 import ./plane { Length, Patch, Point }
 import ./speeds { AnySpeed, Delay, Gaps, Speed, Speeds, Times, max_delay }
 
@@ -32,12 +33,12 @@ pub fn Microphones.at_own_speed(self) -> Microphones {
 // When each microphone heard the sound, in nanoseconds from any moment.
 pub type Arrivals = [Int; 4]
 
-const pm_per_um = 1_000_000
-const pm_per_sixteenth = pm_per_um / 16
-
 // All four Points around a real arrow have to explain its timings, since a ring's line may run
 // between it and the nearest one. They're up to 1.42 um away, which can change the difference
 // between two paths by twice that, and rounding the distances down can change it by 1/16 um more.
+//
+// It's allowed just once. At one speed it's part of the tolerance, so the gaps are exact. Over a
+// range the times can't be made into paths to compare with a tolerance, so it's part of each gap.
 const rounding_allowance = 3 * pm_per_um
 
 // **What explains the timings.** Nobody knows when the arrow struck, so only the gaps between the
@@ -211,71 +212,16 @@ fn Sound.misfit_at_one_speed(self, lags: Lags, point: Point) -> Int {
 
 // It's the disagreement at the speed where that's least. That's a time, so it's scaled to make the
 // most that's allowed equal the tolerance. All that's over the tolerance is alike.
-fn Sound.misfit_over_range(self, times: Times, gaps: Gaps) -> Int {
-  claim (result <= @tolerance) == times.can_suit(times.blur, gaps)
+fn Sound.misfit_over_range(self, times: Times, widened: Gaps) -> Int {
+  claim (result <= @tolerance) == times.can_suit(times.blur, widened)
 
-  least = times.least_blur(gaps) else return @tolerance + 1
+  least = times.least_blur(widened) else return @tolerance + 1
   Int(i128(@tolerance) * least / times.blur)
 }
 
-// The gaps between a point's paths, with the allowance for rounding, if each may be out by `error`.
-fn gaps_at(places: [Point; 4], point: Point, error: Length) -> Gaps {
-  claim every i in 0..4 {
-    every j in 0..4 {
-      result[i][j]
-        == (point.sixteenths_to(places[i]) - point.sixteenths_to(places[j])) * pm_per_sixteenth
-          + rounding_allowance
-          + 2 * error * pm_per_um
-    }
-  }
-
-  allowance = rounding_allowance + 2 * error * pm_per_um
-  [a, b, c, d] = places
-  paths = [
-    point.sixteenths_to(a),
-    point.sixteenths_to(b),
-    point.sixteenths_to(c),
-    point.sixteenths_to(d),
-  ]
-  var gaps: Gaps = [[0; 4]; 4]
-  for i in 0..4 {
-    for j in 0..4 {
-      gaps[i][j] = (paths[i] - paths[j]) * pm_per_sixteenth + allowance
-    }
-  }
-
-  gaps
-}
-
-// The most that each of those gaps can be, at any point in the patch.
-fn greatest_gaps(places: [Point; 4], patch: Patch) -> Gaps {
-  claim every point: Point {
-    if patch.has(point) {
-      is_just_over(result, gaps_at(places, point, 0), patch.extent())
-    }
-  }
-
-  [a, b, c, d] = places
-  reaches = [patch.reach(a), patch.reach(b), patch.reach(c), patch.reach(d)]
-  var gaps: Gaps = [[0; 4]; 4]
-  for i in 0..4 {
-    for j in 0..4 {
-      gap = if i == j { 0 } else { patch.greatest_gap(reaches[i], reaches[j]) }
-      gaps[i][j] = gap * pm_per_sixteenth + rounding_allowance
-    }
-  }
-
-  proof bounds_are_just_over(places, patch, gaps)
-  gaps
-}
-
-// Each bound is at least its gap. It's over by no more than twice the extent and 1 um, and not at
-// all if that's 0.
-spec fn is_just_over(bounds: Gaps, gaps: Gaps, extent: Int) -> Bool {
-  excess = if extent == 0 { 0 } else { (2 * extent + 1) * pm_per_um }
-  every i in 0..4 {
-    every j in 0..4 { gaps[i][j] <= bounds[i][j] <= gaps[i][j] + excess }
-  }
+// A point's gaps over a range of speeds, if each of its paths may be out by `error`.
+inline fn gaps_at(places: [Point; 4], point: Point, error: Length) -> Gaps {
+  gaps.at(places, point, rounding_allowance + 2 * error * pm_per_um)
 }
 
 pub fn Sound.fits(self, point: Point) -> Bool { @misfit(point) <= @tolerance }
@@ -323,7 +269,7 @@ pub fn Sound.least_misfit(self, patch: Patch) -> Int {
     :at_one_speed(lags) => @least_misfit_at_one_speed(lags, patch)
     :over_range(times) => {
       proof bounds_give_least_misfit(self, times, patch)
-      @misfit_over_range(times, greatest_gaps(@places, patch))
+      @misfit_over_range(times, gaps.greatest(@places, patch, rounding_allowance))
     }
   }
 }
@@ -339,14 +285,16 @@ fn Sound.least_misfit_at_one_speed(self, lags: Lags, patch: Patch) -> Int {
 
   claim if patch.only_point() is some(point) { result == @misfit_at_one_speed(lags, point) }
 
-  [a, b, c, d] = @places
-  reaches = [patch.reach(a), patch.reach(b), patch.reach(c), patch.reach(d)]
+  least_disagreement(lags, gaps.greatest(@places, patch, 0))
+}
+
+// The least that the microphones can disagree, wherever no gap is greater than these. It's inline,
+// since it runs for every patch.
+inline fn least_disagreement(lags: Lags, greatest: Gaps) -> Int {
   var least = Int.min_value()
   for i in 0..4 {
     for j in 0..4 {
-      if i == j { continue }
-      gap = patch.greatest_gap(reaches[i], reaches[j])
-      least = max(least, lags[i] - lags[j] - gap * pm_per_sixteenth)
+      if i != j { least = max(least, lags[i] - lags[j] - greatest[i][j]) }
     }
   }
 
@@ -360,42 +308,14 @@ pub fn Sound.rules_out(self, patch: Patch) -> Bool {
     if result and patch.has(point) { not @fits(point) }
   }
 
-  gaps = greatest_gaps_along(@places, patch)
   match @timing {
-    :at_one_speed(lags) => {
-      for i in 0..4 {
-        for j in 0..4 {
-          if lags[i] - lags[j] - (gaps[i][j] - rounding_allowance) > @tolerance { return true }
-        }
-      }
-
-      false
-    }
-    :over_range(times) => not times.is_enough(times.blur, gaps)
-  }
-}
-
-// The most that each of gaps_at's gaps can be at any point in the patch, going by its tangents.
-fn greatest_gaps_along(places: [Point; 4], patch: Patch) -> Gaps {
-  claim every point: Point {
-    every i in 0..4 {
-      every j in 0..4 {
-        if patch.has(point) { gaps_at(places, point, 0)[i][j] <= result[i][j] }
-      }
+    :at_one_speed(lags) =>
+      least_disagreement(lags, gaps.greatest_along(@places, patch, 0)) > @tolerance
+    :over_range(times) => {
+      proof fits_suit_the_tangents(self, times, patch)
+      not times.is_enough(times.blur, gaps.greatest_along(@places, patch, rounding_allowance))
     }
   }
-
-  [a, b, c, d] = places
-  tangents = [patch.tangent(a), patch.tangent(b), patch.tangent(c), patch.tangent(d)]
-  var gaps: Gaps = [[0; 4]; 4]
-  for i in 0..4 {
-    for j in 0..4 {
-      gap = patch.greatest_gap_along(tangents[i], tangents[j])
-      gaps[i][j] = gap * pm_per_sixteenth + rounding_allowance
-    }
-  }
-
-  gaps
 }
 
 fn earliest(starts: [Int; 4]) -> Int { min(min(starts[0], starts[1]), min(starts[2], starts[3])) }

@@ -72,6 +72,19 @@ proof fn times_explain_at(
 
   claim if explains and margin == 0 { microphones.times(arrivals) is not none }
 
+  // The two sides say the same of each pair of microphones.
+  if microphones.times(arrivals) is some(times) {
+    places = microphones.places
+    prove times.speeds.has(speed) == microphones.allows(speed)
+    prove every i in 0..4 {
+      every j in 0..4 {
+        gap = (point.sixteenths_to(places[i]) - point.sixteenths_to(places[j])) * 62_500
+        times.delays[i] - times.delays[j] == arrivals[i] - arrivals[j]
+          and gaps_at(places, point, error)[i][j] == gap + 3_000_000 + 2_000_000 * error
+      }
+    }
+  }
+
   if explains and margin == 0 {
     prove speed.pm >= speed.ns
     prove every i in 0..4 {
@@ -83,7 +96,7 @@ proof fn times_explain_at(
 proof fn bounds_give_least_misfit(sound: Sound, times: Times, patch: Patch) {
   require sound.timing is :over_range(own) and own == times
 
-  spec bounds = greatest_gaps(sound.places, patch)
+  spec bounds = gaps.greatest(sound.places, patch, rounding_allowance)
   spec least = sound.misfit_over_range(times, bounds)
 
   claim every point: Point {
@@ -101,61 +114,38 @@ proof fn bounds_give_least_misfit(sound: Sound, times: Times, patch: Patch) {
       sound.fits_within(point, (2 * patch.extent() + 1) * 1_000_000)
     }
   } by {
-    gaps = gaps_at(sound.places, point, 0)
+    narrow = gaps_at(sound.places, point, 0)
     margin = (2 * patch.extent() + 1) * 1_000_000
     prove every speed: AnySpeed {
-      if speed.suits(times, times.blur, bounds, 0) { speed.suits(times, times.blur, gaps, margin) }
-    } by {
-      speeds.still_suits(speed, times, bounds, gaps, margin)
-    }
-  }
-}
-
-proof fn wider_gaps_fit_no_worse(sound: Sound, times: Times, gaps: Gaps, wider: Gaps) {
-  require every i in 0..4 {
-    every j in 0..4 { gaps[i][j] <= wider[i][j] }
-  }
-
-  claim sound.misfit_over_range(times, wider) <= sound.misfit_over_range(times, gaps)
-
-  if times.least_blur(gaps) is some(least) {
-    speeds.can_still_suit(times, least, least, gaps, wider)
-  }
-}
-
-proof fn greatest_gap_is_close(patch: Patch, point: Point, one: Point, other: Point) {
-  require patch.has(point)
-
-  spec gap = point.sixteenths_to(one) - point.sixteenths_to(other)
-  spec excess = if patch.extent() == 0 { 0 } else { 32 * patch.extent() + 2 }
-
-  claim gap <= patch.greatest_gap(patch.reach(one), patch.reach(other)) <= gap + excess
-}
-
-proof fn bounds_are_just_over(places: [Point; 4], patch: Patch, bounds: Gaps) {
-  require every i in 0..4 {
-    every j in 0..4 {
-      gap = if i == j {
-        0
-      } else {
-        patch.greatest_gap(patch.reach(places[i]), patch.reach(places[j]))
+      if speed.suits(times, times.blur, bounds, 0) {
+        speed.suits(times, times.blur, narrow, margin)
       }
-
-      bounds[i][j] == gap * pm_per_sixteenth + rounding_allowance
+    } by {
+      speeds.still_suits(speed, times, bounds, narrow, margin)
     }
   }
+}
+
+proof fn fits_suit_the_tangents(sound: Sound, times: Times, patch: Patch) {
+  require sound.timing is :over_range(own) and own == times
+
+  spec bounds = gaps.greatest_along(sound.places, patch, rounding_allowance)
 
   claim every point: Point {
-    if patch.has(point) {
-      is_just_over(bounds, gaps_at(places, point, 0), patch.extent())
-    }
+    if patch.has(point) and sound.fits(point) { times.can_suit(times.blur, bounds) }
   } by {
-    gaps = gaps_at(places, point, 0)
-    excess = if patch.extent() == 0 { 0 } else { (2 * patch.extent() + 1) * pm_per_um }
-    prove every i in 0..4 {
-      every j in 0..4 { gaps[i][j] <= bounds[i][j] <= gaps[i][j] + excess }
-    } by {
-      greatest_gap_is_close(patch, point, places[i], places[j])
-    }
+    speeds.can_still_suit(times, times.blur, times.blur, gaps_at(sound.places, point, 0), bounds)
+  }
+}
+
+proof fn wider_gaps_fit_no_worse(sound: Sound, times: Times, narrow: Gaps, wider: Gaps) {
+  require every i in 0..4 {
+    every j in 0..4 { narrow[i][j] <= wider[i][j] }
+  }
+
+  claim sound.misfit_over_range(times, wider) <= sound.misfit_over_range(times, narrow)
+
+  if times.least_blur(narrow) is some(least) {
+    speeds.can_still_suit(times, least, least, narrow, wider)
   }
 }
