@@ -1,6 +1,6 @@
 // Points on the target's plane. Lengths are whole micrometres, and the face's centre is the origin.
 
-part proofs/tangents
+part tangents, proofs/tangents
 
 must not panic
 
@@ -153,118 +153,6 @@ pub fn Patch.greatest_gap(self, one: Reach, other: Reach) -> Int {
   squares = 256 * (corner.squared_distance(one.place) - corner.squared_distance(other.place))
   sum = if squares >= 0 { one.least + other.least } else { one.most + other.most }
   min(one.most - other.least, squares / (sum + 1) + 1)
-}
-
-// A tangent measures paths in these parts of a sixteenth.
-const fine = 1 << 26
-
-// How much longer a path gets for each micrometre along an axis.
-type Slope = Int where -steepest <= it <= steepest
-
-const steepest = 16 * fine
-
-// Across a patch, the path to a place is nearly how far a point is along one direction. It's never
-// less, and it's more by at most the excess, which shrinks with the square of the patch's width.
-pub data Tangent { place: Point, x: Slope, y: Slope, excess: Excess }
-
-type Excess = i128 where -(1 << 100) <= it <= 1 << 100
-
-fn Tangent.along(self, point: Point) -> Int {
-  @x * (point.x - @place.x) + @y * (point.y - @place.y)
-}
-
-pub spec fn Patch.follows(self, tangent: Tangent) -> Bool {
-  every point: Point {
-    if @has(point) { tangent.holds_at(point) }
-  }
-}
-
-spec fn Tangent.holds_at(self, point: Point) -> Bool {
-  @along(point) - fine < point.sixteenths_to(@place) * fine <= @along(point) + @excess
-}
-
-pub fn Patch.tangent(self, place: Point) -> Tangent {
-  claim result.place == place, @follows(result)
-
-  middle = Point { x: @xs.middle(), y: @ys.middle() }
-  (x, y) = direction(place, middle)
-
-  // A path p is at most (p * p + r * r) / (2 * r), and is very near that if it's near r.
-  r = middle.sixteenths_to(place) + 1
-  most = @xs.greatest_bulge(place.x, x, r) + @ys.greatest_bulge(place.y, y, r) + i128(r) * r * fine
-  tangent = Tangent { place, x, y, excess: most / (2 * r) + 1 }
-  prove every point: Point {
-    if @has(point) { tangent.holds_at(point) }
-  } by {
-    path_is_no_shorter(tangent, point)
-    path_is_little_longer(tangent, point, r, most)
-  }
-
-  tangent
-}
-
-// The slopes of the way from one point to another. Together they're just under the steepest.
-fn direction(from: Point, to: Point) -> (Slope, Slope) {
-  claim squared(result.0, result.1) <= steepest * steepest
-
-  // Lengthening the step first makes the rounding of its length matter less.
-  (across, up) = (to.x - from.x, to.y - from.y)
-  longer = max(across.abs(), up.abs()) + 1
-  (x, y) = (slope_of(across, longer), slope_of(up, longer))
-  length = (x * x + y * y).isqrt() + 1
-  proof slopes_are_not_too_steep(x, y, length)
-  (slope_of(x, length), slope_of(y, length))
-}
-
-// The share of the steepest slope that a part is of a whole, rounded toward 0.
-fn slope_of(part: Slope, whole: Int) -> Slope {
-  proved require part.abs() < whole
-
-  claim (result * whole) * (result * whole) <= (part * steepest) * (part * steepest)
-
-  proof dividing_rounds_toward_zero(part * steepest, whole)
-  part * steepest / whole
-}
-
-// One axis's part of p * p - 2 * r * along. It curves upward, so it's greatest at an end.
-fn Span.greatest_bulge(self, from: Coordinate, slope: Slope, r: Radius) -> Bulge {
-  claim every at: Coordinate {
-    if @low <= at <= @high { bulge(at - from, slope, r) <= result }
-  } by {
-    bulge_is_greatest_at_an_end(@low - from, at - from, @high - from, slope, r)
-  }
-
-  max(bulge(@low - from, slope, r), bulge(@high - from, slope, r))
-}
-
-type Radius = Int where 1 <= it <= 16 * 6 * max_length + 1
-type Bulge = i128 where -(1 << 95) <= it <= 1 << 95
-
-fn bulge(offset: Int, slope: Slope, r: Radius) -> Bulge {
-  require -4 * max_length <= offset <= 4 * max_length
-
-  i128(offset) * offset * 256 * fine - i128(offset) * slope * 2 * r
-}
-
-// The same limit as greatest_gap. It takes longer, but on a small patch it's all but exact.
-pub fn Patch.greatest_gap_along(self, one: Tangent, other: Tangent) -> Int {
-  proved require @follows(one), @follows(other)
-
-  claim every point: Point {
-    if @has(point) {
-      point.sixteenths_to(one.place) - point.sixteenths_to(other.place) <= result
-    }
-  }
-
-  claim -16 * 6 * max_length <= result <= 16 * 6 * max_length
-
-  corner = Point {
-    x: if one.x > other.x { @xs.high } else { @xs.low },
-    y: if one.y > other.y { @ys.high } else { @ys.low },
-  }
-
-  most = one.excess + one.along(corner) - other.along(corner)
-  Int(min((most + fine - 1).floor_div(fine), 16 * 6 * max_length))
 }
 
 pub fn Patch.square(half_width: Coordinate) -> Patch {

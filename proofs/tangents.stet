@@ -1,4 +1,4 @@
-// Lemmas for plane.stet, which say that a tangent stays close to its path.
+// Lemmas for tangents.stet, which say that a tangent stays close to its path.
 
 part of plane
 
@@ -15,7 +15,7 @@ proof fn slopes_are_not_too_steep(x: Slope, y: Slope, length: Int) {
 proof fn path_is_no_shorter(tangent: Tangent, point: Point) {
   require squared(tangent.x, tangent.y) <= steepest * steepest
 
-  claim tangent.along(point) < (point.sixteenths_to(tangent.place) + 1) * fine
+  claim tangent.along(point) < (point.sixteenths_to(tangent.place) + 1) * parts_per_sixteenth
 
   (x, y) = (point.x - tangent.place.x, point.y - tangent.place.y)
   above = point.sixteenths_to(tangent.place) + 1
@@ -34,14 +34,16 @@ proof fn dot_is_less(x1: Int, y1: Int, a: Int, x2: Int, y2: Int, b: Int) {
   prove a * a * squared(x2, y2) < a * a * (b * b)
 }
 
-proof fn path_is_little_longer(tangent: Tangent, point: Point, r: Radius, most: Int) {
+proof fn path_is_little_longer(tangent: Tangent, point: Point, r: MiddlePath, most: Int) {
   spec x = point.x - tangent.place.x
   spec y = point.y - tangent.place.y
 
-  require bulge(x, tangent.x, r) + bulge(y, tangent.y, r) + r * r * fine <= most
+  require axis_excess(x, tangent.x, r) + axis_excess(y, tangent.y, r) + r * r * parts_per_sixteenth
+    <= most
   require tangent.excess == most / (2 * r) + 1
 
-  claim point.sixteenths_to(tangent.place) * fine <= tangent.along(point) + tangent.excess
+  claim point.sixteenths_to(tangent.place) * parts_per_sixteenth
+    <= tangent.along(point) + tangent.excess
 }
 
 proof fn dividing_rounds_toward_zero(value: Int, whole: Int) {
@@ -52,19 +54,19 @@ proof fn dividing_rounds_toward_zero(value: Int, whole: Int) {
   claim rounded * rounded <= value * value
 }
 
-proof fn bulge_is_greatest_at_an_end(low: Int, at: Int, high: Int, slope: Slope, r: Radius) {
+proof fn excess_is_greatest_at_an_end(low: Int, at: Int, high: Int, slope: Slope, r: MiddlePath) {
   require -4 * max_length <= low <= 4 * max_length, -4 * max_length <= high <= 4 * max_length
 
   claim if low <= at <= high {
-    bulge(at, slope, r) <= max(bulge(low, slope, r), bulge(high, slope, r))
+    axis_excess(at, slope, r) <= max(axis_excess(low, slope, r), axis_excess(high, slope, r))
   }
 
   // The last factors of these two differences can't both be negative.
   if low <= at <= high {
     tilt = 2 * slope * r
-    prove bulge(high, slope, r) - bulge(at, slope, r)
-      == (high - at) * (256 * fine * (high + at) - tilt)
-    prove bulge(low, slope, r) - bulge(at, slope, r)
-      == (at - low) * (tilt - 256 * fine * (at + low))
+    prove axis_excess(high, slope, r) - axis_excess(at, slope, r)
+      == (high - at) * (256 * parts_per_sixteenth * (high + at) - tilt)
+    prove axis_excess(low, slope, r) - axis_excess(at, slope, r)
+      == (at - low) * (tilt - 256 * parts_per_sixteenth * (at + low))
   }
 }
