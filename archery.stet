@@ -12,6 +12,7 @@ import ./plane { Length, Point }
 import ./search { Search }
 import ./sound { Arrivals, Microphones, Uncertainty }
 import ./speeds { AnySpeed, Speed }
+import ./work
 
 // A place on the target's plane, in micrometres from the centre of the face.
 pub data Position { x_um: Int, y_um: Int }
@@ -300,11 +301,6 @@ pub data Shot {
   highest_is_x: Bool,
 }
 
-// How many patches each search may look at, so that no shot holds up the firmware. The longest
-// searches follow a thin strip of places that just fail to fit, at two or three steps to the
-// micrometre. On a 122 cm face with a range of 3%, those take up to about 300,000.
-const max_steps = 1_000_000
-
 // Scores one sound, from when each microphone heard it. The times are in nanoseconds from any
 // moment, on a clock that didn't wrap between them. Any values are safe to pass.
 export fn Target.score(self, arrivals_ns: [Int; 4]) -> Shot {
@@ -397,7 +393,7 @@ export fn Target.score(self, arrivals_ns: [Int; 4]) -> Shot {
   claim terminates
   claim never allocates
 
-  @score_within(arrivals_ns, max_steps)
+  @score_within(arrivals_ns, work.max_search_steps)
 }
 
 // An arrow at this point, on the face or near it, would explain the timings.
@@ -421,8 +417,8 @@ spec fn Target.is_in_doubt(self, arrivals: Arrivals) -> Bool {
   }
 }
 
-// The number is written out, so that lowering max_steps would break the claim. On the club's
-// target, a clear hit usually has a few hundred near misses.
+// The number is written out, so that lowering the limit in work.stet would break the claim. On the
+// club target, a clear hit usually has a few hundred near misses.
 spec fn Target.is_hard_to_settle(self, arrivals: Arrivals) -> Bool {
   heard = @microphones.hear(arrivals) else return false
   fit = Search { face: @face, sound: heard, goal: :best_fit_on_face }

@@ -28,7 +28,7 @@ test "a very vague shot beside a microphone on the rim is settled" {
 
   arrivals = [0, -624_703, -2_386_590, -663_323]
   shot = hear(setup, arrivals)
-  settled = Target.new(setup).score_within(arrivals, 10 * max_steps)
+  settled = Target.new(setup).score_within(arrivals, 10 * work.max_search_steps)
   expect not shot.was_cut_short and shot.verdict == :needs_judge
   expect shot.lowest_score == settled.lowest_score and shot.highest_score == settled.highest_score
 }

@@ -10,14 +10,12 @@ import ./face { Face }
 import ./plane { Coordinate, Patch, Point, Span, max_cuts }
 import ./sound { Sound }
 import ./speeds { max_likelihood }
+import ./work { max_sampling_steps }
 
 // This many give an estimate that's good to a few percent.
 const enough_samples = 200
 
-// How many patches it may look at in all, so that no shot holds up the firmware.
-const max_steps = 100_000
-
-type Steps = Int where 0 <= it <= max_steps
+type Steps = Int where 0 <= it <= max_sampling_steps
 
 // How many samples fit, their likelihoods together, and the part of that which earns the score.
 data Tally { samples: Steps = 0, weight: i128 = 0, agreeing: i128 = 0 }
@@ -29,7 +27,7 @@ data Tally { samples: Steps = 0, weight: i128 = 0, agreeing: i128 = 0 }
 pub fn percent_right(face: Face, sound: Sound, rank: Int) -> u8 {
   claim result < 100
 
-  var tally = Tally {}, steps_left: Steps = max_steps
+  var tally = Tally {}, steps_left: Steps = max_sampling_steps
   for cuts in 2..=max_cuts by 2 {
     (tally, steps_left) = sample(face, sound, rank, cuts, steps_left) else break
     if tally.samples >= enough_samples { break }

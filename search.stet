@@ -1,8 +1,12 @@
 // Finds the best of all the points that fit a sound, by branch and bound.
 //
 // The face's surroundings are cut in half again and again, and a patch is dropped once it's sure
-// that nothing in it fits, or beats the best point so far. Nothing is linearized and there's no
-// first guess, so this is as reliable beside a microphone or at the edge as it is at the centre.
+// that nothing in it fits, or beats the best point so far. There's no first guess and no
+// approximation, so this is as reliable beside a microphone or at the edge as it is at the centre.
+//
+// A search starts out quick, and goes by the shortest and longest paths from each patch. A strip of
+// places that only just fail to fit gets past that test. So a long search turns careful, and also
+// tries each patch by the tangents of its paths, which is slower but just as sure.
 
 part proofs/steps
 
@@ -11,8 +15,12 @@ must not panic
 import ./face { Face, max_rank }
 import ./plane { Patch, Point, centre, max_cuts }
 import ./sound { Sound }
+import ./work
 
 pub type Goal = best_fit_on_face | lowest_score | highest_score | farthest_from(Point)
+
+// Care takes longer over each patch, and drops more of those in which nothing fits.
+type Care = quick | careful
 
 pub data Search { face: Face, sound: Sound, goal: Goal }
 
@@ -91,12 +99,14 @@ spec fn Search.looks_promising(self, patch: Patch, bar: Int) -> Bool {
   }
 }
 
-// Care takes longer over each patch, and drops more of those in which nothing fits.
-type Care = quick | careful
-
-// Looks at up to `max_steps` patches, for a point that's better than the one that's `known`. A
-// usual search takes a few hundred, so it only turns careful after `quick_steps`.
-pub fn Search.run(self, known: Point?, max_steps: Size, quick_steps: Size = 100_000) -> Answer {
+// Looks at up to `max_steps` patches, for a point that's better than the one that's `known`. It
+// turns careful after `quick_steps`, and a search for the best fit then settles for any fit.
+pub fn Search.run(
+  self,
+  known: Point?,
+  max_steps: Size,
+  quick_steps: Size = work.quick_search_steps,
+) -> Answer {
   proved require if known is some(point) { @allows(point) }
 
   claim every point: Point {
