@@ -1,8 +1,10 @@
 // Locates an arrow from the times at which four microphones heard it, scores it, and says when a
 // judge should look. A firmware builds a Target, and gives it the times of each sound. It can
 // narrow the target's range of speeds with a test sound.
+//
+// This file is the firmware's interface, and what's claimed of each call.
 
-part laws, proofs/between
+part reading, scoring, terms, laws, proofs/between
 
 must not panic
 
@@ -93,62 +95,6 @@ export fn Target.new(setup: Setup) -> Target fails BadSetup {
   Target { microphones: read_microphones(setup), face: read_face(setup) }
 }
 
-spec fn Setup.is_good(self) -> Bool {
-  every fault: BadSetup { not @has(fault) }
-}
-
-// The limits are those of NOTES.md. They're written out, so that the code can't move them
-// unnoticed.
-spec fn Setup.has(self, fault: BadSetup) -> Bool {
-  match fault {
-    :microphone_position => any place in @microphones { not place.is_in_limits() }
-    :repeated_microphone => any i in 0..4 {
-      any j in 0..i { @microphones[i] == @microphones[j] }
-    }
-    :sound_speed => not 1 <= @sound_speed_mm_per_s <= 20_000_000
-    :timing_uncertainty => not 1 <= @timing_uncertainty_ns <= 1_000_000_000
-    :face_diameter => not 1 <= @face_diameter_um <= 20_000_000
-    :shaft_diameter => not 1 <= @shaft_diameter_um <= 20_000_000
-    :ring_count => not 1 <= @rings.size <= 32
-    :ring_diameter => any i, ring in @rings {
-      inner = if i == 0 { 0 } else { @rings[i - 1].diameter_um }
-      not inner < ring.diameter_um <= @face_diameter_um
-    }
-    :ring_points => any i in 1..@rings.size { @rings[i].points > @rings[i - 1].points }
-    :speed_uncertainty => {
-      (speed, spread) = (@sound_speed_mm_per_s, @speed_uncertainty_mm_per_s)
-      spread < 0
-        or (1 <= speed <= 20_000_000 and (speed - spread < 1 or speed + spread > 20_000_000))
-    }
-    :x_ring_diameter => @x_ring_diameter_um < 0
-      or (@rings.size > 0 and 0 < @rings[0].diameter_um <= @x_ring_diameter_um)
-  }
-}
-
-spec fn Position.is_in_limits(self) -> Bool {
-  -20_000_000 <= @x_um <= 20_000_000 and -20_000_000 <= @y_um <= 20_000_000
-}
-
-// The target holds just what the setup gave, apart from its speeds.
-spec fn Target.is_from(self, setup: Setup) -> Bool {
-  (every i in 0..4 { is_at(setup.microphones[i], @microphones.places[i]) })
-    and @microphones.uncertainty == setup.timing_uncertainty_ns
-    and @face.diameter == setup.face_diameter_um
-    and @face.shaft == setup.shaft_diameter_um
-    and @face.x_diameter == setup.x_ring_diameter_um
-    and @face.ring_count == setup.rings.size
-    and every i in 0..setup.rings.size {
-      @face.slots[i].diameter == setup.rings[i].diameter_um
-        and @face.slots[i].points == setup.rings[i].points
-    }
-}
-
-spec fn Target.has_speeds_of(self, setup: Setup) -> Bool {
-  @microphones.speed == setup.sound_speed_mm_per_s
-    and @microphones.slowest == setup.sound_speed_mm_per_s - setup.speed_uncertainty_mm_per_s
-    and @microphones.fastest == setup.sound_speed_mm_per_s + setup.speed_uncertainty_mm_per_s
-}
-
 // The ends of the target's range of speeds. Both are in it.
 export fn Target.slowest_speed_mm_per_s(self) -> Int { @microphones.slowest }
 export fn Target.fastest_speed_mm_per_s(self) -> Int { @microphones.fastest }
@@ -223,41 +169,6 @@ export fn Target.calibrate(
   error = Length.of(distance_error_um) else fail :distance_error
   microphones = @microphones.calibrated(arrivals_ns, point, error) else fail :no_speed_explains
   Target { microphones, face: @face }
-}
-
-spec fn Target.has(
-  self,
-  fault: BadCalibration,
-  arrivals: Arrivals,
-  place: Position,
-  error_um: Int,
-) -> Bool {
-  match fault {
-    :place => not place.is_in_limits()
-    :distance_error => not 0 <= error_um <= 20_000_000
-    :no_speed_explains => every speed: AnySpeed {
-      not @could_travel_at(speed, arrivals, place, error_um)
-    }
-  }
-}
-
-// The speed is in the range, and the place explains the times at it. A gap has two paths, and so
-// may be out by twice the error.
-spec fn Target.could_travel_at(
-  self,
-  speed: AnySpeed,
-  arrivals: Arrivals,
-  place: Position,
-  error_um: Int,
-) -> Bool {
-  place.is_in_limits()
-    and @microphones.allows(speed)
-    and @microphones.explains_at(
-      speed,
-      Point { x: place.x_um, y: place.y_um },
-      arrivals,
-      2_000_000 * error_um,
-    )
 }
 
 pub type Verdict =
@@ -394,146 +305,4 @@ export fn Target.score(self, arrivals_ns: [Int; 4]) -> Shot {
   claim never allocates
 
   @score_within(arrivals_ns, work.max_search_steps)
-}
-
-// An arrow at this point, on the face or near it, would explain the timings.
-spec fn Target.could_be(self, point: Point, arrivals: Arrivals) -> Bool {
-  @face.surroundings().has(point) and @microphones.explains(point, arrivals)
-}
-
-spec fn Target.could_hit(self, point: Point, arrivals: Arrivals) -> Bool {
-  @face.is_hit(point) and @microphones.explains(point, arrivals)
-}
-
-// An X is a score of its own.
-spec fn Target.scores_differ(self, one: Point, other: Point) -> Bool {
-  @face.score(one) != @face.score(other) or @face.is_x(one) != @face.is_x(other)
-}
-
-// The timings may be an arrow's on the face, and may be one's with another score.
-spec fn Target.is_in_doubt(self, arrivals: Arrivals) -> Bool {
-  any hit: Point, other: Point {
-    @could_hit(hit, arrivals) and @could_be(other, arrivals) and @scores_differ(hit, other)
-  }
-}
-
-// The number is written out, so that lowering the limit in work.stet would break the claim. On the
-// club target, a clear hit usually has a few hundred near misses.
-spec fn Target.is_hard_to_settle(self, arrivals: Arrivals) -> Bool {
-  heard = @microphones.hear(arrivals) else return false
-  fit = Search { face: @face, sound: heard, goal: :best_fit_on_face }
-  low = Search { ..fit, goal: :lowest_score }
-  high = Search { ..fit, goal: :highest_score }
-  fit.near_misses(Int.max_value()) > 499_000 or any hit: Point {
-    rank = @face.rank(hit)
-    @could_hit(hit, arrivals) and max(low.near_misses(rank), high.near_misses(-rank)) > 499_000
-  }
-}
-
-spec fn is_at(position: Position, point: Point) -> Bool {
-  position.x_um == point.x and position.y_um == point.y
-}
-
-fn Target.score_within(self, arrivals: Arrivals, steps: Size) -> Shot {
-  heard = @microphones.hear(arrivals) else return rejection
-  search = Search { face: @face, sound: heard, goal: :best_fit_on_face }
-  impact = @fit_at_own_speed(arrivals, steps) else {
-    fit = search.run(none, steps)
-    fit.best else return if fit.is_complete { rejection } else { @undecided() }
-  }
-
-  low = Search { ..search, goal: :lowest_score }.run(impact, steps)
-  high = Search { ..search, goal: :highest_score }.run(impact, steps)
-  far = Search { ..search, goal: :farthest_from(impact) }.run(impact, steps)
-
-  // Distances are rounded down, so the radius is one more.
-  uncertainty_um = 1 - far.floor
-  rank = @face.rank(impact)
-  is_clear = low.floor == -high.floor
-  Shot {
-    verdict: if is_clear { :clear } else { :needs_judge },
-    score: @face.score(impact),
-    lowest_score: face.points_of(low.floor),
-    highest_score: face.points_of(-high.floor),
-    confidence_percent: if is_clear { 100 } else { odds.percent_right(@face, heard, rank) },
-    impact: Impact { position: Position { x_um: impact.x, y_um: impact.y }, uncertainty_um },
-    was_cut_short: not (low.is_complete and high.is_complete),
-    is_x: @face.is_x(impact),
-    highest_is_x: face.is_x_rank(-high.floor),
-  }
-}
-
-// The timings say little about the speed, so the best fit over a whole range could be anywhere that
-// the range allows. The speed that's expected comes first. Returns none if there's no range, since
-// the usual search is then the same as this one.
-fn Target.fit_at_own_speed(self, arrivals: Arrivals, steps: Size) -> Point? {
-  if @microphones.slowest == @microphones.fastest { return none }
-  heard = try @microphones.at_own_speed().hear(arrivals)
-  Search { face: @face, sound: heard, goal: :best_fit_on_face }.run(none, steps).best
-}
-
-const rejection = Shot {
-  verdict: :rejected,
-  score: 0,
-  lowest_score: 0,
-  highest_score: 0,
-  confidence_percent: 0,
-  impact: none,
-  was_cut_short: false,
-  is_x: false,
-  highest_is_x: false,
-}
-
-// Nothing has been found to explain the timings, so they earn nothing yet, but they may be an
-// arrow's.
-fn Target.undecided(self) -> Shot {
-  Shot {
-    ..rejection,
-    verdict: :needs_judge,
-    highest_score: @face.score(plane.centre),
-    was_cut_short: true,
-    highest_is_x: @face.is_x(plane.centre),
-  }
-}
-
-fn read_microphones(setup: Setup) -> Microphones fails BadSetup {
-  var places = [plane.centre; 4]
-  for i, position in setup.microphones {
-    places[i] = read_place(position) else fail :microphone_position
-    if setup.microphones[..i].has(position) { fail :repeated_microphone }
-  }
-
-  speed = Speed.of(setup.sound_speed_mm_per_s) else fail :sound_speed
-  uncertainty = Uncertainty.of(setup.timing_uncertainty_ns) else fail :timing_uncertainty
-  spread = setup.speed_uncertainty_mm_per_s
-  if not 0 <= spread <= min(speed - 1, max_sound_speed_mm_per_s - speed) { fail :speed_uncertainty }
-  Microphones { places, speed, slowest: speed - spread, fastest: speed + spread, uncertainty }
-}
-
-fn read_place(position: Position) -> Point? {
-  if not -max_length_um <= position.x_um <= max_length_um { return none }
-  if not -max_length_um <= position.y_um <= max_length_um { return none }
-  Point { x: position.x_um, y: position.y_um }
-}
-
-fn read_face(setup: Setup) -> Face fails BadSetup {
-  diameter = positive_length(setup.face_diameter_um) else fail :face_diameter
-  shaft = positive_length(setup.shaft_diameter_um) else fail :shaft_diameter
-  if not 1 <= setup.rings.size <= max_rings { fail :ring_count }
-
-  var slots = [face.Ring { diameter: 0, points: 0 }; max_rings]
-  for i, ring in setup.rings {
-    if not 0 < ring.diameter_um <= diameter { fail :ring_diameter }
-    if i > 0 and ring.diameter_um <= setup.rings[i - 1].diameter_um { fail :ring_diameter }
-    if i > 0 and ring.points > setup.rings[i - 1].points { fail :ring_points }
-    slots[i] = face.Ring { diameter: ring.diameter_um, points: ring.points }
-  }
-
-  x_diameter = setup.x_ring_diameter_um
-  if not 0 <= x_diameter < slots[0].diameter { fail :x_ring_diameter }
-  Face { diameter, shaft, slots, ring_count: setup.rings.size, x_diameter }
-}
-
-fn positive_length(um: Int) -> Length? {
-  if um > 0 { Length.of(um) } else { none }
 }
