@@ -215,7 +215,8 @@ pub data Shot {
 // Scores one sound, from when each microphone heard it. The times are in nanoseconds from any
 // moment, on a clock that didn't wrap between them. Any values are safe to pass.
 export fn Target.score(self, arrivals_ns: [Int; 4]) -> Shot {
-  // **No points for noise.** Points come from an impact on the face that explains the timings.
+  // **No points for noise.** Points and Xs come from an impact on the face that explains the
+  // timings.
   claim if result.impact is some(impact) {
     any point: Point {
       is_at(impact.position, point)
@@ -227,13 +228,6 @@ export fn Target.score(self, arrivals_ns: [Int; 4]) -> Shot {
     result.score == 0 and not result.is_x and result.verdict is not :clear
   }
 
-  // **No arrow is thrown out,** and noise only reaches a judge if the work was cut short.
-  claim if result.verdict is :rejected {
-    result.impact is none and every point: Point { not @could_hit(point, arrivals_ns) }
-  } else {
-    result.impact is not none or result.was_cut_short
-  }
-
   // A rejected shot shows nothing that a scoreboard could take for points.
   claim if result.verdict is :rejected {
     result.lowest_score == 0
@@ -242,44 +236,24 @@ export fn Target.score(self, arrivals_ns: [Int; 4]) -> Shot {
       and not result.was_cut_short
   }
 
-  // **Doubt goes to a judge.** The answer allows for everywhere that the arrow could be.
+  // **No arrow is thrown out,** and noise only reaches a judge if the work was cut short.
+  claim if result.verdict is :rejected {
+    result.impact is none and every point: Point { not @could_hit(point, arrivals_ns) }
+  } else {
+    result.impact is not none or result.was_cut_short
+  }
+
+  // **Doubt goes to a judge.** The range of scores allows for everywhere that the arrow could be.
   claim every point: Point {
     if result.verdict is not :rejected and @could_be(point, arrivals_ns) {
       result.lowest_score <= @face.score(point) <= result.highest_score
     }
   }
 
-  claim every point: Point {
-    if result.verdict is :clear and @could_be(point, arrivals_ns) {
-      @face.is_x(point) == result.is_x
-    }
-  }
-
-  claim every point: Point {
-    if result.verdict is not :rejected and @could_be(point, arrivals_ns) and @face.is_x(point) {
-      result.highest_is_x or @face.score(point) < result.highest_score
-    }
-  }
-
+  // The score is in that range, and a clear shot's range is just its score.
   claim result.lowest_score <= result.score <= result.highest_score
   claim if result.verdict is :clear {
     result.lowest_score == result.highest_score and result.highest_is_x == result.is_x
-  }
-
-  // **No X without an X ring.**
-  claim if @face.x_diameter == 0 { not result.is_x and not result.highest_is_x }
-
-  // Even if the work was cut short, the top of the range is a score that the face has.
-  claim result.verdict is :rejected or any point: Point {
-    @face.score(point) == result.highest_score and @face.is_x(point) == result.highest_is_x
-  }
-
-  claim every point: Point, found: Point {
-    if result.impact is some(impact)
-        and is_at(impact.position, found)
-        and @could_be(point, arrivals_ns) {
-      point.distance(found) < impact.uncertainty_um
-    }
   }
 
   // **Clear hits go through.** A judge is only called between two scores that are both possible.
@@ -297,10 +271,43 @@ export fn Target.score(self, arrivals_ns: [Int; 4]) -> Shot {
   // The work is only cut short on a shot that needs a judge anyway, or after very many near misses.
   claim if result.was_cut_short { @is_in_doubt(arrivals_ns) or @is_hard_to_settle(arrivals_ns) }
 
+  // **An X is a score of its own,** so a shot is only clear if there's no doubt about its X either.
+  claim every point: Point {
+    if result.verdict is :clear and @could_be(point, arrivals_ns) {
+      @face.is_x(point) == result.is_x
+    }
+  }
+
+  // If the arrow could be an X, the range of scores reaches that X.
+  claim every point: Point {
+    if result.verdict is not :rejected and @could_be(point, arrivals_ns) and @face.is_x(point) {
+      result.highest_is_x or @face.score(point) < result.highest_score
+    }
+  }
+
+  // Even if the work was cut short, the top of the range is a score that the face has. So an X
+  // there is worth the innermost ring's points.
+  claim result.verdict is :rejected or any point: Point {
+    @face.score(point) == result.highest_score and @face.is_x(point) == result.highest_is_x
+  }
+
+  // There's no X without an X ring.
+  claim if @face.x_diameter == 0 { not result.is_x and not result.highest_is_x }
+
+  // **The uncertainty is honest.** Everywhere that the arrow could be is within it of the impact.
+  claim every point: Point, found: Point {
+    if result.impact is some(impact)
+        and is_at(impact.position, found)
+        and @could_be(point, arrivals_ns) {
+      point.distance(found) < impact.uncertainty_um
+    }
+  }
+
+  // **Only a clear shot is certain,** and one with no impact has no confidence.
   claim (result.confidence_percent == 100) == (result.verdict is :clear)
   claim result.confidence_percent <= if result.impact is none { 0 } else { 100 }
 
-  // **No hang.**
+  // **No crash or hang.** The `must not panic` above rules out the crash.
   claim terminates
   claim never allocates
 
