@@ -43,7 +43,7 @@ pub proof fn no_archer_is_wronged(setup: Setup, target: Target, arrow: Arrow, ar
     if face.touches(setup.shaft_diameter_um, outer, diameter) { arrow.touches(setup, diameter) }
   }
 
-  x_earns_the_most(setup, target, inner)
+  x_earns_the_most(setup, target)
 }
 
 // An X earns just the points of the innermost ring, and so does the top of a range that's an X.
@@ -56,10 +56,7 @@ pub proof fn x_is_worth_the_innermost_ring(setup: Setup, target: Target, arrival
   claim if shot.highest_is_x { shot.highest_score == setup.rings[0].points }
   claim shot.highest_score <= setup.rings[0].points
 
-  prove every point: Point {
-    target.face.score(point) <= setup.rings[0].points
-      and if target.face.is_x(point) { target.face.score(point) == setup.rings[0].points }
-  }
+  x_earns_the_most(setup, target)
 }
 
 // A judge who looks within the reported uncertainty of the impact finds the arrow.
@@ -106,8 +103,24 @@ pub proof fn own_speed_places_the_impact(target: Target, arrivals: Arrivals) {
 
   claim if plain.score(arrivals).impact is some(expected) {
     target.score(arrivals).impact is some(impact) and impact.position == expected.position
-  } by {
-    cases target.microphones.slowest == target.microphones.fastest
+  }
+
+  // With a range, the target's first search is the one that gives the plain target its impact.
+  if target.microphones.slowest == target.microphones.fastest {
+    prove plain == target
+  } else {
+    first_fit = target.fit_at_own_speed(arrivals, work.max_search_steps)
+    prove target.microphones.without_range() == plain.microphones
+    prove if plain.score(arrivals).impact is some(expected) {
+      first_fit is some(point) and is_at(expected.position, point)
+    }
+
+    if first_fit is some(point) {
+      prove plain.microphones.explains(point, arrivals)
+      prove target.microphones.explains(point, arrivals)
+      prove target.microphones.hear(arrivals) is not none
+      prove target.score(arrivals).impact is some(impact) and is_at(impact.position, point)
+    }
   }
 }
 

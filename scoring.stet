@@ -37,7 +37,7 @@ fn Target.score_within(self, arrivals: Arrivals, steps: Size) -> Shot {
 // the usual search is then the same as this one.
 fn Target.fit_at_own_speed(self, arrivals: Arrivals, steps: Size) -> Point? {
   if @microphones.slowest == @microphones.fastest { return none }
-  heard = try @microphones.at_own_speed().hear(arrivals)
+  heard = try @microphones.without_range().hear(arrivals)
   Search { face: @face, sound: heard, goal: :best_fit_on_face }.run(none, steps).best
 }
 

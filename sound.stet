@@ -26,7 +26,8 @@ pub data Microphones {
   uncertainty: Uncertainty,
 } where slowest <= speed <= fastest
 
-pub fn Microphones.at_own_speed(self) -> Microphones {
+// The same microphones, in air that carries sound at just the expected speed.
+pub fn Microphones.without_range(self) -> Microphones {
   Microphones { ..self, slowest: @speed, fastest: @speed }
 }
 

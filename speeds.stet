@@ -196,7 +196,7 @@ fn Speeds.fine_ends(self) -> (FineSpeed, FineSpeed) {
 
   low = i128(@slowest.pm) * speed_parts / @slowest.ns
   high = i128(@fastest.pm) * speed_parts / @fastest.ns
-  proof scaling_keeps_order(@slowest, @fastest, speed_parts)
+  proof rounded_speeds_keep_order(@slowest, @fastest, speed_parts)
   (Int(low), Int(high))
 }
 

@@ -57,10 +57,10 @@ proof fn is_no_farther(arrow: Arrow, found: Point, radius: Int) {
   um = arrow.um()
   far = arrow.point_away_from(found)
   (x, y) = (far.x - found.x, far.y - found.y)
-  scaling_keeps_order(x, y, radius, um)
+  scaled_step_is_no_longer(x, y, radius, um)
 }
 
-proof fn scaling_keeps_order(x: Int, y: Int, length: Int, scale: Int) {
+proof fn scaled_step_is_no_longer(x: Int, y: Int, length: Int, scale: Int) {
   require plane.squared(x, y) <= length * length
 
   claim plane.squared(x * scale, y * scale) <= (length * scale) * (length * scale)
@@ -136,9 +136,11 @@ proof fn path_is_nearly_the_same(arrow: Arrow, point: Point, place: Point, least
 }
 
 // No point earns more than the innermost ring, and a shaft that touches the X ring touches that.
-proof fn x_earns_the_most(setup: Setup, target: Target, point: Point) {
+proof fn x_earns_the_most(setup: Setup, target: Target) {
   require setup.is_good(), target.is_from(setup)
 
-  claim target.face.score(point) <= setup.rings[0].points
-  claim if target.face.is_x(point) { target.face.score(point) == setup.rings[0].points }
+  claim every point: Point { target.face.score(point) <= setup.rings[0].points }
+  claim every point: Point {
+    if target.face.is_x(point) { target.face.score(point) == setup.rings[0].points }
+  }
 }

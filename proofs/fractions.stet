@@ -30,7 +30,7 @@ proof fn more_blur_still_suits(times: Times, gaps: Gaps) {
   }
 }
 
-proof fn scaling_keeps_order(slow: Ratio, fast: Ratio, scale: Int) {
+proof fn rounded_speeds_keep_order(slow: Ratio, fast: Ratio, scale: Int) {
   require scale >= 1, slow.pm * fast.ns <= fast.pm * slow.ns
 
   claim slow.pm * scale / slow.ns <= fast.pm * scale / fast.ns

@@ -8,11 +8,11 @@ proof fn one_speed_explains(microphones: Microphones, arrivals: Arrivals) {
 
   claim every point: Point, margin: Size {
     microphones.explains_within(point, arrivals, margin)
-      == microphones.explains_at(microphones.own_speed(), point, arrivals, margin)
+      == microphones.explains_at(microphones.speed_as_fraction(), point, arrivals, margin)
   }
 }
 
-spec fn Microphones.own_speed(self) -> AnySpeed { AnySpeed { pm: @speed, ns: 1 } }
+spec fn Microphones.speed_as_fraction(self) -> AnySpeed { AnySpeed { pm: @speed, ns: 1 } }
 
 // What explains_at says, in the terms of speeds.stet.
 spec fn Microphones.suits_at(
