@@ -5,7 +5,7 @@
 #include <math.h>
 #include "archery.h"
 
-// A 122 cm face with ten rings and a 2 cm border, with a microphone at each corner of its frame.
+// README.md's club target, without its X ring.
 static const archery_Ring club_rings[] = {
   {.diameter_um = 122000, .points = 10}, {.diameter_um = 244000, .points = 9},
   {.diameter_um = 366000, .points = 8},  {.diameter_um = 488000, .points = 7},
@@ -24,7 +24,7 @@ static const archery_Setup club = {
   .speed_uncertainty_mm_per_s = 0,
 };
 
-// The same, with an X ring that's half as wide as the 10.
+// The same, with its X ring.
 static inline archery_Setup club_with_xs(void) {
   archery_Setup setup = club;
   setup.x_ring_diameter_um = 61000;
@@ -90,10 +90,20 @@ static inline archery_IntArray4 hear(const archery_Setup *setup, Spot source) {
   return hear_at(setup, source, some_speed(setup));
 }
 
+// Each time is late by its share of the uncertainty, from -1 to 1, before it's rounded.
+static inline archery_IntArray4 hear_off_by(const archery_Setup *setup, Spot source, double mm_per_s, const double shares[4]) {
+  archery_IntArray4 times;
+  for (int i = 0; i < 4; i++) {
+    double ns = distance(source, spot_of(setup->microphones.data[i])) / mm_per_s * 1e9;
+    times.data[i] = llround(ns + shares[i] * setup->timing_uncertainty_ns);
+  }
+  return times;
+}
+
 // The times of a sound whose paths are this much longer than the straight ones across the face.
-static inline archery_IntArray4 hear_longer(const archery_Setup *setup, Spot source, const double mm[4]) {
-  archery_IntArray4 times = hear_at(setup, source, setup->sound_speed_mm_per_s);
-  for (int i = 0; i < 4; i++) times.data[i] += llround(mm[i] / setup->sound_speed_mm_per_s * 1e9);
+static inline archery_IntArray4 hear_longer(const archery_Setup *setup, Spot source, double mm_per_s, const double mm[4]) {
+  archery_IntArray4 times = hear_at(setup, source, mm_per_s);
+  for (int i = 0; i < 4; i++) times.data[i] += llround(mm[i] / mm_per_s * 1e9);
   return times;
 }
 
@@ -104,7 +114,7 @@ static inline archery_IntArray4 hear_ahead(const archery_Setup *setup, Spot sour
     double across = distance(source, spot_of(setup->microphones.data[i]));
     longer[i] = hypot(across, mm[i]) - across;
   }
-  return hear_longer(setup, source, longer);
+  return hear_longer(setup, source, some_speed(setup), longer);
 }
 
 // In millimetres per second. It blows across the face in x and y, and toward the archer in z.
@@ -120,7 +130,7 @@ static inline archery_IntArray4 hear_in_wind(const archery_Setup *setup, Spot so
     double along = wind.x * (microphone.x - source.x) + wind.y * (microphone.y - source.y);
     longer[i] = speed * (sqrt(along * along + squares * path * path) - along) / squares - path;
   }
-  return hear_longer(setup, source, longer);
+  return hear_longer(setup, source, speed, longer);
 }
 
 // One microphone misses the direct sound, and hears an echo whose path is this much longer.
@@ -136,13 +146,13 @@ static inline archery_IntArray4 hear_with_echo(const archery_Setup *setup, Spot 
   return hear_late(setup, source, 20, 1000);
 }
 
-// Two neighbours among the club's microphones each hear an echo, whose paths are this much longer.
-static inline archery_IntArray4 hear_two_echoes(Spot source, double one_mm, double other_mm) {
+// Two neighbours among the microphones each hear an echo, whose paths are this much longer.
+static inline archery_IntArray4 hear_two_echoes(const archery_Setup *setup, Spot source, double one_mm, double other_mm) {
   double longer[4] = {0};
   int first = (int)between(0, 4);
   longer[first] = one_mm;
   longer[(first + 1) % 4] = other_mm;
-  return hear_longer(&club, source, longer);
+  return hear_longer(setup, source, some_speed(setup), longer);
 }
 
 // Somewhere on one of the stand's legs, below the frame.
@@ -171,12 +181,6 @@ static inline archery_IntArray4 hear_knock_below(const archery_Setup *setup, dou
 static inline archery_IntArray4 hear_from_in_front(const archery_Setup *setup) {
   double x = between(-1000, 1000);
   Spot opposite = {x, between(-1000, 1000)};
-  double speed = some_speed(setup);
-  archery_IntArray4 times = hear_at(setup, opposite, speed);
-  for (int i = 0; i < 4; i++) {
-    double across = distance(opposite, spot_of(setup->microphones.data[i]));
-    times.data[i] += llround((hypot(across, 18000) - across) / speed * 1e9);
-  }
-  return times;
+  return hear_ahead(setup, opposite, (double[4]){18000, 18000, 18000, 18000});
 }
 #endif

@@ -75,6 +75,37 @@ static archery_Shot shoot(const archery_Setup *setup, Spot arrow) {
   return shoot_timed(setup, arrow, hear(setup, arrow));
 }
 
+// This allows three standard deviations for sampling, and so none means none.
+static void expect_about(const char *what, int count, int of, double stated_percent) {
+  double percent = 100.0 * count / of;
+  printf("  %s: %.2f%%\n", what, percent);
+  EXPECT(fabs(percent - stated_percent) <= 3 * sqrt(stated_percent * (100 - stated_percent) / of));
+}
+
+static bool is_clear_x(archery_Shot shot) { return shot.verdict == archery_Verdict_clear && shot.is_x; }
+
+// What became of some arrows, whose times may be further out than the setup allows.
+typedef struct {
+  int rejected, wrong, judged, false_xs;
+  double farthest_mm;  // From an arrow to the impact that it was given.
+} Fates;
+
+static void count_fate(Fates *fates, const archery_Setup *setup, Spot arrow, archery_Shot shot) {
+  bool is_right = shot.score == true_score(setup, arrow) && shot.is_x == is_true_x(setup, arrow);
+  fates->rejected += shot.verdict == archery_Verdict_rejected;
+  fates->wrong += shot.verdict == archery_Verdict_clear && !is_right;
+  fates->judged += shot.verdict == archery_Verdict_needs_judge;
+  fates->false_xs += is_clear_x(shot) && !is_true_x(setup, arrow);
+  if (shot.impact.is_some) {
+    fates->farthest_mm = fmax(fates->farthest_mm, distance(arrow, spot_of(shot.impact.value.position)));
+  }
+}
+
+// An echo whose path is under 2 cm longer can pass for jitter, and so move the impact.
+static void count_short_echo(Fates *fates, const archery_Setup *setup, Spot arrow) {
+  count_fate(fates, setup, arrow, score(setup, hear_late(setup, arrow, 0, 20)));
+}
+
 // Returns the percentage of arrows, from all over the face, that needed a judge.
 static double try_arrows(const archery_Setup *setup) {
   int judged = 0;
@@ -111,36 +142,24 @@ static const struct {
   {"sounds from 18 m in front", hear_from_in_front, {84, 99, 0}},
 };
 
-static void try_noises(const archery_Setup *setup, int layout) {
+static void try_noises(const archery_Setup *setup, int layout, int count) {
   for (size_t n = 0; n < sizeof noises / sizeof *noises; n++) {
-    int passed = 0, earned = 0;
-    for (int i = 0; i < SOUNDS; i++) {
+    int passed = 0;
+    for (int i = 0; i < count; i++) {
       archery_Shot shot = score(setup, noises[n].hear(setup));
       EXPECT(!shot.was_cut_short);
       passed += shot.verdict != archery_Verdict_rejected;
-      earned += shot.verdict == archery_Verdict_clear && shot.score > 0;
     }
-
-    double percent = 100.0 * passed / SOUNDS, stated = noises[n].percent[layout];
-    printf("  %s: %.2f%% not rejected, %.2f%% clear with points\n", noises[n].name, percent, 100.0 * earned / SOUNDS);
-
-    // This leaves room for sampling, except that none means none.
-    EXPECT(fabs(percent - stated) <= fmin(1, 0.3 * sqrt(stated)));
+    expect_about(noises[n].name, passed, count, noises[n].percent[layout]);
   }
 }
 
-// An echo whose path is under 2 cm longer can pass for jitter, and so move the impact.
 static void try_short_echoes(const archery_Setup *setup) {
-  int wrong = 0;
-  double farthest = 0;
-  for (int i = 0; i < SOUNDS; i++) {
-    Spot arrow = anywhere_on_face(setup);
-    archery_Shot shot = score(setup, hear_late(setup, arrow, 0, 20));
-    wrong += shot.verdict == archery_Verdict_clear && shot.score != true_score(setup, arrow);
-    if (shot.impact.is_some) farthest = fmax(farthest, distance(arrow, spot_of(shot.impact.value.position)));
-  }
-  printf("  short echoes: %.2f%% clear with the wrong score, and up to %.1f mm out\n", 100.0 * wrong / SOUNDS, farthest);
-  EXPECT(100.0 * wrong / SOUNDS < 0.3 && farthest < 10);
+  Fates fates = {0};
+  for (int i = 0; i < SOUNDS; i++) count_short_echo(&fates, setup, anywhere_on_face(setup));
+  double wrong = 100.0 * fates.wrong / SOUNDS;
+  printf("  short echoes: %.2f%% clear with the wrong score, and up to %.1f mm out\n", wrong, fates.farthest_mm);
+  EXPECT(wrong < 0.3 && fates.farthest_mm < 10);
 }
 
 static void try_layout(int layout, const char *name, archery_PositionArray4 microphones) {
@@ -152,7 +171,7 @@ static void try_layout(int layout, const char *name, archery_PositionArray4 micr
   // The lines are 61 mm apart, and there's about 1 mm of doubt on each side of each.
   EXPECT(2 < judged && judged < 4);
 
-  try_noises(&setup, layout);
+  try_noises(&setup, layout, SOUNDS);
   try_short_echoes(&setup);
 }
 
@@ -166,13 +185,29 @@ static archery_Setup borderless(archery_Ring rings[10], int64_t step_um) {
   return setup;
 }
 
-// Puts the microphones right on the rim, `gap` radians apart, and moves each by up to `skew`.
-static void place_on_rim(archery_Setup *setup, double turn, double gap, double skew) {
-  double radius = setup->face_diameter_um / 2.0;
+// Puts the microphones on a circle, `gap` radians apart from the angle `turn`, and moves each by its skew.
+static void place_on_circle(archery_Setup *setup, double radius_um, double turn, double gap, const double skews[4]) {
   for (int k = 0; k < 4; k++) {
-    double angle = turn + k * gap + between(-skew, skew);
-    setup->microphones.data[k] = (archery_Position){llround(radius * cos(angle)), llround(radius * sin(angle))};
+    double angle = turn + k * gap + skews[k];
+    setup->microphones.data[k] = (archery_Position){llround(radius_um * cos(angle)), llround(radius_um * sin(angle))};
   }
+}
+
+static void draw_skews(double skews[4], double most) {
+  for (int k = 0; k < 4; k++) skews[k] = between(-most, most);
+}
+
+// Puts them right on the rim, and moves each by up to `skew`.
+static void place_on_rim(archery_Setup *setup, double turn, double gap, double skew) {
+  double skews[4];
+  draw_skews(skews, skew);
+  place_on_circle(setup, setup->face_diameter_um / 2.0, turn, gap, skews);
+}
+
+// Within a shaft's radius of a microphone, so that the arrow is on the face if that's on the rim.
+static Spot beside_microphone(const archery_Setup *setup, int k) {
+  Spot microphone = spot_of(setup->microphones.data[k]), offset = at_radius(between(0, 2.99));
+  return (Spot){microphone.x + offset.x, microphone.y + offset.y};
 }
 
 // Faces from 2 to 122 cm with no border, timed to between 10 ns and 50 us. The microphones are right
@@ -186,10 +221,7 @@ static void try_rims(void) {
     place_on_rim(&setup, turn, M_PI / 2, skew);
 
     Spot arrow = anywhere_on_face(&setup);
-    if (i % 2) {
-      Spot microphone = spot_of(setup.microphones.data[i / 2 % 4]), offset = at_radius(between(0, 2.99));
-      arrow = (Spot){microphone.x + offset.x, microphone.y + offset.y};
-    }
+    if (i % 2) arrow = beside_microphone(&setup, i / 2 % 4);
     shoot(&setup, arrow);
   }
 }
@@ -277,13 +309,6 @@ static void try_extremes(int count, bool has_range) {
   printf("The slowest shot on an extreme setup%s took %.0f ms\n", has_range ? " with a range" : "", slowest * 1e3);
 }
 
-// This allows three standard deviations for sampling, and so none means none.
-static void expect_about(const char *what, int count, int of, double stated_percent) {
-  double percent = 100.0 * count / of;
-  printf("  %s: %.2f%%\n", what, percent);
-  EXPECT(fabs(percent - stated_percent) <= 3 * sqrt(stated_percent * (100 - stated_percent) / of));
-}
-
 // This is README.md's table of what a range costs on the club's target, in percentages.
 static void try_range(int64_t speed_uncertainty, double judged, double fooled_by_short_echoes) {
   enum { FEW = SOUNDS / 5 };
@@ -291,22 +316,17 @@ static void try_range(int64_t speed_uncertainty, double judged, double fooled_by
   setup.speed_uncertainty_mm_per_s = speed_uncertainty;
   printf("Give or take %lld mm/s:\n", (long long)speed_uncertainty);
 
-  int calls = 0, wrong = 0;
+  Fates arrows = {0}, echoes = {0};
   for (int i = 0; i < FEW; i++) {
     Spot arrow = anywhere_on_face(&setup);
-    calls += shoot(&setup, arrow).verdict == archery_Verdict_needs_judge;
-    archery_Shot shot = score(&setup, hear_late(&setup, arrow, 0, 20));
-    wrong += shot.verdict == archery_Verdict_clear && shot.score != true_score(&setup, arrow);
+    count_fate(&arrows, &setup, arrow, shoot(&setup, arrow));
+    count_short_echo(&echoes, &setup, arrow);
   }
-  expect_about("arrows judged", calls, FEW, judged);
-  expect_about("short echoes clear with the wrong score", wrong, FEW, fooled_by_short_echoes);
+  expect_about("arrows judged", arrows.judged, FEW, judged);
+  expect_about("short echoes clear with the wrong score", echoes.wrong, FEW, fooled_by_short_echoes);
 
   // The other false sounds pass about as often as they do with no range.
-  for (size_t n = 0; n < sizeof noises / sizeof *noises; n++) {
-    int passed = 0;
-    for (int i = 0; i < FEW; i++) passed += score(&setup, noises[n].hear(&setup)).verdict != archery_Verdict_rejected;
-    expect_about(noises[n].name, passed, FEW, noises[n].percent[CORNERS]);
-  }
+  try_noises(&setup, CORNERS, FEW);
 }
 
 // How far the microphones disagree about when a sound started, in nanoseconds, at this speed.
@@ -344,8 +364,8 @@ static void try_best_fits(void) {
     steadier = setup;
     steadier.timing_uncertainty_ns = llround(between(1, 2000));
 
-    Spot microphone = spot_of(setup.microphones.data[0]), offset = at_radius(between(0, 2.99));
-    Spot arrow = tried % 2 ? anywhere_on_face(&setup) : (Spot){microphone.x + offset.x, microphone.y + offset.y};
+    Spot arrow = beside_microphone(&setup, 0);
+    if (tried % 2) arrow = anywhere_on_face(&setup);
     archery_IntArray4 times = hear(&steadier, arrow);
     if (score(&own, times).impact.is_some) continue;
     tried++;
@@ -367,8 +387,7 @@ static void try_rims_with_a_range(void) {
 
     Spot arrow = anywhere_on_face(&setup);
     if (i % 3 == 1) {
-      Spot microphone = spot_of(setup.microphones.data[0]), offset = at_radius(between(0, 2.99));
-      arrow = (Spot){microphone.x + offset.x, microphone.y + offset.y};
+      arrow = beside_microphone(&setup, 0);
     } else if (i % 3 == 2) {
       double radius = hypot(arrow.x, arrow.y), angle = turn + M_PI / 4 + between(-0.002, 0.002);
       arrow = (Spot){radius * cos(angle), radius * sin(angle)};
@@ -376,12 +395,11 @@ static void try_rims_with_a_range(void) {
 
     // Half of the speeds are at an end of the range.
     double speed = setup.sound_speed_mm_per_s + setup.speed_uncertainty_mm_per_s * fmax(-1, fmin(1, between(-2, 2)));
-    archery_IntArray4 times;
-    for (int k = 0; k < 4; k++) {
-      double ns = distance(arrow, spot_of(setup.microphones.data[k])) / speed * 1e9;
-      times.data[k] = between(0, 1) < 0.5 ? ceil(ns - setup.timing_uncertainty_ns) : floor(ns + setup.timing_uncertainty_ns);
-    }
-    shoot_timed(&setup, arrow, times);
+
+    // Rounding adds up to half a nanosecond, so this keeps each time within the uncertainty.
+    double most = 1 - 0.5 / setup.timing_uncertainty_ns, shares[4];
+    for (int k = 0; k < 4; k++) shares[k] = between(0, 1) < 0.5 ? -most : most;
+    shoot_timed(&setup, arrow, hear_off_by(&setup, arrow, speed, shares));
   }
 }
 
@@ -461,12 +479,9 @@ static archery_Setup promised_target(archery_Ring rings[10], double turn, bool i
 
   double radius = setup.face_diameter_um / 2.0 * fmax(1, between(0.95, 1.06)), style = between(0, 1);
   double a = style < 0.5 ? 0 : between(-M_PI / 6, M_PI / 6), b = style < 0.5 ? 0 : between(-M_PI / 6, M_PI / 6);
-  double skews[2][4] = {{0, a, 0, -a}, {a, b, -b, -a}};
-  for (int k = 0; k < 4; k++) {
-    double angle = turn + k * M_PI / 2 + (is_axis_between ? M_PI / 4 : 0)
-      + (style < 0.85 ? skews[is_axis_between][k] : between(-M_PI / 6, M_PI / 6));
-    setup.microphones.data[k] = (archery_Position){llround(radius * cos(angle)), llround(radius * sin(angle))};
-  }
+  double mirrored[2][4] = {{0, a, 0, -a}, {a, b, -b, -a}}, *skews = mirrored[is_axis_between];
+  if (style >= 0.85) draw_skews(skews, M_PI / 6);
+  place_on_circle(&setup, radius, turn + (is_axis_between ? M_PI / 4 : 0), M_PI / 2, skews);
 
   if (between(0, 1) < 0.5) setup.face_diameter_um += setup.face_diameter_um / 30;
   return setup;
@@ -476,16 +491,6 @@ static archery_Setup promised_target(archery_Ring rings[10], double turn, bool i
 static double any_turn(void) {
   double style = between(0, 1), on_grid = M_PI / 4 * (int)between(0, 8);
   return style < 0.4 ? on_grid : style < 0.7 ? on_grid + between(-0.001, 0.001) : between(0, 2 * M_PI);
-}
-
-// Each time is late by its share of the uncertainty, from -1 to 1.
-static archery_IntArray4 hear_off_by(const archery_Setup *setup, Spot source, double speed, const double shares[4]) {
-  archery_IntArray4 times;
-  for (int k = 0; k < 4; k++) {
-    double ns = distance(source, spot_of(setup->microphones.data[k])) / speed * 1e9;
-    times.data[k] = llround(ns + shares[k] * setup->timing_uncertainty_ns);
-  }
-  return times;
 }
 
 static double slowest_to_settle;
@@ -571,20 +576,6 @@ static void try_running_out_of_work(void) {
   EXPECT(shot.lowest_score == 0 && shot.highest_score == 10);
 }
 
-static bool is_clear_x(archery_Shot shot) { return shot.verdict == archery_Verdict_clear && shot.is_x; }
-
-// What became of some arrows whose times may be further out than the setup allows.
-typedef struct { int rejected, wrong, judged, false_xs; } Fates;
-
-static void count_fate(Fates *fates, const archery_Setup *setup, Spot arrow, archery_IntArray4 times) {
-  archery_Shot shot = score(setup, times);
-  bool is_right = shot.score == true_score(setup, arrow) && shot.is_x == is_true_x(setup, arrow);
-  fates->rejected += shot.verdict == archery_Verdict_rejected;
-  fates->wrong += shot.verdict == archery_Verdict_clear && !is_right;
-  fates->judged += shot.verdict == archery_Verdict_needs_judge;
-  fates->false_xs += is_clear_x(shot) && !is_true_x(setup, arrow);
-}
-
 static void expect_fates(Fates fates, int of, double rejected, double wrong, double judged) {
   expect_about("rejected", fates.rejected, of, rejected);
   expect_about("clear with the wrong score", fates.wrong, of, wrong);
@@ -634,7 +625,7 @@ static void try_wind(double m_per_s, int64_t speed_uncertainty, int64_t added_ns
   Fates fates = {0};
   for (int i = 0; i < FEW; i++) {
     Spot arrow = anywhere_in_rings();
-    count_fate(&fates, &setup, arrow, hear_in_wind(&club, arrow, (Wind){1000 * m_per_s, 0, 0}));
+    count_fate(&fates, &setup, arrow, score(&setup, hear_in_wind(&club, arrow, (Wind){1000 * m_per_s, 0, 0})));
   }
   printf("A wind of %.0f m/s, give or take %lld mm/s, with %lld ns added:\n",
          m_per_s, (long long)speed_uncertainty, (long long)added_ns);
@@ -673,7 +664,7 @@ static void try_two_echoes(double least_mm, double most_mm, double passed, doubl
   for (int i = 0; i < SOUNDS; i++) {
     Spot arrow = anywhere_in_rings();
     double one = between(least_mm, most_mm), other = between(least_mm, most_mm);
-    count_fate(&fates, &setup, arrow, hear_two_echoes(arrow, one, other));
+    count_fate(&fates, &setup, arrow, score(&setup, hear_two_echoes(&setup, arrow, one, other)));
   }
   printf("Two echoes that are %.0f to %.0f mm longer:\n", least_mm, most_mm);
   expect_about("not rejected", SOUNDS - fates.rejected, SOUNDS, passed);
@@ -701,7 +692,7 @@ static void try_frame(archery_PositionArray4 microphones, double ahead_mm, int64
   double ahead[4] = {ahead_mm, ahead_mm, ahead_mm, ahead_mm};
   for (int i = 0; i < FEW; i++) {
     Spot arrow = anywhere_in_rings();
-    count_fate(&fates, &setup, arrow, hear_ahead(&real, arrow, ahead));
+    count_fate(&fates, &setup, arrow, score(&setup, hear_ahead(&real, arrow, ahead)));
   }
   printf("Microphones %.0f mm in front, with %lld ns added:\n", ahead_mm, (long long)added_ns);
   expect_fates(fates, FEW, rejected, wrong, judged);
