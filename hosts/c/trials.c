@@ -7,6 +7,8 @@
 
 enum { SOUNDS = 20000 };
 
+#define COUNT(array) (sizeof array / sizeof *array)
+
 #define EXPECT(condition) \
   do { if (!(condition)) { printf("FAILED at line %d: %s\n", __LINE__, #condition); exit(1); } } while (0)
 
@@ -123,9 +125,16 @@ static archery_IntArray4 hear_any_echo(const archery_Setup *setup) {
 static archery_IntArray4 hear_knock_anywhere(const archery_Setup *setup) { return hear_knock_below(setup, 650); }
 static archery_IntArray4 hear_knock_in_middle(const archery_Setup *setup) { return hear_knock_below(setup, 20); }
 
-enum { CORNERS, DIAMOND, LOPSIDED, LAYOUTS };
+typedef enum { CORNERS, DIAMOND, LOPSIDED, LAYOUTS } Layout;
 
-static const archery_PositionArray4 diamond = {{{640000, 0}, {0, 640000}, {-640000, 0}, {0, -640000}}};
+static archery_PositionArray4 microphones_in(Layout layout) {
+  const archery_PositionArray4 layouts[LAYOUTS] = {
+    [CORNERS] = club.microphones,
+    [DIAMOND] = {{{640000, 0}, {0, 640000}, {-640000, 0}, {0, -640000}}},
+    [LOPSIDED] = {{{700000, 300000}, {-500000, -600000}, {-650000, 350000}, {450000, -600000}}},
+  };
+  return layouts[layout];
+}
 
 // This is README.md's table: the percentage of each false sound that isn't rejected. Those have
 // just the timings of an arrow, and `score` checks that each one does.
@@ -134,16 +143,16 @@ static const struct {
   archery_IntArray4 (*hear)(const archery_Setup *);
   double percent[LAYOUTS];
 } noises[] = {
-  {"echoes", hear_any_echo, {0, 0, 0}},
-  {"knocks on a leg, in air", hear_knock_in_air, {0, 0, 0}},
-  {"knocks on a leg, in wood", hear_knock_in_wood, {0, 0.2, 1.5}},
-  {"knocks anywhere below, in wood", hear_knock_anywhere, {5, 0.1, 0.5}},
-  {"knocks on the centre line, in wood", hear_knock_in_middle, {98, 0, 0}},
-  {"sounds from 18 m in front", hear_from_in_front, {84, 99, 0}},
+  {"echoes", hear_any_echo, {[CORNERS] = 0, [DIAMOND] = 0, [LOPSIDED] = 0}},
+  {"knocks on a leg, in air", hear_knock_in_air, {[CORNERS] = 0, [DIAMOND] = 0, [LOPSIDED] = 0}},
+  {"knocks on a leg, in wood", hear_knock_in_wood, {[CORNERS] = 0, [DIAMOND] = 0.2, [LOPSIDED] = 1.5}},
+  {"knocks anywhere below, in wood", hear_knock_anywhere, {[CORNERS] = 5, [DIAMOND] = 0.1, [LOPSIDED] = 0.5}},
+  {"knocks on the centre line, in wood", hear_knock_in_middle, {[CORNERS] = 98, [DIAMOND] = 0, [LOPSIDED] = 0}},
+  {"sounds from 18 m in front", hear_from_in_front, {[CORNERS] = 84, [DIAMOND] = 99, [LOPSIDED] = 0}},
 };
 
-static void try_noises(const archery_Setup *setup, int layout, int count) {
-  for (size_t n = 0; n < sizeof noises / sizeof *noises; n++) {
+static void try_noises(const archery_Setup *setup, Layout layout, int count) {
+  for (size_t n = 0; n < COUNT(noises); n++) {
     int passed = 0;
     for (int i = 0; i < count; i++) {
       archery_Shot shot = score(setup, noises[n].hear(setup));
@@ -162,9 +171,9 @@ static void try_short_echoes(const archery_Setup *setup) {
   EXPECT(wrong < 0.3 && fates.farthest_mm < 10);
 }
 
-static void try_layout(int layout, const char *name, archery_PositionArray4 microphones) {
+static void try_layout(Layout layout, const char *name) {
   archery_Setup setup = club;
-  setup.microphones = microphones;
+  setup.microphones = microphones_in(layout);
   double judged = try_arrows(&setup);
   printf("%s: %.1f%% of arrows judged\n", name, judged);
 
@@ -239,18 +248,24 @@ static void try_bunches(void) {
   }
 }
 
+// How far apart the microphones are on the rim, and how well the speed is known.
+typedef struct {
+  double least_degrees, most_degrees;
+  int64_t speed_uncertainty;
+} Rims;
+
 // Whatever the layout, doubtful scores are right about as often as their confidence says. That's
 // checked for each band of confidence, so that errors each way can't cancel. The arrows land all
 // over the searched square, since the confidence favours no part of it.
-static void try_confidence(double least_degrees, double most_degrees, int64_t speed_uncertainty) {
+static void try_confidence(Rims rims) {
   enum { BANDS = 4 };
   int shots[BANDS] = {0}, promised[BANDS] = {0}, right[BANDS] = {0};
   for (int judged = 0; judged < SOUNDS / 10;) {
     archery_Ring rings[10];
     archery_Setup setup = borderless(rings, llround(between(40000, 122000)));
     setup.timing_uncertainty_ns = llround(500 * pow(40, between(0, 1)));
-    setup.speed_uncertainty_mm_per_s = speed_uncertainty;
-    double gap = between(least_degrees, most_degrees) * M_PI / 180;
+    setup.speed_uncertainty_mm_per_s = rims.speed_uncertainty;
+    double gap = between(rims.least_degrees, rims.most_degrees) * M_PI / 180;
     place_on_rim(&setup, between(0, 2 * M_PI), gap, 0.45 * gap);
 
     double reach = (setup.face_diameter_um + setup.shaft_diameter_um) / 1e3, x = between(-reach, reach);
@@ -265,7 +280,7 @@ static void try_confidence(double least_degrees, double most_degrees, int64_t sp
   }
 
   printf("Confidence, with microphones %.0f to %.0f degrees apart, give or take %lld mm/s:\n",
-         least_degrees, most_degrees, (long long)speed_uncertainty);
+         rims.least_degrees, rims.most_degrees, (long long)rims.speed_uncertainty);
   for (int band = 0; band < BANDS; band++) {
     EXPECT(shots[band] >= 50);
     double said = 1.0 * promised[band] / shots[band], was = 1.0 * right[band] / shots[band];
@@ -309,12 +324,20 @@ static void try_extremes(int count, bool has_range) {
   printf("The slowest shot on an extreme setup%s took %.0f ms\n", has_range ? " with a range" : "", slowest * 1e3);
 }
 
-// This is README.md's table of what a range costs on the club's target, in percentages.
-static void try_range(int64_t speed_uncertainty, double judged, double fooled_by_short_echoes) {
+// README.md's table of what a range costs on the club target, in percentages.
+static const struct RangeCost {
+  int64_t speed_uncertainty;
+  double judged, fooled_by_short_echoes;
+} range_costs[] = {
+  {.speed_uncertainty = 600, .judged = 5.5, .fooled_by_short_echoes = 0.1},
+  {.speed_uncertainty = 6000, .judged = 24.4, .fooled_by_short_echoes = 1.3},
+};
+
+static void try_range(struct RangeCost row) {
   enum { FEW = SOUNDS / 5 };
   archery_Setup setup = club;
-  setup.speed_uncertainty_mm_per_s = speed_uncertainty;
-  printf("Give or take %lld mm/s:\n", (long long)speed_uncertainty);
+  setup.speed_uncertainty_mm_per_s = row.speed_uncertainty;
+  printf("Give or take %lld mm/s:\n", (long long)row.speed_uncertainty);
 
   Fates arrows = {0}, echoes = {0};
   for (int i = 0; i < FEW; i++) {
@@ -322,8 +345,8 @@ static void try_range(int64_t speed_uncertainty, double judged, double fooled_by
     count_fate(&arrows, &setup, arrow, shoot(&setup, arrow));
     count_short_echo(&echoes, &setup, arrow);
   }
-  expect_about("arrows judged", arrows.judged, FEW, judged);
-  expect_about("short echoes clear with the wrong score", echoes.wrong, FEW, fooled_by_short_echoes);
+  expect_about("arrows judged", arrows.judged, FEW, row.judged);
+  expect_about("short echoes clear with the wrong score", echoes.wrong, FEW, row.fooled_by_short_echoes);
 
   // The other false sounds pass about as often as they do with no range.
   try_noises(&setup, CORNERS, FEW);
@@ -434,11 +457,19 @@ static void try_calibrating(void) {
   expect_about("arrows judged", calls, FEW, 4.4);
 }
 
-// README.md says how many of the arrows in the 10 ring go to a judge, with an X ring and without.
-static void try_tens(int64_t speed_uncertainty, double judged_without, double judged_with) {
+// README.md's percentages of the arrows in the 10 ring that go to a judge, without an X ring and with one.
+static const struct XCost {
+  int64_t speed_uncertainty;
+  double judged_without, judged_with;
+} x_costs[] = {
+  {.speed_uncertainty = 0, .judged_without = 2.3, .judged_with = 4.8},
+  {.speed_uncertainty = 6000, .judged_without = 5.7, .judged_with = 10},
+};
+
+static void try_tens(struct XCost row) {
   enum { FEW = SOUNDS / 10 };
   archery_Setup plain = club, setup = club_with_xs();
-  plain.speed_uncertainty_mm_per_s = setup.speed_uncertainty_mm_per_s = speed_uncertainty;
+  plain.speed_uncertainty_mm_per_s = setup.speed_uncertainty_mm_per_s = row.speed_uncertainty;
 
   int without = 0, with = 0;
   for (int i = 0; i < FEW; i++) {
@@ -447,9 +478,9 @@ static void try_tens(int64_t speed_uncertainty, double judged_without, double ju
     without += shoot_timed(&plain, arrow, times).verdict == archery_Verdict_needs_judge;
     with += shoot_timed(&setup, arrow, times).verdict == archery_Verdict_needs_judge;
   }
-  printf("Arrows in the 10, give or take %lld mm/s:\n", (long long)speed_uncertainty);
-  expect_about("judged with no X ring", without, FEW, judged_without);
-  expect_about("judged with one", with, FEW, judged_with);
+  printf("Arrows in the 10, give or take %lld mm/s:\n", (long long)row.speed_uncertainty);
+  expect_about("judged with no X ring", without, FEW, row.judged_without);
+  expect_about("judged with one", with, FEW, row.judged_with);
 }
 
 // Arrows beside the line of an X ring of any size are settled in time, on faces from 4 to 122 cm,
@@ -469,7 +500,7 @@ static void try_x_lines(void) {
   }
 }
 
-// A target on which NOTES.md says that nothing is cut short. Its microphones are on the rim of the
+// A target on which README.md says that nothing is cut short. Its microphones are on the rim of the
 // rings or just outside it, and they're evenly spaced, or mirrored about the angle `turn`, or neither.
 static archery_Setup promised_target(archery_Ring rings[10], double turn, bool is_axis_between) {
   archery_Setup setup = borderless(rings, between(0, 1) < 0.8 ? 122000 : llround(between(4000, 122000)));
@@ -564,7 +595,7 @@ static void try_edges_between_microphones(void) {
   printf("The slowest sound between two microphones took %.0f ms\n", slowest_to_settle * 1e3);
 }
 
-// This is the exception to rule 3 that NOTES.md gives. It's a 3 on a face that's 20 m wide, midway
+// This is the exception to rule 3 that README.md gives. It's a 3 on a face that's 20 m wide, midway
 // between two microphones, and its times are as far out as they may be.
 static void try_running_out_of_work(void) {
   archery_Ring rings[10];
@@ -576,10 +607,13 @@ static void try_running_out_of_work(void) {
   EXPECT(shot.lowest_score == 0 && shot.highest_score == 10);
 }
 
-static void expect_fates(Fates fates, int of, double rejected, double wrong, double judged) {
-  expect_about("rejected", fates.rejected, of, rejected);
-  expect_about("clear with the wrong score", fates.wrong, of, wrong);
-  expect_about("judged", fates.judged, of, judged);
+// The fates that README.md's tables give, in percentages.
+typedef struct { double rejected, wrong, judged; } Shares;
+
+static void expect_fates(Fates fates, int of, Shares stated) {
+  expect_about("rejected", fates.rejected, of, stated.rejected);
+  expect_about("clear with the wrong score", fates.wrong, of, stated.wrong);
+  expect_about("judged", fates.judged, of, stated.judged);
 }
 
 static Spot anywhere_in_rings(void) { return at_radius(610 * sqrt(between(0, 1))); }
@@ -615,21 +649,34 @@ static void expect_covered(archery_Setup setup, double added_ns, Spot arrow, arc
   shoot_timed(&setup, arrow, times);
 }
 
-// This is a row of README.md's table for a wind that blows from left to right.
-static void try_wind(double m_per_s, int64_t speed_uncertainty, int64_t added_ns, double rejected, double wrong, double judged) {
+// README.md's table for a wind that blows from left to right.
+static const struct WindRow {
+  double m_per_s;
+  int64_t speed_uncertainty, added_ns;
+  Shares shares;
+} winds[] = {
+  {.m_per_s = 1, .shares = {.rejected = 12, .wrong = 1.7, .judged = 1.8}},
+  {.m_per_s = 3, .shares = {.rejected = 64, .wrong = 4.5, .judged = 0.8}},
+  {.m_per_s = 3, .speed_uncertainty = 6000, .shares = {.rejected = 35, .wrong = 1.1, .judged = 10}},
+  {.m_per_s = 1, .added_ns = 9200, .shares = {.rejected = 0, .wrong = 0, .judged = 17}},
+  {.m_per_s = 3, .added_ns = 27600, .shares = {.rejected = 0, .wrong = 0, .judged = 45}},
+  {.m_per_s = 5, .added_ns = 46000, .shares = {.rejected = 0, .wrong = 0, .judged = 73}},
+};
+
+static void try_wind(struct WindRow row) {
   enum { FEW = SOUNDS / 5 };
   archery_Setup setup = club_with_xs();
-  setup.speed_uncertainty_mm_per_s = speed_uncertainty;
-  setup.timing_uncertainty_ns += added_ns;
+  setup.speed_uncertainty_mm_per_s = row.speed_uncertainty;
+  setup.timing_uncertainty_ns += row.added_ns;
 
   Fates fates = {0};
   for (int i = 0; i < FEW; i++) {
     Spot arrow = anywhere_in_rings();
-    count_fate(&fates, &setup, arrow, score(&setup, hear_in_wind(&club, arrow, (Wind){1000 * m_per_s, 0, 0})));
+    count_fate(&fates, &setup, arrow, score(&setup, hear_in_wind(&club, arrow, (Wind){1000 * row.m_per_s, 0, 0})));
   }
   printf("A wind of %.0f m/s, give or take %lld mm/s, with %lld ns added:\n",
-         m_per_s, (long long)speed_uncertainty, (long long)added_ns);
-  expect_fates(fates, FEW, rejected, wrong, judged);
+         row.m_per_s, (long long)row.speed_uncertainty, (long long)row.added_ns);
+  expect_fates(fates, FEW, row.shares);
 }
 
 // README.md's rule is 10 ns for each m/s, and each millimetre from the centre to the farthest
@@ -647,7 +694,7 @@ static void try_rule_for_wind(void) {
     expect_covered(setup, 10 * m_per_s * farthest, arrow, hear_in_wind(&setup, arrow, wind));
   }
 
-  // The club's target can do with a little less, at its own speed and in up to 5 m/s.
+  // The club target can do with a little less, at its own speed and in up to 5 m/s.
   archery_Setup perfect = club;
   perfect.timing_uncertainty_ns = 1;
   for (int i = 0; i < SOUNDS / 20; i++) {
@@ -657,19 +704,30 @@ static void try_rule_for_wind(void) {
   }
 }
 
-// This is a row of README.md's table for echoes at two neighbouring microphones.
-static void try_two_echoes(double least_mm, double most_mm, double passed, double wrong, double false_xs) {
+// README.md's table for echoes at two neighbouring microphones, in percentages.
+static const struct EchoRow {
+  double least_mm, most_mm;
+  double not_rejected, wrong, false_xs;
+} two_echoes[] = {
+  {.least_mm = 20, .most_mm = 20, .not_rejected = 21, .wrong = 5.1, .false_xs = 0.07},
+  {.least_mm = 50, .most_mm = 50, .not_rejected = 8.2, .wrong = 5.4, .false_xs = 0.17},
+  {.least_mm = 100, .most_mm = 100, .not_rejected = 3.9, .wrong = 3.8, .false_xs = 0.19},
+  {.least_mm = 300, .most_mm = 300, .not_rejected = 1.1, .wrong = 1, .false_xs = 0.07},
+  {.least_mm = 20, .most_mm = 1000, .not_rejected = 0.32, .wrong = 0.27, .false_xs = 0.002},
+};
+
+static void try_two_echoes(struct EchoRow row) {
   archery_Setup setup = club_with_xs();
   Fates fates = {0};
   for (int i = 0; i < SOUNDS; i++) {
     Spot arrow = anywhere_in_rings();
-    double one = between(least_mm, most_mm), other = between(least_mm, most_mm);
+    double one = between(row.least_mm, row.most_mm), other = between(row.least_mm, row.most_mm);
     count_fate(&fates, &setup, arrow, score(&setup, hear_two_echoes(&setup, arrow, one, other)));
   }
-  printf("Two echoes that are %.0f to %.0f mm longer:\n", least_mm, most_mm);
-  expect_about("not rejected", SOUNDS - fates.rejected, SOUNDS, passed);
-  expect_about("clear with the wrong score", fates.wrong, SOUNDS, wrong);
-  expect_about("wrongly a clear X", fates.false_xs, SOUNDS, false_xs);
+  printf("Two echoes that are %.0f to %.0f mm longer:\n", row.least_mm, row.most_mm);
+  expect_about("not rejected", SOUNDS - fates.rejected, SOUNDS, row.not_rejected);
+  expect_about("clear with the wrong score", fates.wrong, SOUNDS, row.wrong);
+  expect_about("wrongly a clear X", fates.false_xs, SOUNDS, row.false_xs);
 }
 
 static void try_xs_from_in_front(void) {
@@ -680,22 +738,36 @@ static void try_xs_from_in_front(void) {
   expect_about("a clear X", xs, SOUNDS / 5, 32);
 }
 
-// This is a row of README.md's table for microphones that are in front of the face.
-static void try_frame(archery_PositionArray4 microphones, double ahead_mm, int64_t added_ns, double rejected, double wrong, double judged) {
+// README.md's table for microphones that are in front of the face.
+static const struct FrameRow {
+  Layout layout;
+  double ahead_mm;
+  int64_t added_ns;
+  Shares shares;
+} frames[] = {
+  {.layout = CORNERS, .ahead_mm = 30, .shares = {.rejected = 0, .wrong = 0.01, .judged = 2.5}},
+  {.layout = CORNERS, .ahead_mm = 30, .added_ns = 2600, .shares = {.rejected = 0, .wrong = 0, .judged = 6.3}},
+  {.layout = CORNERS, .ahead_mm = 100, .shares = {.rejected = 5, .wrong = 2.9, .judged = 2.2}},
+  {.layout = CORNERS, .ahead_mm = 100, .added_ns = 27200, .shares = {.rejected = 0, .wrong = 0, .judged = 44}},
+  {.layout = DIAMOND, .ahead_mm = 30, .shares = {.rejected = 0.7, .wrong = 0.2, .judged = 2.9}},
+  {.layout = DIAMOND, .ahead_mm = 30, .added_ns = 38100, .shares = {.rejected = 0, .wrong = 0, .judged = 74}},
+};
+
+static void try_frame(struct FrameRow row) {
   enum { FEW = SOUNDS / 5 };
   archery_Setup real = club_with_xs();
-  real.microphones = microphones;
+  real.microphones = microphones_in(row.layout);
   archery_Setup setup = real;
-  setup.timing_uncertainty_ns += added_ns;
+  setup.timing_uncertainty_ns += row.added_ns;
 
   Fates fates = {0};
-  double ahead[4] = {ahead_mm, ahead_mm, ahead_mm, ahead_mm};
+  double ahead[4] = {row.ahead_mm, row.ahead_mm, row.ahead_mm, row.ahead_mm};
   for (int i = 0; i < FEW; i++) {
     Spot arrow = anywhere_in_rings();
     count_fate(&fates, &setup, arrow, score(&setup, hear_ahead(&real, arrow, ahead)));
   }
-  printf("Microphones %.0f mm in front, with %lld ns added:\n", ahead_mm, (long long)added_ns);
-  expect_fates(fates, FEW, rejected, wrong, judged);
+  printf("Microphones %.0f mm in front, with %lld ns added:\n", row.ahead_mm, (long long)row.added_ns);
+  expect_fates(fates, FEW, row.shares);
 }
 
 // README.md's rule is 1,600 ns for each millimetre by which the shortest path is made longer. The
@@ -723,39 +795,24 @@ static void try_bad_input(void) {
 }
 
 static void try_ranges(void) {
-  try_range(600, 5.5, 0.1);
-  try_range(6000, 24.4, 1.3);
+  for (size_t i = 0; i < COUNT(range_costs); i++) try_range(range_costs[i]);
   try_rims_with_a_range();
   try_calibrating();
   try_best_fits();
   try_extremes(30, true);
-  try_confidence(60, 90, 6000);
+  try_confidence((Rims){.least_degrees = 60, .most_degrees = 90, .speed_uncertainty = 6000});
   try_running_out_of_work();
 }
 
 // The wrong scores that README.md warns of, and its rules for avoiding them.
 static void try_warnings(void) {
-  try_wind(1, 0, 0, 12, 1.7, 1.8);
-  try_wind(3, 0, 0, 64, 4.5, 0.8);
-  try_wind(3, 6000, 0, 35, 1.1, 10);
-  try_wind(1, 0, 9200, 0, 0, 17);
-  try_wind(3, 0, 27600, 0, 0, 45);
-  try_wind(5, 0, 46000, 0, 0, 73);
+  for (size_t i = 0; i < COUNT(winds); i++) try_wind(winds[i]);
   try_rule_for_wind();
 
-  try_two_echoes(20, 20, 21, 5.1, 0.07);
-  try_two_echoes(50, 50, 8.2, 5.4, 0.17);
-  try_two_echoes(100, 100, 3.9, 3.8, 0.19);
-  try_two_echoes(300, 300, 1.1, 1, 0.07);
-  try_two_echoes(20, 1000, 0.32, 0.27, 0.002);
+  for (size_t i = 0; i < COUNT(two_echoes); i++) try_two_echoes(two_echoes[i]);
   try_xs_from_in_front();
 
-  try_frame(club.microphones, 30, 0, 0, 0.01, 2.5);
-  try_frame(club.microphones, 30, 2600, 0, 0, 6.3);
-  try_frame(club.microphones, 100, 0, 5, 2.9, 2.2);
-  try_frame(club.microphones, 100, 27200, 0, 0, 44);
-  try_frame(diamond, 30, 0, 0.7, 0.2, 2.9);
-  try_frame(diamond, 30, 38100, 0, 0, 74);
+  for (size_t i = 0; i < COUNT(frames); i++) try_frame(frames[i]);
   try_rule_for_frames();
 }
 
@@ -765,20 +822,18 @@ static void try_basics(void) {
   try_arrows(&club);
   printf("An arrow takes %.0f us\n", 1e6 * (clock() - start) / CLOCKS_PER_SEC / SOUNDS);
 
-  try_layout(CORNERS, "corners", club.microphones);
-  try_layout(DIAMOND, "diamond", diamond);
-  try_layout(LOPSIDED, "lopsided",
-             (archery_PositionArray4){{{700000, 300000}, {-500000, -600000}, {-650000, 350000}, {450000, -600000}}});
+  try_layout(CORNERS, "corners");
+  try_layout(DIAMOND, "diamond");
+  try_layout(LOPSIDED, "lopsided");
 }
 
 static void try_other_targets(void) {
   try_rims();
   try_extremes(300, false);
   try_bunches();
-  try_confidence(30, 90, 0);
-  try_confidence(5, 30, 0);
-  try_tens(0, 2.3, 4.8);
-  try_tens(6000, 5.7, 10);
+  try_confidence((Rims){.least_degrees = 30, .most_degrees = 90});
+  try_confidence((Rims){.least_degrees = 5, .most_degrees = 30});
+  for (size_t i = 0; i < COUNT(x_costs); i++) try_tens(x_costs[i]);
   try_x_lines();
 }
 
