@@ -206,4 +206,4 @@ At run time, the only checks are those of the setup and the test sound, in `arch
 - That the impact is the best fit, at one speed or over a range, and that its uncertainty isn't much too large.
 - That a doubtful score is right about as often as its confidence says, in each quarter of its range, with the microphones from 5° to 90° apart on the rim, and from 60° with a range of speeds.
 - The rules for a wind and for microphones up to 30 cm out of the plane, on faces from 40 to 122 cm with the microphones from on the rim to half as far out again, and their tables.
-- The C interface, and how simulated arrows, echoes, knocks and sounds from in front fare (hosts/c/trials.c, which test/hosts.sh runs). Of the figures for a range, it checks the judges and the false sounds at 600 and 6,000 mm/s with corner microphones, and after calibrating. It checks the figures for Xs and for echoes at two microphones too. The rest are from one-off trials. That script also runs the example above, and compares the stack size here with the header's.
+- The C interface, and how simulated arrows, echoes, knocks and sounds from in front fare (hosts/c/trials/, which test/hosts.sh runs). Of the figures for a range, it checks the judges and the false sounds at 600 and 6,000 mm/s with corner microphones, and after calibrating. It checks the figures for Xs and for echoes at two microphones too. The rest are from one-off trials. That script also runs the example above, and compares the stack size here with the header's.

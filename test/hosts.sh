@@ -12,16 +12,16 @@ compile hosts/c/scoreboard.c
 dist/scoreboard > dist/scoreboard.txt
 diff hosts/c/scoreboard.txt dist/scoreboard.txt
 
-compile hosts/c/trials.c
-parts="basics targets ranges behind between warnings"
+# Every program in hosts/c/trials is a trial, and they run side by side.
 pids=""
-for part in $parts; do
-  dist/trials "$part" > "dist/$part.txt" &
+for source in hosts/c/trials/*.c; do
+  trial="dist/$(basename "$source" .c)"
+  (compile "$source" && "$trial") > "$trial.txt" &
   pids="$pids $!"
 done
 status=0
 for pid in $pids; do wait "$pid" || status=1; done
-for part in $parts; do cat "dist/$part.txt"; done
+for source in hosts/c/trials/*.c; do cat "dist/$(basename "$source" .c).txt"; done
 test "$status" = 0
 
 # README.md gives the stack that the header asks for, and an example that works.
