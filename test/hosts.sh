@@ -24,14 +24,25 @@ for pid in $pids; do wait "$pid" || status=1; done
 for source in hosts/c/trials/*.c; do cat "dist/$(basename "$source" .c).txt"; done
 test "$status" = 0
 
-# README.md gives the stack that the header asks for, and an example that works.
+# README.md gives the stack that the header asks for.
 stack=$(sed -n 's/^#define archery_stet_stack //p' dist/c/archery.h)
 if ! tr -d , < README.md | grep -qF "Leave $stack bytes of stack"; then
   echo "README.md should say to leave $stack bytes of stack"
   exit 1
 fi
 
-sed -n '/^```c$/,/^```$/p' README.md | grep -v '^```' > dist/example.c
-compile dist/example.c
-test "$(dist/example)" = "9 points
-10 points, X"
+# Its examples run as shown. A block of C begins with its file's name, and the next block of text is
+# what it prints.
+rm -rf dist/examples
+mkdir dist/examples
+awk '
+  /^```c$/ { getline; name = "dist/examples/" $2; file = name }
+  /^```text$/ { file = name ".txt"; next }
+  /^```$/ { file = "" }
+  file { print > file }
+' README.md
+for source in dist/examples/*.c; do
+  compile "$source"
+  "dist/$(basename "$source" .c)" > "$source.printed"
+  diff "$source.txt" "$source.printed"
+done
