@@ -30,7 +30,7 @@ static const archery_Setup club = {
 };
 ```
 
-**The answers are only as good as the two uncertainties.** `timing_uncertainty_ns` is a hard limit on how far any one time can be out, and `speed_uncertainty_mm_per_s` is the most that the speed of sound can be. Leave that 0 only if you know the speed exactly, and otherwise [choose a range](#warm-and-cool-air).
+**The answers are only as good as the two uncertainties.** `timing_uncertainty_ns` is a hard limit on how far any one time can be out, and `speed_uncertainty_mm_per_s` is the same for the speed of sound. Leave that 0 only if you know the speed exactly, and otherwise [choose a range](#warm-and-cool-air).
 
 Then make a target, and give it each sound's times in the order of the microphones. The times are in nanoseconds from any moment, but the firmware has to undo any wrap of its clock between them.
 
@@ -191,7 +191,7 @@ That costs judges, most of all with microphones near the rim:
 | The same, within 2 cm of the centre line | **98%** | none | none |
 | A sound 18 m in front of the face, up to 1 m off its axis each way | **84%** | **99%** | none |
 
-They pass about as often with a range of 3%, except that knocks through the wood pass twice as often on the lopsided layout. Symmetry lets most of them through: the times 506690, 506690, 210926 and 210926 are both a knock on the centre line and a clear 9. Every layout has places that fool it, and other stands and sounds will give other figures.
+They pass about as often with a range of 3%, except that knocks through the wood pass twice as often on the lopsided layout. Symmetry lets most of them through: the times 506690, 506690, 210926 and 210926 are both a knock on the centre line and a clear 9. Every layout has places that fool it, and other stands will give other figures.
 
 An echo at one microphone whose path is under 2 cm longer can pass for jitter. With no X ring, those moved the impact by under 1 cm on all three layouts, and under 0.3% went through with the wrong score.
 
@@ -221,7 +221,7 @@ That flag is only about the score. If the work on the impact runs out, it's a po
 ## How it works
 A point *explains* the timings if an arrow there would give each gap between two arrivals, to within the uncertainty of both, at one speed in the range.
 
-The library searches a micrometre grid for such points, in exact arithmetic. It cuts the searched square into smaller and smaller patches, and drops each one that can't hold a point that it wants. A search that takes over 100,000 patches turns careful, and uses a slower test that drops more of them.
+The library searches a micrometre grid for such points, in exact arithmetic. It cuts the square into ever smaller patches, and drops those that can't hold a wanted point. A search that takes over 100,000 patches turns careful, and uses a slower test that drops more of them.
 
 It finds the best fit on the face, then the lowest and highest scores that any explaining point earns, and then the farthest such point. For a doubtful shot it also samples about 200 explaining points, and the confidence is the share of their likelihood that earns the score.
 
@@ -264,7 +264,7 @@ These hold for every calibration.
 At run time, the only checks are those of the setup and the test sound, in `archery_Target_new` and `archery_Target_calibrate`.
 
 ## What's only tested
-The tests are in the .tests files. The C trials in hosts/c/trials/ try the built library, and test/hosts.sh runs them.
+Beside the .tests files, test/hosts.sh runs the C trials in hosts/c/trials/.
 
 - It's only tested that the work isn't cut short. At one speed, the tests have faces from 2 to 122 cm with the microphones spread around the rim or right on it, and bunches down to 2° apart. With a range of up to 3%, or beside an X ring of any size, they have faces from 4 to 122 cm.
 - The hardest sounds are behind a microphone or midway between two, and the trials slide those to the nanosecond at which the answer changes. The hardest that's known needs about 310,000 of the million patches that one search may take.
